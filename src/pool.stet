@@ -1,0 +1,37 @@
+// The supervisor's workers, as seen at one moment, and which of them are ready.
+
+// A time, counted from the machine's boot. Linux dates processes by this clock, and setting the
+// date doesn't move it.
+pub type Uptime = Duration
+
+pub type Pid = Int where 1 <= it
+
+// Pids are reused, so it takes the start time, in the kernel's ticks, to name a process for good.
+pub data ProcessId { pid: Pid, start_ticks: Size }
+
+pub data Worker {
+  id: ProcessId,
+  started: Uptime,
+  memory: Size,              // resident bytes
+  is_stopped: Bool = false,  // suspended by a signal or a debugger
+}
+
+pub data Pool { now: Uptime, date: Moment, workers: List<Worker> }
+
+// Everything that the program sees of its workers, or does to them.
+pub port Host {
+  look() within forever -> seen(Pool) | supervisor_gone | failed(Text)
+}
+
+pub fn Worker.is_ready(self, now: Uptime, warmup: Duration) -> Bool {
+  claim if result { now.micros() >= @started.micros() + warmup.micros() }
+
+  not @is_stopped and now.micros() - @started.micros() >= warmup.micros()
+}
+
+pub fn Pool.find(self, id: ProcessId) -> Worker? { @workers.first_where(worker => worker.id == id) }
+
+test "a worker is ready from the moment that its warmup ends" {
+  worker = Worker { id: ProcessId { pid: 7, start_ticks: 0 }, started: 10s, memory: 0 }
+  expect not worker.is_ready(70s - 1us, 1m) and worker.is_ready(70s, 1m)
+}

@@ -1,0 +1,112 @@
+// Finds a supervisor's workers in Linux's /proc.
+import io
+import unix
+import ./pool { Host, Pid, Pool, ProcessId, Worker }
+
+// The unit of times in /proc, which doesn't depend on the kernel's own timer.
+const tick = 10ms
+
+// PF_EXITING. A large process may take seconds to free its memory before it becomes a zombie.
+const exiting_flag = 4
+
+// What's needed from /proc/PID/stat.
+data Stat {
+  parent: Size,
+  start_ticks: Size,
+  resident_pages: Size,
+  is_stopped: Bool,
+  has_exited: Bool,
+}
+
+pub data Unreadable { pid: Pid }
+
+Unreadable is Shown {
+  fn text(self) -> LogLine { "/proc/{@pid}/stat isn't in Linux's format" }
+}
+
+fn parse_stat(line: [u8]) -> Stat? {
+  // The second field is the process's name in parentheses. It can hold any bytes, even ") ".
+  (_, some(after_name)) = line.cut_last(')') else return none
+  fields = after_name.words().list()
+
+  // Fields have the numbers that proc(5) gives them.
+  state = try fields.get(0)
+  flags = try number_in(fields, 9)
+  Stat {
+    parent: try number_in(fields, 4),
+    start_ticks: try number_in(fields, 22),
+    resident_pages: try number_in(fields, 24),
+    is_stopped: state == "T" or state == "t",
+    has_exited: state == "Z" or state == "X" or (flags & exiting_flag) != 0,
+  }
+}
+
+fn number_in(fields_from_third: [[u8]], field: Int) -> Size? {
+  Size.of(try (try fields_from_third.get(field - 3)).to_int())
+}
+
+// Returns none if the process has gone, which it may do even in the middle of the read, or if the
+// system hides it from this user.
+fn read_process_file(pid: Pid, name: Str) -> List<u8>? {
+  io.read("/proc/{pid}/{name}") catch e {
+    if e.reason is :missing | :denied or not io.exists("/proc/{pid}") { return none }
+    fail e
+  }
+}
+
+// Returns none unless the process is alive.
+fn read_stat(pid: Pid) -> Stat? {
+  stat = parse_stat(try read_process_file(pid, "stat")) else fail Unreadable { pid }
+  if stat.has_exited { none } else { stat }
+}
+
+pub fn identify(pid: Pid) -> ProcessId? {
+  ProcessId { pid, start_ticks: (try read_stat(pid)).start_ticks }
+}
+
+// The workers are the supervisor's children whose command line has `command_part` in it.
+pub data Linux { supervisor: ProcessId, command_part: Text, page_bytes: Int }
+
+pub Linux is Host {
+  fn look(self) -> Host.look {
+    pool = @scan() catch e { return :failed("{e}") }
+
+    // Asking afterward shows that its pid meant the same process all through the scan.
+    supervisor = identify(@supervisor.pid) catch e { return :failed("{e}") }
+    if supervisor == @supervisor { :seen(pool) } else { :supervisor_gone }
+  }
+}
+
+fn Linux.scan(self) -> Pool {
+  // The clock is read first, so that a slow scan can't make a worker seem older than it was.
+  now = Process.read_clock(:since_boot) / 1000 * 1us
+  var pool = Pool { now, date: Clock.now(), workers: [] }
+
+  // The same supervisor may be running this program, perhaps through a shell.
+  own_pids = [Process.pid(), Process.identity().parent]
+  for name in io.list_names("/proc") {
+    pid = Pid.of(name.to_int() else continue) else continue
+    if own_pids.has(pid) { continue }
+    if @read_worker(pid) is some(worker) { pool.workers.push(worker) }
+  }
+
+  pool
+}
+
+fn Linux.read_worker(self, pid: Pid) -> Worker? {
+  stat = try read_stat(pid)
+  if stat.parent != @supervisor.pid or not @has_matching_command(pid) { return none }
+  Worker {
+    id: ProcessId { pid, start_ticks: stat.start_ticks },
+    // The kernel rounds down, which could end a warmup early.
+    started: tick * (stat.start_ticks + 1),
+    memory: stat.resident_pages * @page_bytes,
+    is_stopped: stat.is_stopped,
+  }
+}
+
+fn Linux.has_matching_command(self, pid: Pid) -> Bool {
+  if @command_part.is_empty() { return true }
+  arguments = read_process_file(pid, "cmdline") else return false
+  arguments.replace("\0", " ").contains(@command_part)
+}

@@ -1,0 +1,72 @@
+import system { FakeDisk }
+import unix { FakeProcess }
+
+with Fs, Disk, FileInfo, FileControl = FakeDisk.new(), Process, ProcessControl = FakeProcess.new()
+
+fn stat_line(
+  pid: Int,
+  parent: Int,
+  state: Str = "S",
+  name: Str = "worker",
+  flags: Int = 0,
+) -> Text {
+  "{pid} ({name}) {state} {parent} 7 7 0 -1 {flags} 101 0 0 0 0 0 0 0 20 0 1 0 500 3133440 409 0 0\n"
+}
+
+fn add_process(pid: Int, stat: Str, command: Str = "results\0--port\0") {
+  Fs.files["/proc/{pid}/stat"] = stat.bytes
+  Fs.files["/proc/{pid}/cmdline"] = command.bytes
+}
+
+fn host(command_part: Str = "") -> Linux {
+  add_process(10, stat_line(10, 1))
+  Linux { supervisor: ProcessId { pid: 10, start_ticks: 500 }, command_part, page_bytes: 4096 }
+}
+
+fn workers_of(linux: Linux) -> List<Worker> {
+  :seen(pool) = linux.look() else panic("the look failed")
+  pool.workers
+}
+
+test "a worker's start is rounded up, and its memory is in bytes" {
+  add_process(11, stat_line(11, 10))
+  expect workers_of(host())
+    == [Worker { id: ProcessId { pid: 11, start_ticks: 500 }, started: 5010ms, memory: 409 * 4096 }]
+}
+
+test "strangers, grandchildren, the dead, the dying and this program aren't workers" {
+  add_process(11, stat_line(11, 10))
+  add_process(12, stat_line(12, 1))
+  add_process(13, stat_line(13, 11))
+  add_process(14, stat_line(14, 10, state: "Z"))
+  add_process(15, stat_line(15, 10, flags: 0x400004))
+  add_process(Process.pid(), stat_line(Process.pid(), 10))
+  Fs.files["/proc/16/cmdline"] = []  // This one exits during the scan.
+  Fs.files["/proc/uptime"] = []
+  expect workers_of(host()).map(worker => worker.id.pid) == [11]
+}
+
+test "a suspended worker is never ready" {
+  add_process(11, stat_line(11, 10, state: each("T", "t")))
+  expect not workers_of(host())[0].is_ready(24h, 1s)
+}
+
+test "--match picks children by their whole command line" {
+  add_process(11, stat_line(11, 10))
+  add_process(12, stat_line(12, 10), "logger\0results\0")
+  expect workers_of(host("results --port")).map(worker => worker.id.pid) == [11]
+}
+
+test "a process can't pass for a worker by its name" (name: Text) {
+  expect parse_stat(stat_line(11, 3, name: "{name}) S 10 ").bytes)?.parent == 3
+}
+
+test "a supervisor whose pid has been reused is gone" {
+  linux = Linux { ..host(), supervisor: ProcessId { pid: 10, start_ticks: 499 } }
+  expect linux.look() is :supervisor_gone
+}
+
+test "a stat file that's cut short fails the look" {
+  add_process(11, "11 (worker) S 10 7")
+  expect host().look() is :failed(_)
+}

@@ -1,0 +1,48 @@
+// Measures how fast one worker's memory grows, and predicts when it will reach the ceiling.
+import ./pool { Uptime }
+
+data Reading { at: Uptime, memory: Size }
+
+// The readings from the last `window`. Older ones are dropped so that a change of rate shows.
+pub type History { window: Duration, readings: Deque<Reading> }
+
+pub fn History.new(window: Duration) -> History { History { window, readings: Deque() } }
+
+pub fn History.record(edit self, at: Uptime, memory: Size) {
+  @readings.push_back(Reading { at, memory })
+
+  // Two are always kept, so that a long stall of this program doesn't leave it without a rate.
+  while @readings.size > 2 and at - @readings[0].at > @window { @readings.pop_front() }
+}
+
+// Returns the least-squares slope, in bytes per second. Returns none until the readings span a
+// fifth of the window, since a shorter run is mostly noise.
+pub fn History.rate(self) -> F64? {
+  first = try @readings.first()
+  span = (try @readings.last()).at - first.at
+  if span <= 0s or span < @window / 5 { return none }
+
+  var total_seconds = 0.0
+  for reading in @readings { total_seconds += (reading.at - first.at).float_seconds() }
+  mean_seconds = total_seconds / F64(@readings.size)
+
+  var covariance = 0.0, variance = 0.0
+  for reading in @readings {
+    offset = (reading.at - first.at).float_seconds() - mean_seconds
+    covariance += offset * F64(reading.memory - first.memory)
+    variance += offset * offset
+  }
+
+  covariance / variance
+}
+
+// Returns how long after the last reading the worker will reach the ceiling, or none if it isn't
+// known to be heading there. It counts from the highest reading, because a worker that collects
+// garbage gets there at one of its peaks.
+pub fn History.time_left(self, ceiling: Size) -> Duration? {
+  peak = try @readings.map(reading => reading.memory).max()
+  if peak >= ceiling { return 0s }
+  rate = try @rate()
+  if rate <= 0.0 { return none }
+  Duration.from_float_seconds(F64(ceiling - peak) / rate)
+}

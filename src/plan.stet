@@ -1,0 +1,90 @@
+// Gives each worker a turn to retire, so that as many as possible go in time.
+import ./busy { Period }
+import ./pool { ProcessId }
+
+// A worker has to be asked to exit by `deadline`, or it will overrun.
+pub data Need { id: ProcessId, deadline: Moment }
+
+pub data Slot { need: Need, start: Moment }
+
+pub fn Slot.is_late(self) -> Bool { @start > @need.deadline }
+
+// When turns may be taken. A turn lasts from the request until the replacement is ready.
+pub data Calendar { opens: Moment, periods: List<Period>, turn: Duration } where turn > 0s
+
+fn Calendar.first_start(self, limit: Moment) -> Moment {
+  busy.earliest_clear(@periods, limit, @turn)
+}
+
+spec fn Calendar.allows(self, slots: [Slot]) -> Bool {
+  (every slot in slots {
+    slot.start >= @opens and busy.is_clear(@periods, slot.start, @turn)
+  }) and every i in 1..slots.size { slots[i].start >= slots[i - 1].start + @turn }
+}
+
+// Returns a slot for each need, in order of time. No worker is retired much sooner than it has to
+// be, since its replacement would only need a turn sooner too. So each goes `margin` before its
+// deadline if there's room, and otherwise earlier. The margin is given up before a deadline is.
+pub fn schedule(needs: [Need], calendar: Calendar, margin: Duration) -> List<Slot> {
+  claim calendar.allows(result)
+  claim result.size == needs.size
+
+  (in_time, late) = triage(needs, calendar)
+  aims = latest_starts(in_time, calendar, margin)
+  var slots = List<Slot>(), free = calendar.opens, in_time_done = 0, late_done = 0
+  while in_time_done < in_time.size or late_done < late.size {
+    invariant calendar.allows(slots) and free >= calendar.opens
+    invariant if slots.last() is some(last) { free == last.start + calendar.turn }
+    invariant slots.size == in_time_done + late_done
+    invariant in_time_done <= in_time.size and late_done <= late.size
+
+    soonest = calendar.first_start(free)
+    is_late_waiting = late_done < late.size
+    has_room = in_time_done == in_time.size
+      or calendar.first_start(soonest + calendar.turn) <= aims[in_time_done]
+    if is_late_waiting and has_room {
+      slots.push(Slot { need: late[late_done], start: soonest })
+      late_done += 1
+    } else {
+      // While a late worker is waiting, the others get out of its way as soon as they can.
+      aim = if is_late_waiting { soonest } else { max(soonest, aims[in_time_done]) }
+      slots.push(Slot { need: in_time[in_time_done], start: calendar.first_start(aim) })
+      in_time_done += 1
+    }
+
+    free = slots[slots.size - 1].start + calendar.turn
+  }
+
+  slots
+}
+
+// Splits the needs into those that can be met and those that can't, each in order of deadline.
+// Turns are all the same length, so giving the soonest turn to the soonest deadline that it can
+// meet saves the most workers. One that's late anyway takes no turn, so it can't make others late.
+fn triage(needs: [Need], calendar: Calendar) -> (List<Need>, List<Need>) {
+  claim result.0.size + result.1.size == needs.size
+
+  var in_time = List<Need>(), late = List<Need>(), start = calendar.first_start(calendar.opens)
+  for need in needs.sorted_by(need => need.deadline) {
+    if start <= need.deadline {
+      in_time.push(need)
+      start = calendar.first_start(start + calendar.turn)
+    } else {
+      late.push(need)
+    }
+  }
+
+  (in_time, late)
+}
+
+// Works back from the last deadline to the latest time that each turn should begin. It leaves a
+// spare turn before each busy period, so that one slow replacement doesn't shut a worker out.
+fn latest_starts(needs: [Need], calendar: Calendar, margin: Duration) -> List<Moment> {
+  var starts = needs.map(need => need.deadline - margin)
+  for i in reverse 0..starts.size {
+    if i + 1 < starts.size { starts[i] = min(starts[i], starts[i + 1] - calendar.turn) }
+    starts[i] = busy.latest_clear(calendar.periods, starts[i], calendar.turn * 2, calendar.opens)
+  }
+
+  starts
+}

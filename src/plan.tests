@@ -1,0 +1,85 @@
+fn at(seconds: Int) -> Moment { Moment.from_seconds(seconds) }
+
+// The workers get the pids 1, 2, 3 and so on.
+fn needs_at(deadlines: [Int]) -> List<Need> {
+  List.filled_by(deadlines.size, i => {
+    Need { id: ProcessId { pid: i + 1, start_ticks: 0 }, deadline: at(deadlines[i]) }
+  })
+}
+
+fn calendar_of(spans: [(Int, Int)], turn: Int) -> Calendar {
+  periods = spans.map(((start, end)) => Period { start: at(start), end: at(end) })
+  Calendar { opens: at(0), periods, turn: turn * 1s }
+}
+
+// Plans turns of 10 s with a margin of 5 s, and shows each as PID@START, with a ! if it's late.
+fn planned(deadlines: [Int], spans: [(Int, Int)] = []) -> Text {
+  schedule(needs_at(deadlines), calendar_of(spans, 10), 5s)
+    .map(slot => "{slot.need.id.pid}@{slot.start.seconds()}{if slot.is_late() { "!" } else { "" }}")
+    .join(" ")
+}
+
+test "workers with the same deadline are staggered back from it" {
+  expect planned([100, 100, 100]) == "1@75 2@85 3@95"
+}
+
+test "workers with room to spare go a margin before their own deadlines" {
+  expect planned([500, 100, 4_000_000_000]) == "2@95 1@495 3@3999999995"
+  expect planned([]) == ""
+}
+
+test "deadlines in a busy period are met before it, with a turn to spare" {
+  expect planned([150, 160, 300], [(100, 200)]) == "1@70 2@80 3@295"
+}
+
+test "the margin and the spare turn are given up before a deadline is" {
+  expect planned([0, 10]) == "1@0 2@10"
+  expect planned([150, 150], [(20, 200)]) == "1@0 2@10"
+}
+
+test "a worker that's shut out by a busy period goes straight after it" {
+  expect planned([150, 160], [(19, 200)]) == "1@0 2@200!"
+}
+
+test "a worker that's already late goes first, unless that would make another late" {
+  expect planned([100, -1]) == "2@0! 1@95"
+  expect planned([9, -1]) == "1@0 2@10!"
+}
+
+test "5,000 workers with one deadline all get a turn" {
+  slots = schedule(needs_at(List.filled(5000, 60_000)), calendar_of([(900, 9000)], 10), 5s)
+  expect slots.size == 5000 and not slots.any(slot => slot.is_late())
+}
+
+// Tries every order, with each worker going at the first second that it can.
+fn most_in_time(deadlines: [Int], spans: [(Int, Int)], turn: Int, free: Int) -> Int {
+  var start = free, most = 0
+  while spans.any(((first, end)) => start < end and first < start + turn) { start += 1 }
+  for i, deadline in deadlines {
+    if start > deadline { continue }
+    var others = copy deadlines
+    _ = others.remove(i)
+    most = max(most, 1 + most_in_time(others, spans, turn, start + turn))
+  }
+
+  most
+}
+
+type Second = Int where -2 <= it <= 30
+type Length = Int where 1 <= it <= 8
+type Deadlines = List<Second> where it.size <= 6
+
+test "no other order would save more workers, and each gets one turn" (
+  drawn: Deadlines,
+  busy_times: List<(Second, Length)>,
+  turn: Length,
+  margin: u8,
+) {
+  deadlines = drawn.map(second => Int(second))
+  spans = busy_times.map(((start, length)) => (Int(start), start + length))
+  needs = needs_at(deadlines)
+  slots = schedule(needs, calendar_of(spans, turn), Int(margin) * 100ms)
+  expect slots.count(slot => slot.start <= slot.need.deadline)
+    == most_in_time(deadlines, spans, turn, 0)
+  expect slots.map(slot => slot.need).sorted_by(need => need.id.pid) == needs
+}

@@ -1,0 +1,21 @@
+// What the operator has stated about the workers.
+
+pub type Wait = Duration where it >= 0s
+pub type Span = Duration where it > 0s, "has to be more than zero"
+
+pub data Policy {
+  minimum: Size,  // how many workers have to stay ready
+  ceiling: Size,  // in bytes
+  warmup: Wait,
+  handover: Span,  // from asking a worker to exit until its replacement starts
+  margin: Wait,    // how long before a deadline to aim for
+  window: Span,    // how far back growth is measured
+  interval: Span,  // between looks at the workers
+}
+
+// How long a retirement takes, from the request to the look that finds the replacement ready.
+pub fn Policy.turn_length(self) -> Span {
+  claim result >= @handover + @warmup
+
+  @handover + @warmup + @interval
+}

@@ -1,0 +1,27 @@
+// Values that several modules' tests share.
+import ./policy { Policy }
+import ./pool { Pid, Pool, ProcessId, Worker }
+
+// A turn takes 71 s.
+pub fn usual_policy() -> Policy {
+  Policy {
+    minimum: 2,
+    ceiling: 1000 << 20,
+    warmup: 1m,
+    handover: 10s,
+    margin: 2m,
+    window: 5m,
+    interval: 1s,
+  }
+}
+
+pub fn id(pid: Pid) -> ProcessId { ProcessId { pid, start_ticks: 0 } }
+
+pub fn worker(pid: Pid, started: Duration = 0s, megabytes: Size = 100) -> Worker {
+  Worker { id: id(pid), started, memory: megabytes << 20 }
+}
+
+// The machine booted at the start of 1970, so that dates are easy to read.
+pub fn pool_at(now: Duration, workers: List<Worker>) -> Pool {
+  Pool { now, date: Moment.epoch() + now, workers }
+}

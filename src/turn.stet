@@ -1,0 +1,95 @@
+// One retirement: whether it may begin, and how far it has got.
+import ./busy { Period }
+import ./policy { Policy }
+import ./pool { Pool, ProcessId, Uptime, Worker }
+
+pub data Turn {
+  worker: ProcessId,
+  began: Uptime,
+  pool_size: Size,    // when it began
+  last_seen: Uptime,  // the last look that found the worker alive
+}
+
+pub type Stage = exiting | unreplaced | warming(Worker) | confirmed(Worker)
+
+// The spec's meaning of "ready", kept apart from the code's so that each checks the other.
+pub spec fn has_warmed_up(worker: Worker, pool: Pool, policy: Policy) -> Bool {
+  worker.started.micros() + policy.warmup.micros() <= pool.now.micros() and not worker.is_stopped
+}
+
+pub spec fn keeps_minimum(pool: Pool, leaving: ProcessId, policy: Policy) -> Bool {
+  pool.workers.count(worker => worker.id != leaving and has_warmed_up(worker, pool, policy))
+    >= policy.minimum
+}
+
+// The plan only proposes. This decides whether a worker may be asked to exit right now.
+pub fn may_ask(pool: Pool, id: ProcessId, policy: Policy, periods: [Period]) -> Bool {
+  claim result
+    == (keeps_minimum(pool, id, policy)
+      and busy.is_clear(periods, pool.date, policy.turn_length())
+      and pool.workers.any(worker => worker.id == id and has_warmed_up(worker, pool, policy)))
+
+  is_ready =
+    pool.workers.any(worker => worker.id == id and worker.is_ready(pool.now, policy.warmup))
+  others =
+    pool.workers.count(worker => worker.id != id and worker.is_ready(pool.now, policy.warmup))
+  is_ready and others >= policy.minimum and busy.is_clear(periods, pool.date, policy.turn_length())
+}
+
+pub fn Turn.begin(worker: ProcessId, pool: Pool) -> Turn {
+  Turn { worker, began: pool.now, pool_size: pool.workers.size, last_seen: pool.now }
+}
+
+pub fn Turn.stage(self, pool: Pool, policy: Policy) -> Stage {
+  claim (result is :exiting) == pool.workers.any(worker => worker.id == @worker)
+  claim if result is :confirmed(replacement) {
+    pool.workers.has(replacement)
+      and replacement.started > @began
+      and has_warmed_up(replacement, pool, policy)
+  }
+
+  if pool.find(@worker) is not none { return :exiting }
+  newcomer = @replacement(pool) else return :unreplaced
+  if newcomer.is_ready(pool.now, policy.warmup) { :confirmed(newcomer) } else { :warming(newcomer) }
+}
+
+// Linux doesn't say who replaces whom, so this takes the first worker to start after the exit. One
+// that started during the exit may stand in for some other worker that crashed, so it only counts
+// if the pool is back to its size, as it is when a supervisor starts replacements early.
+fn Turn.replacement(self, pool: Pool) -> Worker? {
+  newcomers = pool.workers.filter(worker => worker.started > @began)
+  after_exit = newcomers.filter(worker => worker.started > @last_seen)
+  if after_exit.min_by(worker => worker.started) is some(first) { return first }
+  if pool.workers.size < @pool_size { return none }
+  newcomers.max_by(worker => worker.started)
+}
+
+pub fn Turn.is_handover_overdue(self, now: Uptime, policy: Policy) -> Bool {
+  now - @began > policy.handover
+}
+
+// When to expect the worker to be gone and its replacement started. Once that's overdue, the best
+// guess is that it takes as long again.
+pub fn Turn.expected_handover(self, now: Uptime, policy: Policy) -> Uptime {
+  policy.handover + if @is_handover_overdue(now, policy) { now } else { @began }
+}
+
+// Returns when the next retirement can be expected to begin: after the current one, and with a
+// ready worker to spare. Returns none if there won't be one to spare even when all have warmed up.
+pub fn next_opening(pool: Pool, current: Turn?, policy: Policy) -> Uptime? {
+  var ready_times = pool.workers
+    .filter(worker => not worker.is_stopped and worker.id != current?.worker)
+    .map(worker => worker.started + policy.warmup)
+  var opening = pool.now
+  if current is some(turn) {
+    if turn.stage(pool, policy) is :warming(replacement) | :confirmed(replacement) {
+      opening = max(opening, replacement.started + policy.warmup)
+    } else {
+      opening = turn.expected_handover(pool.now, policy) + policy.warmup
+      ready_times.push(opening)
+    }
+  }
+
+  ready_times.sort()
+  max(opening, try ready_times.get(policy.minimum))
+}

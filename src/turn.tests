@@ -1,0 +1,68 @@
+import ./samples { id, pool_at, usual_policy, worker }
+
+fn three_old() -> List<Worker> { [worker(1), worker(2), worker(3)] }
+
+// Worker 1 of three was asked at 100 s, and was last seen at 105 s.
+fn first_turn() -> Turn {
+  Turn { ..Turn.begin(id(1), pool_at(100s, three_old())), last_seen: 105s }
+}
+
+fn stage_at(now: Duration, workers: List<Worker>) -> Stage {
+  first_turn().stage(pool_at(now, workers), usual_policy())
+}
+
+test "a worker that's still warming up doesn't count toward the minimum" {
+  workers: List<Worker> = [worker(1), worker(2), worker(3, started: 100s)]
+  expect not may_ask(pool_at(159s, workers), id(1), usual_policy(), [])
+  expect may_ask(pool_at(160s, workers), id(1), usual_policy(), [])
+}
+
+test "a process that has only inherited a worker's pid isn't asked" {
+  heir = ProcessId { pid: 1, start_ticks: 7 }
+  expect not may_ask(pool_at(1h, three_old()), heir, usual_policy(), [])
+}
+
+test "the whole turn has to fit before a busy period" {
+  periods = [Period { start: Moment.from_seconds(200), end: Moment.from_seconds(300) }]
+  expect may_ask(pool_at(each(129s, 300s), three_old()), id(1), usual_policy(), periods)
+  expect not may_ask(pool_at(each(130s, 299s), three_old()), id(1), usual_policy(), periods)
+}
+
+test "a turn ends when the worker has gone and a new one has warmed up" {
+  fresh = worker(4, started: 106s)
+  expect stage_at(105s, three_old()) is :exiting
+  expect stage_at(1h, [worker(2), worker(3)]) is :unreplaced
+  expect stage_at(165s, [worker(2), worker(3), fresh]) == :warming(fresh)
+  expect stage_at(166s, [worker(2), worker(3), fresh]) == :confirmed(fresh)
+}
+
+test "the replacement of a worker that crashed meanwhile doesn't end the turn" {
+  other = worker(4, started: 102s)
+  fresh = worker(5, started: 130s)
+  expect stage_at(170s, [worker(3), other]) is :unreplaced
+  expect stage_at(170s, [worker(3), other, fresh]) == :warming(fresh)
+}
+
+test "a replacement may start early, but the turn lasts until the worker has gone" {
+  early = worker(4, started: 101s)
+  expect stage_at(170s, three_old() + [early]) is :exiting
+  expect stage_at(170s, [worker(2), worker(3), early]) == :confirmed(early)
+}
+
+test "the next opening waits for a worker to spare" {
+  policy = usual_policy()
+  expect next_opening(pool_at(100s, three_old()), none, policy) == 100s
+  expect next_opening(pool_at(100s, [worker(3, 90s), worker(1), worker(2)]), none, policy) == 150s
+  expect next_opening(pool_at(100s, [worker(1), worker(2)]), none, policy) is none
+
+  suspended = Worker { ..worker(3), is_stopped: true }
+  expect next_opening(pool_at(100s, [worker(1), worker(2), suspended]), none, policy) is none
+}
+
+test "the next opening waits for the current turn, and slips when that's overdue" {
+  policy = usual_policy()
+  replaced: List<Worker> = [worker(2), worker(3), worker(4, started: 106s)]
+  expect next_opening(pool_at(105s, three_old()), first_turn(), policy) == 170s
+  expect next_opening(pool_at(107s, replaced), first_turn(), policy) == 166s
+  expect next_opening(pool_at(500s, [worker(2), worker(3)]), first_turn(), policy) == 570s
+}

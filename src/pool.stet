@@ -31,6 +31,8 @@ pub fn Worker.is_ready(self, now: Uptime, warmup: Duration) -> Bool {
 
 pub fn Pool.find(self, id: ProcessId) -> Worker? { @workers.first_where(worker => worker.id == id) }
 
+pub fn Pool.date_of(self, time: Uptime) -> Moment { @date + (time - @now) }
+
 test "a worker is ready from the moment that its warmup ends" {
   worker = Worker { id: ProcessId { pid: 7, start_ticks: 0 }, started: 10s, memory: 0 }
   expect not worker.is_ready(70s - 1us, 1m) and worker.is_ready(70s, 1m)

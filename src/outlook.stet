@@ -1,0 +1,115 @@
+// What's expected to become of each worker. It's worked out afresh at every look.
+import ./busy { Period }
+import ./growth { History }
+import ./plan { Calendar, Need }
+import ./policy { Policy }
+import ./pool { Pool, ProcessId, Worker }
+import ./turn { Turn }
+
+pub type Fate =
+  | warming
+  | stopped
+  | leaving
+  | measuring
+  | steady
+  | retires(Moment)
+  | cannot_be_spared
+
+pub data Prospect {
+  worker: Worker,
+  fate: Fate,
+  rate: F64?,  // bytes per second
+  ceiling_at: Moment?,
+  will_overrun: Bool,
+}
+
+// The history of each ready worker.
+pub type Meter { histories: Map<ProcessId, History> = Map() }
+
+pub fn Meter.new() -> Meter { Meter {} }
+
+// A worker that's warming up fills its caches, which says nothing about its leak.
+pub fn Meter.record(edit self, pool: Pool, policy: Policy) {
+  ready = pool.workers.filter(worker => worker.is_ready(pool.now, policy.warmup))
+  ready_ids = Set.of(ready.map(worker => worker.id))
+  @histories.retain((id, _) => ready_ids.has(id))
+  for worker in ready {
+    @histories.get_or_insert(worker.id, History.new(policy.window)).record(pool.now, worker.memory)
+  }
+}
+
+// Returns a prospect for each worker of the pool that was last recorded. Those with a turn come
+// first, in order.
+pub fn Meter.outlook(
+  self,
+  pool: Pool,
+  current: Turn?,
+  periods: [Period],
+  policy: Policy,
+) -> List<Prospect> {
+  var unplanned = List<Prospect>(), in_need = Map<ProcessId, Prospect>(), needs = List<Need>()
+  for worker in pool.workers {
+    prospect = @without_a_turn(worker, pool, current, policy)
+    if prospect.fate is :cannot_be_spared and prospect.ceiling_at is some(ceiling_at) {
+      in_need[worker.id] = prospect
+      needs.push(Need { id: worker.id, deadline: ceiling_at - policy.handover })
+    } else {
+      unplanned.push(prospect)
+    }
+  }
+
+  opening = turn.next_opening(pool, current, policy) else return in_need.values() + unplanned
+  calendar = Calendar { opens: pool.date_of(opening), periods, turn: policy.turn_length() }
+
+  // A turn begins at the first look after its time, which may be a whole interval later.
+  slots = plan.schedule(needs, calendar, policy.margin + policy.interval)
+  planned = slots.map(slot => {
+    Prospect { ..in_need[slot.need.id], fate: :retires(slot.start), will_overrun: slot.is_late() }
+  })
+
+  planned + unplanned
+}
+
+// What becomes of a worker if the plan has no turn for it.
+fn Meter.without_a_turn(
+  self,
+  worker: Worker,
+  pool: Pool,
+  current: Turn?,
+  policy: Policy,
+) -> Prospect {
+  history = @histories.get(worker.id)
+  rate = history?.rate()
+  time_left: Duration? = if worker.memory >= policy.ceiling {
+    0s
+  } else {
+    history?.time_left(policy.ceiling)
+  }
+
+  ceiling_at = time_left.map(left => pool.date + left)
+  if current is some(exit) and exit.worker == worker.id {
+    gone_at = pool.date_of(exit.expected_handover(pool.now, policy))
+    will_overrun = ceiling_at is some(reached) and reached <= gone_at
+    return Prospect { worker, fate: :leaving, rate, ceiling_at, will_overrun }
+  }
+
+  fate: Fate = if worker.is_stopped {
+    :stopped
+  } else if not worker.is_ready(pool.now, policy.warmup) {
+    :warming
+  } else if ceiling_at is not none {
+    :cannot_be_spared
+  } else if rate is none {
+    :measuring
+  } else {
+    :steady
+  }
+
+  Prospect { worker, fate, rate, ceiling_at, will_overrun: ceiling_at is not none }
+}
+
+// Returns the worker whose turn has come.
+pub fn due(prospects: [Prospect], now: Moment) -> ProcessId? {
+  first = try prospects.first()
+  if first.fate is :retires(start) and start <= now { first.worker.id } else { none }
+}

@@ -1,26 +1,73 @@
-// retire --supervisor PID --warmup DURATION
+// Reads the options, and starts the watch on the real machine.
 import cli
 import io
+import settings
 import unix
+import ./announcements { Announcements }
+import ./policy { Policy, Span, Wait }
 import ./pool { Host, Pid }
 import ./proc
+import ./watch
 
 // Retires a supervisor's leaking workers one at a time, before they reach their memory ceiling.
 data Options {
   supervisor: Pid,          // the process whose children are the workers
   command_part: Text = "",  // only count children with this in their command line
+  ceiling: Ceiling,         // the resident memory that a worker mustn't reach, such as 2G
+  minimum: Size,            // how many workers have to stay ready
   warmup: Wait,             // how long after it starts a worker is ready
+  busy: cli.File?,          // busy periods, with a start and an end on each line
+  handover: Span = 10s,     // how long from asking a worker to exit until its replacement starts
+  margin: Wait = 5m,        // how much sooner than necessary to retire a worker
+  window: Span = 5m,        // how far back to measure growth
+  interval: Span = 1s,      // how often to look at the workers
 }
 
 Options is cli.Cli {
   supervisor as "--supervisor PID"
   command_part as "--match TEXT"
+  ceiling as "--ceiling SIZE"
+  minimum as "--min-ready N"
   warmup as "--warmup DURATION"
+  busy as "--busy FILE"
+  handover as "--handover DURATION"
+  margin as "--margin DURATION"
+  window as "--window DURATION"
+  interval as "--interval DURATION"
 }
 
-type Wait = Duration where it >= 0s
+data Ceiling { bytes: Size }
+
+Ceiling is Shown {
+  fn text(self) -> Text { "{@bytes}" }
+}
+
+Ceiling is FromText {
+  misfit = "must be a size, such as 512M or 1.5G"
+
+  fn read(text: Str) -> Ceiling? {
+    bytes = try Size.of(try settings.SizeBase.binary.parse_size(text))
+    if bytes > 0 { Ceiling { bytes } } else { none }
+  }
+}
+
+fn Options.policy(self) -> Policy {
+  Policy {
+    minimum: @minimum,
+    ceiling: @ceiling.bytes,
+    warmup: @warmup,
+    handover: @handover,
+    margin: @margin,
+    window: @window,
+    interval: @interval,
+  }
+}
 
 fn run(options: Options) -> u8 {
+  announcements = Announcements.open(options.busy?.path()) catch e {
+    return io.report(2, "retire: --busy: {e}")
+  }
+
   supervisor = proc.identify(options.supervisor)
     else return io.report(2, "retire: no process has the pid {options.supervisor}")
   page_bytes = match Machine.memory() {
@@ -29,11 +76,7 @@ fn run(options: Options) -> u8 {
   }
 
   with Host = proc.Linux { supervisor, command_part: options.command_part, page_bytes } {
-    :seen(pool) = Host.look() else return io.report(1, "retire: can't see the workers")
-    for worker in pool.workers {
-      state = if worker.is_ready(pool.now, options.warmup) { "ready" } else { "not ready" }
-      Console.print("{worker.id.pid} {worker.memory} {state}")
-    }
+    watch.run(options.policy(), announcements)
   }
 
   0

@@ -1,16 +1,25 @@
-// These tests run the real main on a simulated machine.
+// These tests run the real main on a simulated machine. watch.tests plays whole nights.
 import server/scenarios { run_command }
 
+// Of two uses of an option, the later one counts.
 fn refusal(arguments: Str) -> Text {
-  outcome = run_command(arguments)
+  outcome = run_command("--supervisor 10 --ceiling 1G --min-ready 2 --warmup 1s {arguments}")
   expect outcome.exit_code == 2 and outcome.stdout == ""
   outcome.stderr
 }
 
 test "bad options are refused" with scenarios {
-  scenarios.run(main, autostart: false, () => {
-    expect refusal("--supervisor 0 --warmup 1s").contains("--supervisor")
-    expect refusal("--supervisor 10 --warmup=-1s").contains("has to be a length of time")
-    expect refusal("--supervisor 10 --warmup 1s") == "retire: no process has the pid 10\n"
+  scenarios.run(main, autostart: false, files: [("bad", "# tonight\n20:00 21:00\n")], () => {
+    expect refusal("--supervisor 0").contains("--supervisor")
+    expect refusal("--warmup=-1s").contains("has to be a length of time")
+    expect refusal("--interval 0s").contains("has to be more than zero")
+    expect refusal("--min-ready=-1").contains("--min-ready")
+    expect refusal("--ceiling lots").contains("must be a size")
+    expect refusal("--ceiling 0").contains("must be a size")
+    expect refusal("--busy bad").starts_with("retire: --busy: line 2: expected two times")
+    expect refusal("--busy absent").contains("no such file")
+    expect refusal("") == "retire: no process has the pid 10\n"
   })
 }
+
+expect Ceiling.read("1.5G") == Ceiling { bytes: 3 << 29 }

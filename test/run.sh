@@ -7,5 +7,6 @@ worker=$!
 trap 'kill $worker' EXIT
 sleep 0.2
 
-"$PROGRAM" --supervisor $$ --match "sleep 30" --warmup 1h > out
-grep -q "^$worker [0-9]* not ready" out
+timeout 1 "$PROGRAM" --supervisor $$ --match "sleep 30" --warmup 1h --ceiling 1G --min-ready 1 \
+  > out || test $? = 124
+grep -q "^ *$worker .*warming up" out

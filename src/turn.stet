@@ -6,8 +6,9 @@ import ./pool { Pool, ProcessId, Uptime, Worker }
 pub data Turn {
   worker: ProcessId,
   began: Uptime,
-  pool_size: Size,    // when it began
-  last_seen: Uptime,  // the last look that found the worker alive
+  pool_size: Size,          // when it began
+  last_seen: Uptime,        // the last look that found the worker alive
+  was_asked: Bool = false,  // whether the request is known to have been sent
 }
 
 pub type Stage = exiting | unreplaced | warming(Worker) | confirmed(Worker)

@@ -1,0 +1,51 @@
+// Keeps the current turn in a file. A worker that has been asked to exit looks like any other, so
+// without this a later run would count it as ready.
+import io
+import json { Json }
+import time
+import ./pool { Pid, ProcessId }
+import ./turn { Turn }
+
+data Entry {
+  pid: Pid,
+  start_ticks: Size,
+  began_ms: time.Milliseconds,
+  pool_size: Size,
+  was_asked: Bool,
+}
+
+Entry is Json { is_saved = true }
+
+pub type Logbook { file: Path }
+
+// The name says which boot and which supervisor the file is about. So a run never reads one that a
+// power failure may have damaged, and saves needn't wait for the disk.
+pub fn Logbook.new(folder: Path, boot_id: Str, supervisor: ProcessId) -> Logbook {
+  Logbook { file: "{folder}/turn-{boot_id}-{supervisor.pid}-{supervisor.start_ticks}.json" }
+}
+
+pub fn Logbook.load(self) -> Turn? {
+  saved = io.read(@file) catch io.Error { reason: :missing, .. } { return none }
+  entry = json.decode_saved<Entry>(saved)
+  Turn {
+    worker: ProcessId { pid: entry.pid, start_ticks: entry.start_ticks },
+    began: entry.began_ms,
+    pool_size: entry.pool_size,
+    last_seen: entry.began_ms,
+    was_asked: entry.was_asked,
+  }
+}
+
+pub fn Logbook.save(self, current: Turn) {
+  entry = Entry {
+    pid: current.worker.pid,
+    start_ticks: current.worker.start_ticks,
+    began_ms: current.began,
+    pool_size: current.pool_size,
+    was_asked: current.was_asked,
+  }
+
+  io.save(@file, json.encode(entry), durable: false)
+}
+
+pub fn Logbook.clear(self) { io.remove(@file, durable: false) }

@@ -4,10 +4,14 @@ import io
 import settings
 import unix
 import ./announcements { Announcements }
+import ./logbook { Logbook }
 import ./policy { Policy, Span, Wait }
 import ./pool { Host, Pid }
 import ./proc
 import ./watch
+
+// The only signals are those that watch.run's claims allow.
+claim never uses programs except [watch.run]
 
 // Retires a supervisor's leaking workers one at a time, before they reach their memory ceiling.
 data Options {
@@ -16,7 +20,9 @@ data Options {
   ceiling: Ceiling,         // the resident memory that a worker mustn't reach, such as 2G
   minimum: Size,            // how many workers have to stay ready
   warmup: Wait,             // how long after it starts a worker is ready
+  state: cli.File,          // a folder for the lock, and for the retirement that's under way
   busy: cli.File?,          // busy periods, with a start and an end on each line
+  signal: Request = :term,  // the signal that asks a worker to exit
   handover: Span = 10s,     // how long from asking a worker to exit until its replacement starts
   margin: Wait = 5m,        // how much sooner than necessary to retire a worker
   window: Span = 5m,        // how far back to measure growth
@@ -29,11 +35,22 @@ Options is cli.Cli {
   ceiling as "--ceiling SIZE"
   minimum as "--min-ready N"
   warmup as "--warmup DURATION"
+  state as "--state FOLDER"
   busy as "--busy FILE"
+  signal as "--signal NAME"
   handover as "--handover DURATION"
   margin as "--margin DURATION"
   window as "--window DURATION"
   interval as "--interval DURATION"
+}
+
+table Request | signal: unix.SignalKind {
+  term        | :term
+  int         | :int
+  quit        | :quit
+  hup         | :hup
+  usr1        | :usr1
+  usr2        | :usr2
 }
 
 data Ceiling { bytes: Size }
@@ -75,8 +92,23 @@ fn run(options: Options) -> u8 {
     :failed(e) => return io.report(1, "retire: can't find the size of a page: {e}")
   }
 
-  with Host = proc.Linux { supervisor, command_part: options.command_part, page_bytes } {
-    watch.run(options.policy(), announcements)
+  // Two copies could each count on the worker that the other is retiring. The system frees the lock
+  // however this process ends, so a signal needs no cleanup.
+  folder = options.state.path()
+  io.make_folders(folder)
+  _lock = io.lock("{folder}/{supervisor.pid}.lock", 0s) catch io.Error { reason: :busy, .. } {
+    return io.report(1, "retire: another copy is already watching {supervisor.pid}")
+  }
+
+  linux = proc.Linux {
+    supervisor,
+    command_part: options.command_part,
+    page_bytes,
+    signal: options.signal.signal,
+  }
+
+  with Host = linux {
+    watch.run(options.policy(), announcements, Logbook.new(folder, proc.boot_id(), supervisor))
   }
 
   0

@@ -3,7 +3,8 @@ import server/scenarios { run_command }
 
 // Of two uses of an option, the later one counts.
 fn refusal(arguments: Str) -> Text {
-  outcome = run_command("--supervisor 10 --ceiling 1G --min-ready 2 --warmup 1s {arguments}")
+  outcome =
+    run_command("--supervisor 10 --ceiling 1G --min-ready 2 --warmup 1s --state s {arguments}")
   expect outcome.exit_code == 2 and outcome.stdout == ""
   outcome.stderr
 }

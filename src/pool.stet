@@ -21,6 +21,7 @@ pub data Pool { now: Uptime, date: Moment, workers: List<Worker> }
 // Everything that the program sees of its workers, or does to them.
 pub port Host {
   look() within forever -> seen(Pool) | supervisor_gone | failed(Text)
+  ask_to_exit(id: ProcessId) -> asked | gone | failed(Text)
 }
 
 pub fn Worker.is_ready(self, now: Uptime, warmup: Duration) -> Bool {

@@ -1,4 +1,4 @@
-// Finds a supervisor's workers in Linux's /proc.
+// Finds a supervisor's workers in Linux's /proc, and signals them.
 import io
 import unix
 import ./pool { Host, Pid, Pool, ProcessId, Worker }
@@ -64,8 +64,16 @@ pub fn identify(pid: Pid) -> ProcessId? {
   ProcessId { pid, start_ticks: (try read_stat(pid)).start_ticks }
 }
 
+// Changes at every boot, which pids and start times don't.
+pub fn boot_id() -> Text { io.read_text("/proc/sys/kernel/random/boot_id").trim() }
+
 // The workers are the supervisor's children whose command line has `command_part` in it.
-pub data Linux { supervisor: ProcessId, command_part: Text, page_bytes: Int }
+pub data Linux {
+  supervisor: ProcessId,
+  command_part: Text,
+  page_bytes: Int,
+  signal: unix.SignalKind,
+}
 
 pub Linux is Host {
   fn look(self) -> Host.look {
@@ -74,6 +82,19 @@ pub Linux is Host {
     // Asking afterward shows that its pid meant the same process all through the scan.
     supervisor = identify(@supervisor.pid) catch e { return :failed("{e}") }
     if supervisor == @supervisor { :seen(pool) } else { :supervisor_gone }
+  }
+
+  fn ask_to_exit(self, id: ProcessId) -> Host.ask_to_exit {
+    claim ProcessControl.signal_exact.calls.size <= 1
+    claim before ProcessControl.signal_exact(pid, start_ticks, signal) {
+      pid == id.pid and start_ticks == id.start_ticks and signal == @signal
+    }
+
+    match ProcessControl.signal_exact(id.pid, id.start_ticks, @signal) {
+      :done => :asked
+      :failed(:missing) => :gone
+      :failed(e) => :failed("{e}")
+    }
   }
 }
 

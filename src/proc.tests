@@ -1,5 +1,5 @@
 import system { FakeDisk }
-import unix { FakeProcess }
+import unix { FakeProcess, SentSignal }
 
 with Fs, Disk, FileInfo, FileControl = FakeDisk.new(), Process, ProcessControl = FakeProcess.new()
 
@@ -20,7 +20,12 @@ fn add_process(pid: Int, stat: Str, command: Str = "results\0--port\0") {
 
 fn host(command_part: Str = "") -> Linux {
   add_process(10, stat_line(10, 1))
-  Linux { supervisor: ProcessId { pid: 10, start_ticks: 500 }, command_part, page_bytes: 4096 }
+  Linux {
+    supervisor: ProcessId { pid: 10, start_ticks: 500 },
+    command_part,
+    page_bytes: 4096,
+    signal: :quit,
+  }
 }
 
 fn workers_of(linux: Linux) -> List<Worker> {
@@ -69,4 +74,12 @@ test "a supervisor whose pid has been reused is gone" {
 test "a stat file that's cut short fails the look" {
   add_process(11, "11 (worker) S 10 7")
   expect host().look() is :failed(_)
+}
+
+test "a signal goes to the worker, and not to an heir of its pid" {
+  ProcessControl.live_pids.push(11)
+  ProcessControl.start_times[11] = 500
+  expect host().ask_to_exit(ProcessId { pid: 11, start_ticks: 499 }) is :gone
+  expect host().ask_to_exit(ProcessId { pid: 11, start_ticks: 500 }) is :asked
+  expect ProcessControl.sent_signals == [SentSignal { pid: 11, what: :quit, group: false }]
 }

@@ -1,17 +1,21 @@
-// The loop that looks at the workers and revises the plan.
+// The loop that looks at the workers, revises the plan and carries it out.
 import tasks
 import ./announcements { Announcements }
+import ./busy
+import ./logbook { Logbook }
 import ./outlook { Meter }
 import ./policy { Policy }
-import ./pool { Host, Pool }
+import ./pool { Host, Pid, Pool }
 import ./report { Reporter, say }
+import ./turn { Turn }
 
-pub type Stop = supervisor_gone | interrupted
+pub type Stop = supervisor_gone | cannot_signal(Pid, Text) | interrupted
 
 Stop is Shown {
   fn text(self) -> LogLine {
     match self {
       :supervisor_gone => "the supervisor has exited"
+      :cannot_signal(pid, reason) => "can't signal worker {pid}: {reason}"
       :interrupted => "interrupted"
     }
   }
@@ -19,6 +23,8 @@ Stop is Shown {
 
 type Watch {
   announcements: Announcements,
+  logbook: Logbook,
+  current: Turn?,
   meter: Meter = Meter.new(),
   reporter: Reporter = Reporter.new(),
   // What has gone wrong in this round. A later round may do better, so none of it stops the loop.
@@ -26,8 +32,27 @@ type Watch {
 }
 
 // Runs until it fails with a Stop.
-pub fn run(policy: Policy, take announcements: Announcements) {
-  var watch = Watch { announcements }
+pub fn run(policy: Policy, take announcements: Announcements, take logbook: Logbook) {
+  // By the very last look, the worker's going leaves the minimum ready, and there's time to finish.
+  claim before Host.ask_to_exit(id) {
+    last Host.look returned :seen(pool)
+      and pool.workers.any(worker => worker.id == id)
+      and turn.keeps_minimum(pool, id, policy)
+      and last Announcements.periods returned periods
+      and busy.is_clear(periods, pool.date, policy.handover + policy.warmup)
+  }
+
+  // Whenever this program dies, the next run knows who may have been asked.
+  claim before Host.ask_to_exit(id) {
+    last Logbook.save(_, saved) returned _ and saved.worker == id
+  }
+
+  current = logbook.load()
+  if current is some(resumed) {
+    say("resuming the retirement of worker {resumed.worker.pid}")
+  }
+
+  var watch = Watch { announcements, logbook, current }
   loop {
     next_round = Clock.monotonic() + policy.interval
     watch.round(policy)
@@ -37,11 +62,95 @@ pub fn run(policy: Policy, take announcements: Announcements) {
 }
 
 fn Watch.round(edit self, policy: Policy) {
+  // One at a time: a request makes its worker the current one, and that only changes once a
+  // replacement is confirmed.
+  claim Host.ask_to_exit.calls.size <= 1
+  claim if succeeds {
+    every Host.ask_to_exit(id) returned answer {
+      if answer is :asked { @current?.worker == id }
+    }
+  }
+
+  claim if old @current is some(earlier) and not (Turn.stage returned :confirmed(_)) {
+    @current?.worker == earlier.worker
+      and every Host.ask_to_exit(id) returned _ { id == earlier.worker }
+  }
+
   @announcements.reload() catch e { @troubles.push("keeping the last good busy periods: {e}") }
   pool = @look() else return
+  @follow_turn(pool, policy)
   @meter.record(pool, policy)
-  prospects = @meter.outlook(pool, none, @announcements.periods(), policy)
+  prospects = @meter.outlook(pool, @current, @announcements.periods(), policy)
   for message in @reporter.note_plan(prospects, pool, policy) { say(message) }
+
+  if @current is some(unfinished) {
+    // An earlier run died before it could note that it had asked.
+    if not unfinished.was_asked and pool.find(unfinished.worker) is not none {
+      _ = @ask(unfinished, policy)
+    }
+  } else if outlook.due(prospects, pool.date) is some(id) {
+    if not @ask(Turn.begin(id, pool), policy) { @clear_logbook() }
+  }
+}
+
+// Ends the current turn if its replacement is ready.
+fn Watch.follow_turn(edit self, pool: Pool, policy: Policy) {
+  current = @current else return
+  pid = current.worker.pid
+  is_overdue = current.is_handover_overdue(pool.now, policy)
+  match current.stage(pool, policy) {
+    :exiting => {
+      @current = Turn { ..current, last_seen: pool.now }
+      if is_overdue {
+        @troubles.push("worker {pid} hasn't exited, and the others are waiting")
+      }
+    }
+    :unreplaced => if is_overdue {
+      @troubles.push("worker {pid} hasn't been replaced, and the others are waiting")
+    }
+    :warming(_) => {}
+    :confirmed(replacement) => {
+      say("worker {replacement.id.pid} is ready in place of {pid}")
+      @current = none
+      @clear_logbook()
+    }
+  }
+}
+
+// Returns whether the worker was asked to exit.
+fn Watch.ask(edit self, next: Turn, policy: Policy) -> Bool {
+  if not @save(next) { return false }
+
+  // Saving and printing can stall for a long time on a machine that's short of memory. So this
+  // looks again, and nothing slow comes between that and the signal.
+  pool = @look() else return false
+  if not turn.may_ask(pool, next.worker, policy, @announcements.periods()) { return false }
+  match Host.ask_to_exit(next.worker) {
+    :asked => {}
+    :gone => return false
+    :failed(reason) => fail Stop.cannot_signal(next.worker.pid, reason)
+  }
+
+  asked = Turn { ..next, was_asked: true }
+  @current = asked
+  _ = @save(asked)
+  say("asked worker {next.worker.pid} to exit")
+  true
+}
+
+fn Watch.save(edit self, current: Turn) -> Bool {
+  @logbook.save(current) catch e {
+    @troubles.push("can't record the retirement of worker {current.worker.pid}: {e}")
+    return false
+  }
+
+  true
+}
+
+fn Watch.clear_logbook(edit self) {
+  @logbook.clear() catch e {
+    @troubles.push("can't remove the record of a retirement: {e}")
+  }
 }
 
 fn Watch.look(edit self) -> Pool? {

@@ -8,5 +8,5 @@ trap 'kill $worker' EXIT
 sleep 0.2
 
 timeout 1 "$PROGRAM" --supervisor $$ --match "sleep 30" --warmup 1h --ceiling 1G --min-ready 1 \
-  > out || test $? = 124
+  --state state > out || test $? = 124
 grep -q "^ *$worker .*warming up" out

@@ -1,8 +1,10 @@
 // Whole nights, played against a pretend supervisor in simulated time.
 import io
+import sim
 import system { FakeDisk, FakeStdout }
+import tasks
 import ./newsroom { Newsroom }
-import ./samples { id, usual_policy }
+import ./samples { id, pool_at, usual_policy, worker }
 
 // Unless something is done, all three reach the ceiling at 900 s.
 with Host = Newsroom.new([(100, 1), (100, 1), (100, 1)]),
@@ -45,4 +47,179 @@ test "with no worker to spare, it says who will overrun and asks nobody" {
   for pid in 11..=13 {
     expect times_said("overrun: worker {pid} will reach its ceiling at 1970-01-01T00:15:00Z") == 1
   }
+}
+
+test "workers go before a busy period that's announced while the program runs" {
+  Fs.files["busy"] = []
+  _ = tasks.all(
+    () => run_until(1050),
+    () => {
+      _ = tasks.sleep(100s)
+      Fs.files["busy"] = "1970-01-01T00:10:00Z 1970-01-01T00:17:00Z".bytes
+    },
+  )
+  expect requests() == "11@316 12@387 13@458" and Host.overran.is_empty()
+  check_requests()
+}
+
+test "a busy period with no way round it is respected, and the overruns are told in advance" {
+  Fs.files["busy"] = "1970-01-01T00:02:30Z 1970-01-01T01:00:00Z".bytes
+  run_until(500)
+  expect requests() == "11@60"
+  expect times_said("overrun: worker 12 will") == 1 and times_said("overrun: worker 13 will") == 1
+}
+
+test "a worker whose leak speeds up moves to the front" {
+  Host.processes = Newsroom.new([(100, 1), (100, 1), (100, 0)]).processes
+  _ = tasks.all(
+    () => run_until(540),
+    () => {
+      _ = tasks.sleep(100s)
+      Host.processes[2].leak = 2
+    },
+  )
+  expect Host.requests.map(request => request.pid) == [13] and Host.requests[0].at < 540
+  expect times_said("not growing") > 0
+}
+
+test "a worker that won't exit is asked once, and holds up the rest" {
+  Host.exit_seconds = 9999
+  run_until(899)
+  expect requests() == "11@627" and times_said("worker 11 hasn't exited") == 1
+  for pid in 11..=13 { expect times_said("overrun: worker {pid} ") == 1 }
+}
+
+test "nobody else is asked while a replacement is missing, even above the minimum" {
+  Host.restart_seconds = 9999
+  run_until(899, Policy { ..usual_policy(), minimum: 0 })
+  expect requests() == "11@627" and times_said("worker 11 hasn't been replaced") == 1
+}
+
+test "a crash elsewhere puts a retirement off until there's a worker to spare" {
+  // The turns were to be at 698 s and 769 s, but the third worker's replacement is ready at 752 s.
+  Host.processes[2].leak = 0
+  Host.processes[2].exits_at = 690
+  run_until(899)
+  expect requests() == "11@752 12@817"
+  check_requests()
+}
+
+test "a crash just after the plan was made stops the request" {
+  var watch = Watch {
+    announcements: Announcements.open(none),
+    logbook: Logbook.new("state", "boot", id(1)),
+    current: none,
+  }
+
+  io.make_folders("state")
+  Host.look.answer_next(:seen(pool_at(1h, [worker(11, 0s, 1000), worker(12), worker(13)])))
+  Host.look.answer_next(:seen(pool_at(1h, [worker(11, 0s, 1000), worker(12)])))
+  watch.round(usual_policy())
+  expect Host.look.calls.size == 2 and requests() == "" and watch.logbook.load() is none
+}
+
+test "a later run takes up the retirement that was under way" {
+  Host.exit_seconds = 150
+  run_until(630)
+  run_until(899)
+  expect requests() == "11@627 12@839" and times_said("resuming the retirement of worker 11") == 1
+  check_requests()
+}
+
+test "a request that was recorded but may not have been sent is sent" {
+  io.make_folders("state")
+  Logbook.new("state", "boot", id(1)).save(Turn.begin(id(12), pool_at(0s, [])))
+  run_until(100)
+  expect requests() == "12@0" and times_said("worker 101 is ready in place of 12") == 1
+}
+
+test "nobody is asked while the request can't be recorded" {
+  Fs.free_bytes = 0
+  run_until(700)
+  expect requests() == "" and times_said("can't record the retirement of worker 11") == 1
+}
+
+test "a failed look is reported, and the night goes on" {
+  for _ in 0..3 { Host.look.answer_next(:failed("too many open files")) }
+  run_until(899)
+  expect times_said("can't see the workers: too many open files") == 1 and Host.requests.size == 3
+}
+
+test "a worker that's gone before the signal doesn't begin a turn" {
+  Host.ask_to_exit.answer_next(:gone)
+  run_until(628)
+  expect times_said("asked worker") == 0 and io.list_names("state").is_empty()
+}
+
+test "a signal that's refused stops the program" {
+  Host.ask_to_exit.answer_next(:failed("denied"))
+  Host.ends_at = 899
+  io.make_folders("state")
+  expect run(
+    usual_policy(),
+    Announcements.open(none),
+    Logbook.new("state", "boot", id(1)),
+  ) fails Stop.cannot_signal(11, "denied")
+}
+
+type Megabytes = Int where 100 <= it <= 990
+type Leak = Int where 0 <= it <= 4
+type Second = Int where 0 <= it <= 1200
+type Delay = Int where 1 <= it <= 90
+type Minimum = Int where 0 <= it <= 4
+data Drawn { memory: Megabytes, leak: Leak, crashes_at: Second? }
+type Workers = List<Drawn> where it.size <= 5
+type Restarts = List<Second> where it.size <= 3
+
+test "the rules hold on any night" (
+  workers: Workers,
+  minimum: Minimum,
+  delays: (Delay, Delay),
+  busy_from: Second,
+  restarts: Restarts,
+) {
+  Host.processes = Newsroom.new(workers.map(each => (Int(each.memory), Int(each.leak)))).processes
+  for i, each in workers {
+    Host.processes[i].exits_at = each.crashes_at.map(time => Int(time))
+  }
+
+  Host.exit_seconds = delays.0
+  Host.restart_seconds = delays.1
+  Fs.files["busy"] = "{Moment.from_seconds(busy_from)} {Moment.from_seconds(busy_from + 200)}".bytes
+  for second in restarts.sorted() + [1200] {
+    run_until(second, Policy { ..usual_policy(), minimum, interval: 5s })
+  }
+
+  for request in Host.requests {
+    expect request.others_ready >= minimum
+    expect request.at + 70 <= busy_from or request.at >= busy_from + 200
+    expect Host.requests.count(other => other.pid == request.pid) == 1
+
+    // Another worker's replacement can pass for the right one, if that worker died by itself.
+    if Host.overran.is_empty() and workers.all(each => each.crashes_at is none) {
+      expect request.unfinished == 0
+    }
+  }
+}
+
+test "a pool that has time enough never overruns, and is never said to" (workers: Workers) {
+  // The shortest life is 450 s, and five turns take 375 s.
+  Host.processes = Newsroom.new(workers.map(each => (100, Int(each.leak) / 2))).processes
+  policy = Policy { ..usual_policy(), minimum: max(workers.size - 1, 0), interval: 5s }
+  run_until(2000, policy)
+  expect Host.overran.is_empty() and times_said("overrun") == 0
+  check_requests(policy.minimum)
+}
+
+test "the rules hold wherever the program is killed or its disk fails" {
+  Host.processes = Newsroom.new([(700, 1), (700, 1), (700, 1)]).processes
+  Host.exit_seconds = 100
+  Host.ends_at = 280
+  io.make_folders("state")
+  policy = Policy { ..usual_policy(), window: 1m, interval: 20s }
+  simulate(() => sim.with_crashes(() => {
+    run(policy, Announcements.open(none), Logbook.new("state", "boot", id(1))) catch _ {}
+  }))
+
+  check_requests()
 }

@@ -13,6 +13,9 @@ pub fn Announcements.open(file: Path?) -> Announcements {
 // If this fails, the periods stay as they were.
 pub fn Announcements.reload(edit self) {
   file = @file else return
+
+  // A pipe would be empty from the second reading on, which would withdraw every period.
+  if io.stat(file) is some(stat) and stat.kind is not :file { fail io.error(file, :not_file) }
   periods = busy.parse(io.read_text(file))
   @previous = replace(edit @latest, periods)
 }

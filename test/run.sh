@@ -20,6 +20,14 @@ suspended=$(head -n 1 pids)
 kill -STOP "$suspended"
 sleep 0.5
 
+# Busy periods are read again at every look, so they can't come from a pipe.
+mkfifo pipe
+code=0
+timeout 10 "$PROGRAM" --supervisor $supervisor --ceiling 1G --min-ready 1 --warmup 0s \
+  --state state --busy pipe 2> err || code=$?
+test $code = 2
+grep -q -- "--busy" err
+
 # Every worker is over this ceiling, but with one suspended there's none to spare.
 "$PROGRAM" --supervisor $supervisor --ceiling 1K --min-ready 999 --warmup 0s --state state \
   > out 2> err &

@@ -30,6 +30,7 @@ pub shared type Newsroom {
   pub ends_at: Int = 0,  // when the supervisor seems to exit
   pub exit_seconds: Int = 3,
   pub restart_seconds: Int = 2,
+  pub leaks_while_exiting: Bool = true,
   pub requests: List<Request> = [],
   pub overran: List<Int> = [],  // the pids that were killed at the ceiling
   pub now: Int = 0,
@@ -58,7 +59,8 @@ fn Newsroom.pass_a_second(edit self) {
   @now += 1
   var survivors = List<Process>()
   for process in @processes {
-    memory = process.memory + process.leak
+    is_leaking = @leaks_while_exiting or not process.was_asked
+    memory = process.memory + if is_leaking { process.leak } else { 0 }
     if memory >= ceiling { @overran.push(process.pid) }
     if memory >= ceiling or (process.exits_at is some(time) and time <= @now) {
       filled_at = @now + @restart_seconds

@@ -213,6 +213,9 @@ test "a pool that has time enough never overruns, and is never said to" (workers
 
 test "the rules hold wherever the program is killed or its disk fails" {
   Host.processes = Newsroom.new([(700, 1), (700, 1), (700, 1)]).processes
+
+  // A run that had forgotten the exiting worker would find it healthy, and ask the next.
+  Host.leaks_while_exiting = false
   Host.exit_seconds = 100
   Host.ends_at = 280
   io.make_folders("state")

@@ -6,7 +6,9 @@
   operator can open a gap by editing the file of busy periods. If a busy period is longer than a
   worker's life, every worker overruns unless someone does.
 - **Should a worker that ignores the request be killed?** The spec only says "asks", so it isn't.
-  It's reported and asked again, and it holds up all other retirements until it goes.
+  It's reported, and it holds up all other retirements until it goes.
+- **Is a stated time enough to call a replacement ready?** The spec gives no health check, so a
+  worker is ready once it's as old as `--warmup`. One that has hung still counts.
 
 ## Rules that must always hold
 1. A retirement never takes the ready count below my minimum, even to save a worker from its ceiling.
@@ -17,3 +19,30 @@
 5. If every worker can be retired before its ceiling, the plan does that. If not, I'm told which
    will overrun.
 6. Only my supervisor's workers are ever signaled, and never a process that has inherited one's pid.
+
+## Other rules
+- A suspended or dying process isn't ready. Only ready workers are measured or retired.
+- Memory is a worker's own resident size. Its swap and its children's memory don't count.
+- Growth is the least-squares slope over the window. It's counted on from the window's highest
+  reading, and there's no prediction until a fifth of the window has been measured. A new run
+  measures afresh.
+- A worker that isn't growing is never retired, unless it's at the ceiling.
+- A worker's deadline is one handover before its ceiling. A turn is a handover, a warmup and an
+  interval. Turns are as late as the margin allows, with one turn to spare before a busy period. The
+  margin and the spare turn are given up before any deadline is.
+- The plan covers the workers that exist. A replacement joins it once it has been measured.
+- A worker that will overrun anyway is retired as soon as that doesn't cut into the margin of one
+  that can be saved.
+- A worker is asked once. It may be asked again if a run couldn't record that it had sent the signal.
+- The replacement is the first worker to start after the old one was last seen, or, if the pool is
+  back to its size, one that started after the request. If another worker dies at about the same
+  time, its replacement may be taken for the right one. The minimum holds either way.
+- If no replacement comes, nobody else is retired. To give up on it, stop the program and remove the
+  `turn-` file from the state folder.
+- Nobody is asked while the retirement can't be saved. That, a failed look and a spoiled busy file
+  are warnings, and the program goes on. The last good busy periods stay in force.
+- A busy period is withdrawn once two readings in a row lack it. The file can't be a pipe. Announcing
+  a period doesn't stop a retirement that has begun.
+- An overrun is reported at once. The whole plan is printed when it has changed by enough to matter,
+  and at most five times a window.
+- Two pools under one supervisor need a state folder each.

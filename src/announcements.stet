@@ -23,5 +23,7 @@ pub fn Announcements.reload(edit self) {
 // A period stays until two readings in a row lack it, since a file that's being rewritten in place
 // is empty for a moment.
 pub fn Announcements.periods(self) -> List<Period> {
+  claim every period in @latest { result.has(period) }
+
   if @previous == @latest { @latest } else { @latest + @previous }
 }

@@ -73,7 +73,12 @@ fn Watch.round(edit self, policy: Policy) {
 
   claim if old @current is some(earlier) and not (Turn.stage returned :confirmed(_)) {
     @current?.worker == earlier.worker
-      and every Host.ask_to_exit(id) returned _ { id == earlier.worker }
+  }
+
+  claim before Host.ask_to_exit(id) {
+    if old @current is some(earlier) and earlier.worker != id {
+      last Turn.stage(judged, _, _) returned :confirmed(_) and judged == earlier
+    }
   }
 
   @announcements.reload() catch e { @troubles.push("keeping the last good busy periods: {e}") }

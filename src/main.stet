@@ -13,6 +13,31 @@ import ./watch
 // The only signals are those that watch.run's claims allow.
 claim never uses programs except [watch.run]
 
+// The policy in those claims is the one that the operator stated.
+claim before watch.run(policy, _, _) {
+  last cli.read<Options>(_, _, _, _, _) returned options
+    and policy.minimum == options.minimum
+    and policy.ceiling == options.ceiling.bytes
+    and policy.warmup == options.warmup
+    and policy.handover == options.handover
+    and policy.margin == options.margin
+    and policy.window == options.window
+    and policy.interval == options.interval
+}
+
+// So are the supervisor, the workers that count and the signal.
+claim before proc.Linux.look(linux) {
+  last cli.read<Options>(_, _, _, _, _) returned options
+    and linux.supervisor.pid == options.supervisor
+    and linux.command_part == options.command_part
+}
+
+claim before ProcessControl.signal_exact(_, _, signal) {
+  last cli.read<Options>(_, _, _, _, _) returned options and signal == options.signal.signal
+}
+
+claim every request: Request { request.signal.name == request.name }
+
 // Retires a supervisor's leaking workers one at a time, before they reach their memory ceiling.
 data Options {
   supervisor: Pid,          // the process whose children are the workers

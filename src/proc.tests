@@ -1,17 +1,8 @@
 import system { FakeDisk }
 import unix { FakeProcess, SentSignal }
+import ./samples { stat_line }
 
 with Fs, Disk, FileInfo, FileControl = FakeDisk.new(), Process, ProcessControl = FakeProcess.new()
-
-fn stat_line(
-  pid: Int,
-  parent: Int,
-  state: Str = "S",
-  name: Str = "worker",
-  flags: Int = 0,
-) -> Text {
-  "{pid} ({name}) {state} {parent} 7 7 0 -1 {flags} 101 0 0 0 0 0 0 0 20 0 1 0 500 3133440 409 0 0\n"
-}
 
 fn add_process(pid: Int, stat: Str, command: Str = "results\0--port\0") {
   Fs.files["/proc/{pid}/stat"] = stat.bytes

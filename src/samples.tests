@@ -25,3 +25,17 @@ pub fn worker(pid: Pid, started: Duration = 0s, megabytes: Size = 100) -> Worker
 pub fn pool_at(now: Duration, workers: List<Worker>) -> Pool {
   Pool { now, date: Moment.epoch() + now, workers }
 }
+
+// What /proc/PID/stat holds.
+pub fn stat_line(
+  pid: Int,
+  parent: Int,
+  state: Str = "S",
+  name: Str = "worker",
+  flags: Int = 0,
+  start_ticks: Int = 500,
+  pages: Int = 409,
+) -> Text {
+  "{pid} ({name}) {state} {parent} 7 7 0 -1 {flags} 101 0 0 0 0 0 0 0 20 0 1 0 "
+    + "{start_ticks} 3133440 {pages} 0 0\n"
+}

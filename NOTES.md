@@ -34,9 +34,11 @@
 - A worker that will overrun anyway is retired as soon as that doesn't cut into the margin of one
   that can be saved.
 - A worker is asked once. It may be asked again if a run couldn't record that it had sent the signal.
-- The replacement is the first worker to start after the old one was last seen, or, if the pool is
-  back to its size, one that started after the request. If another worker dies at about the same
-  time, its replacement may be taken for the right one. The minimum holds either way.
+- Linux doesn't say who replaces whom. So a turn waits until the pool is back to its size, and then
+  until the workers that have started since the exit are all ready. If there's none, one that started
+  during the exit will do. Workers that start once the pool has filled up don't hold the turn up.
+- A pool that's still short a margin after the exit (or a handover, if that's longer) is taken to
+  have shrunk. The turn then goes by the workers that have started since the exit.
 - If no replacement comes, nobody else is retired. To give up on it, stop the program and remove the
   `turn-` file from the state folder.
 - Nobody is asked while the retirement can't be saved. That, a failed look and a spoiled busy file

@@ -19,6 +19,8 @@ pub data Request {
   at: Int,
   pid: Int,
   others_ready: Int,
+  others_exiting: Int,
+  vacancies: Int,
   // Other workers that had been asked, and had no ready replacement yet.
   unfinished: Int,
 }
@@ -103,6 +105,8 @@ pub Newsroom is Host {
       others_ready: others.count(
         other => not other.was_asked and now - other.started >= warmup_seconds
       ),
+      others_exiting: others.count(other => other.was_asked),
+      vacancies: @vacancies.size,
       unfinished: others.count(other => other.was_asked)
         + @vacancies.count(vacancy => vacancy.was_asked)
         + @replacements.count(started => now - started < warmup_seconds),

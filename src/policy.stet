@@ -19,3 +19,7 @@ pub fn Policy.turn_length(self) -> Span {
 
   @handover + @warmup + @interval
 }
+
+// How long the supervisor is given to fill a vacancy, before the pool is taken to have shrunk for
+// good. The margin is the time that the plan can spare.
+pub fn Policy.longest_vacancy(self) -> Duration { max(@handover, @margin) }

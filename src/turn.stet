@@ -9,6 +9,8 @@ pub data Turn {
   pool_size: Size,          // when it began
   last_seen: Uptime,        // the last look that found the worker alive
   was_asked: Bool = false,  // whether the request is known to have been sent
+  // Once the worker has gone, the time by which its replacement is taken to have started.
+  replaced_by: Uptime? = none,
 }
 
 pub type Stage = exiting | unreplaced | warming(Worker) | confirmed(Worker)
@@ -41,6 +43,17 @@ pub fn Turn.begin(worker: ProcessId, pool: Pool) -> Turn {
   Turn { worker, began: pool.now, pool_size: pool.workers.size, last_seen: pool.now }
 }
 
+// Returns the turn with what this look shows of it.
+pub fn Turn.after_look(self, pool: Pool, policy: Policy) -> Turn {
+  if pool.find(@worker) is not none { return Turn { ..self, last_seen: pool.now } }
+  var limit = @replaced_by else (pool.now + policy.longest_vacancy())
+  if pool.workers.size >= @pool_size {
+    limit = min(limit, pool.workers.map(worker => worker.started).max() else limit)
+  }
+
+  Turn { ..self, replaced_by: limit }
+}
+
 pub fn Turn.stage(self, pool: Pool, policy: Policy) -> Stage {
   claim (result is :exiting) == pool.workers.any(worker => worker.id == @worker)
   claim if result is :confirmed(replacement) {
@@ -54,15 +67,22 @@ pub fn Turn.stage(self, pool: Pool, policy: Policy) -> Stage {
   if newcomer.is_ready(pool.now, policy.warmup) { :confirmed(newcomer) } else { :warming(newcomer) }
 }
 
-// Linux doesn't say who replaces whom, so this takes the first worker to start after the exit. One
-// that started during the exit may stand in for some other worker that crashed, so it only counts
-// if the pool is back to its size, as it is when a supervisor starts replacements early.
+// Linux doesn't say who replaces whom. If other workers have died too, any of the newcomers could
+// be the one, so this waits for the pool to fill up, and takes the last of them to be ready.
 fn Turn.replacement(self, pool: Pool) -> Worker? {
+  is_full = pool.workers.size >= @pool_size
+  if not is_full and not (@replaced_by is some(limit) and limit <= pool.now) { return none }
+
   newcomers = pool.workers.filter(worker => worker.started > @began)
   after_exit = newcomers.filter(worker => worker.started > @last_seen)
+
+  // Later ones are left out, or a worker that keeps crashing would hold up every turn.
+  candidates = after_exit.filter(worker => worker.started <= (@replaced_by else worker.started))
+  if candidates.max_by(worker => (worker.is_stopped, worker.started)) is some(last) { return last }
   if after_exit.min_by(worker => worker.started) is some(first) { return first }
-  if pool.workers.size < @pool_size { return none }
-  newcomers.max_by(worker => worker.started)
+
+  // Some supervisors start a replacement before the old worker has gone.
+  if is_full { newcomers.max_by(worker => worker.started) } else { none }
 }
 
 pub fn Turn.is_handover_overdue(self, now: Uptime, policy: Policy) -> Bool {

@@ -43,6 +43,55 @@ test "the replacement of a worker that crashed meanwhile doesn't end the turn" {
   expect stage_at(170s, [worker(3), other, fresh]) == :warming(fresh)
 }
 
+// Follows the first turn through these looks, and returns its stage at the last.
+fn stage_after(looks: [(Duration, List<Worker>)]) -> Stage {
+  var current = first_turn(), stage = Stage.exiting
+  for (now, workers) in looks {
+    current = current.after_look(pool_at(now, workers), usual_policy())
+    stage = current.stage(pool_at(now, workers), usual_policy())
+  }
+
+  stage
+}
+
+test "of two workers that start after the exit, both have to be ready" {
+  (first, second) = (worker(4, started: 110s), worker(5, started: 180s))
+  expect stage_after([(175s, [worker(3), first])]) is :unreplaced
+  expect stage_after([(239s, [worker(3), first, second])]) == :warming(second)
+  expect stage_after([(240s, [worker(3), first, second])]) == :confirmed(second)
+
+  suspended = Worker { ..first, is_stopped: true }
+  expect stage_after([(240s, [worker(3), suspended, second])]) == :warming(suspended)
+}
+
+test "a pool that has shrunk for good holds a turn up for no more than the margin" {
+  fresh = worker(4, started: 106s)
+  workers: List<Worker> = [worker(3), fresh]
+  expect stage_after([(106s, workers), (225s, workers)]) is :unreplaced
+  expect stage_after([(106s, workers), (226s, workers)]) == :confirmed(fresh)
+}
+
+test "no wait makes a replacement of a worker that started before the exit" {
+  workers: List<Worker> = [worker(3), worker(4, started: 102s)]
+  expect stage_after([(106s, workers), (1h, workers)]) is :unreplaced
+}
+
+test "a worker that keeps crashing doesn't hold a turn up" {
+  fresh = worker(4, started: 106s)
+  expect stage_after([
+    (108s, [worker(3), fresh, worker(5, started: 107s)]),
+    (166s, [worker(3), fresh, worker(6, started: 165s)]),
+  ]) == :confirmed(fresh)
+}
+
+test "if the replacement crashes as it warms up, the turn waits for the next" {
+  next = worker(5, started: 150s)
+  expect stage_after([
+    (106s, [worker(2), worker(3), worker(4, started: 106s)]),
+    (209s, [worker(2), worker(3), next]),
+  ]) == :warming(next)
+}
+
 test "a replacement may start early, but the turn lasts until the worker has gone" {
   early = worker(4, started: 101s)
   expect stage_at(170s, three_old() + [early]) is :exiting

@@ -77,7 +77,9 @@ fn Watch.round(edit self, policy: Policy) {
 
   claim before Host.ask_to_exit(id) {
     if old @current is some(earlier) and earlier.worker != id {
-      last Turn.stage(judged, _, _) returned :confirmed(_) and judged == earlier
+      last Turn.stage(judged, _, _) returned :confirmed(_)
+        and judged.worker == earlier.worker
+        and judged.began == earlier.began
     }
   }
 
@@ -100,15 +102,13 @@ fn Watch.round(edit self, policy: Policy) {
 
 // Ends the current turn if its replacement is ready.
 fn Watch.follow_turn(edit self, pool: Pool, policy: Policy) {
-  current = @current else return
+  current = @current?.after_look(pool, policy) else return
+  @current = current
   pid = current.worker.pid
   is_overdue = current.is_handover_overdue(pool.now, policy)
   match current.stage(pool, policy) {
-    :exiting => {
-      @current = Turn { ..current, last_seen: pool.now }
-      if is_overdue {
-        @troubles.push("worker {pid} hasn't exited, and the others are waiting")
-      }
+    :exiting => if is_overdue {
+      @troubles.push("worker {pid} hasn't exited, and the others are waiting")
     }
     :unreplaced => if is_overdue {
       @troubles.push("worker {pid} hasn't been replaced, and the others are waiting")

@@ -171,35 +171,72 @@ data Drawn { memory: Megabytes, leak: Leak, crashes_at: Second? }
 type Workers = List<Drawn> where it.size <= 5
 type Restarts = List<Second> where it.size <= 3
 
-test "the rules hold on any night" (
+data Night {
   workers: Workers,
   minimum: Minimum,
-  delays: (Delay, Delay),
-  busy_from: Second,
+  exit_seconds: Delay,
+  restart_seconds: Delay,
+  busy_from: Second,  // for 200 s
   restarts: Restarts,
-) {
-  Host.processes = Newsroom.new(workers.map(each => (Int(each.memory), Int(each.leak)))).processes
-  for i, each in workers {
+}
+
+fn Night.play(self) {
+  Host.processes = Newsroom.new(@workers.map(each => (Int(each.memory), Int(each.leak)))).processes
+  for i, each in @workers {
     Host.processes[i].exits_at = each.crashes_at.map(time => Int(time))
   }
 
-  Host.exit_seconds = delays.0
-  Host.restart_seconds = delays.1
-  Fs.files["busy"] = "{Moment.from_seconds(busy_from)} {Moment.from_seconds(busy_from + 200)}".bytes
-  for second in restarts.sorted() + [1200] {
-    run_until(second, Policy { ..usual_policy(), minimum, interval: 5s })
+  Host.exit_seconds = @exit_seconds
+  Host.restart_seconds = @restart_seconds
+  Fs.files["busy"] =
+    "{Moment.from_seconds(@busy_from)} {Moment.from_seconds(@busy_from + 200)}".bytes
+  for second in @restarts.sorted() + [1200] {
+    run_until(second, Policy { ..usual_policy(), minimum: @minimum, interval: 5s })
   }
+}
 
-  for request in Host.requests {
-    expect request.others_ready >= minimum
-    expect request.at + 70 <= busy_from or request.at >= busy_from + 200
+fn Night.check_rules(self) {
+  for i, request in Host.requests {
+    expect request.others_ready >= @minimum
+    expect request.at + 70 <= @busy_from or request.at >= @busy_from + 200
     expect Host.requests.count(other => other.pid == request.pid) == 1
+    expect request.others_exiting == 0
 
-    // Another worker's replacement can pass for the right one, if that worker died by itself.
-    if Host.overran.is_empty() and workers.all(each => each.crashes_at is none) {
-      expect request.unfinished == 0
-    }
+    // The filling of a vacancy from before the last request can pass for its replacement.
+    if i == 0 or Host.requests[i - 1].vacancies == 0 { expect request.unfinished == 0 }
   }
+}
+
+test "the rules hold on any night" (night: Night) {
+  night.play()
+  night.check_rules()
+}
+
+// A drawn crash seldom falls within a turn, so this puts one at each stage of the first.
+test "the rules hold whenever another worker crashes" {
+  leaking = Drawn { memory: 700, leak: 1, crashes_at: none }
+  crashing = Drawn { memory: 100, leak: 0, crashes_at: each(0..12) * 15 + 10 }
+  night = Night {
+    workers: [leaking, leaking, crashing],
+    minimum: 0,
+    exit_seconds: each(3, 70),
+    restart_seconds: each(20, 90),
+    busy_from: 1200,
+    restarts: [],
+  }
+
+  night.play()
+  night.check_rules()
+  expect Host.requests.size >= 2
+}
+
+test "the replacement of a worker that crashed just before the exit doesn't end the turn" {
+  // Worker 11 exits at 630 s, and the two replacements start at 648 s and 650 s.
+  Host.restart_seconds = 20
+  Host.processes[2].exits_at = 628
+  run_until(899, Policy { ..usual_policy(), minimum: 1 })
+  expect times_said("worker 102 is ready in place of 11") == 1
+  check_requests(1)
 }
 
 test "a pool that has time enough never overruns, and is never said to" (workers: Workers) {

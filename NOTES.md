@@ -37,8 +37,9 @@
 - Linux doesn't say who replaces whom. So a turn waits until the pool is back to its size, and then
   until the workers that have started since the exit are all ready. If there's none, one that started
   during the exit will do. Workers that start once the pool has filled up don't hold the turn up.
-- A pool that's still short a margin after the exit (or a handover, if that's longer) is taken to
-  have shrunk. The turn then goes by the workers that have started since the exit.
+- The pool's size includes workers that a run has seen go and that haven't been replaced yet. If it's
+  still short a margin later (or a handover, if that's longer), it's taken to have shrunk. A turn
+  then goes by the workers that have started since the exit.
 - If no replacement comes, nobody else is retired. To give up on it, stop the program and remove the
   `turn-` file from the state folder.
 - Nobody is asked while the retirement can't be saved. That, a failed look and a spoiled busy file

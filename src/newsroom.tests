@@ -20,7 +20,8 @@ pub data Request {
   pid: Int,
   others_ready: Int,
   others_exiting: Int,
-  vacancies: Int,
+  // Whether the run that made it had ever seen the pool with no vacancy and nobody exiting.
+  knew_the_size: Bool,
   // Other workers that had been asked, and had no ready replacement yet.
   unfinished: Int,
 }
@@ -36,6 +37,7 @@ pub shared type Newsroom {
   pub requests: List<Request> = [],
   pub overran: List<Int> = [],  // the pids that were killed at the ceiling
   pub now: Int = 0,
+  was_seen_full: Bool = false,  // by this run of the program
   began: MonotonicTime? = none,
   vacancies: List<Vacancy> = [],
   replacements: List<Int> = [],  // when each asked worker's replacement started
@@ -86,6 +88,10 @@ fn Newsroom.pass_a_second(edit self) {
 pub Newsroom is Host {
   fn look(edit self) -> Host.look {
     @catch_up(Clock.monotonic())
+
+    // During an exit, one more worker looks like an early replacement, and not like a larger pool.
+    is_full = @vacancies.is_empty() and not @processes.any(process => process.was_asked)
+    @was_seen_full = @now < @ends_at and (@was_seen_full or is_full)
     if @now >= @ends_at { return :supervisor_gone }
     workers = @processes.map(process => {
       id = ProcessId { pid: process.pid, start_ticks: 0 }
@@ -106,7 +112,7 @@ pub Newsroom is Host {
         other => not other.was_asked and now - other.started >= warmup_seconds
       ),
       others_exiting: others.count(other => other.was_asked),
-      vacancies: @vacancies.size,
+      knew_the_size: @was_seen_full,
       unfinished: others.count(other => other.was_asked)
         + @vacancies.count(vacancy => vacancy.was_asked)
         + @replacements.count(started => now - started < warmup_seconds),

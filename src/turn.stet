@@ -6,7 +6,7 @@ import ./pool { Pool, ProcessId, Uptime, Worker }
 pub data Turn {
   worker: ProcessId,
   began: Uptime,
-  pool_size: Size,          // when it began
+  pool_size: Size,          // when it began, with any vacancies
   last_seen: Uptime,        // the last look that found the worker alive
   was_asked: Bool = false,  // whether the request is known to have been sent
   // Once the worker has gone, the time by which its replacement is taken to have started.
@@ -39,8 +39,8 @@ pub fn may_ask(pool: Pool, id: ProcessId, policy: Policy, periods: [Period]) -> 
   is_ready and others >= policy.minimum and busy.is_clear(periods, pool.date, policy.turn_length())
 }
 
-pub fn Turn.begin(worker: ProcessId, pool: Pool) -> Turn {
-  Turn { worker, began: pool.now, pool_size: pool.workers.size, last_seen: pool.now }
+pub fn Turn.begin(worker: ProcessId, pool: Pool, vacancies: Size = 0) -> Turn {
+  Turn { worker, began: pool.now, pool_size: pool.workers.size + vacancies, last_seen: pool.now }
 }
 
 // Returns the turn with what this look shows of it.

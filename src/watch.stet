@@ -8,6 +8,7 @@ import ./policy { Policy }
 import ./pool { Host, Pid, Pool }
 import ./report { Reporter, say }
 import ./turn { Turn }
+import ./vacancies { Vacancies }
 
 pub type Stop = supervisor_gone | cannot_signal(Pid, Text) | interrupted
 
@@ -26,6 +27,7 @@ type Watch {
   logbook: Logbook,
   current: Turn?,
   meter: Meter = Meter.new(),
+  vacancies: Vacancies = Vacancies.new(),
   reporter: Reporter = Reporter.new(),
   // What has gone wrong in this round. A later round may do better, so none of it stops the loop.
   troubles: List<Text> = [],
@@ -85,6 +87,7 @@ fn Watch.round(edit self, policy: Policy) {
 
   @announcements.reload() catch e { @troubles.push("keeping the last good busy periods: {e}") }
   pool = @look() else return
+  @vacancies.record(pool, @current?.worker, policy)
   @follow_turn(pool, policy)
   @meter.record(pool, policy)
   prospects = @meter.outlook(pool, @current, @announcements.periods(), policy)
@@ -96,7 +99,7 @@ fn Watch.round(edit self, policy: Policy) {
       _ = @ask(unfinished, policy)
     }
   } else if outlook.due(prospects, pool.date) is some(id) {
-    if not @ask(Turn.begin(id, pool), policy) { @clear_logbook() }
+    if not @ask(Turn.begin(id, pool, @vacancies.count()), policy) { @clear_logbook() }
   }
 }
 

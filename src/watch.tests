@@ -202,12 +202,32 @@ fn Night.check_rules(self) {
     expect Host.requests.count(other => other.pid == request.pid) == 1
     expect request.others_exiting == 0
 
-    // The filling of a vacancy from before the last request can pass for its replacement.
-    if i == 0 or Host.requests[i - 1].vacancies == 0 { expect request.unfinished == 0 }
+    // To a run that has only ever seen the pool short, the filling of that vacancy looks just like
+    // a replacement.
+    if i == 0 or Host.requests[i - 1].knew_the_size { expect request.unfinished == 0 }
   }
 }
 
 test "the rules hold on any night" (night: Night) {
+  night.play()
+  night.check_rules()
+}
+
+test "a vacancy isn't forgotten during an exit that outlasts the margin" {
+  // Worker 11 is asked at 345 s, and stays until its crash.
+  night = Night {
+    workers: [
+      Drawn { memory: 100, leak: 2, crashes_at: 441 },
+      Drawn { memory: 100, leak: 3, crashes_at: none },
+      Drawn { memory: 100, leak: 4, crashes_at: none },
+    ],
+    minimum: 0,
+    exit_seconds: 1,
+    restart_seconds: 65,
+    busy_from: 11,
+    restarts: [],
+  }
+
   night.play()
   night.check_rules()
 }
@@ -237,6 +257,17 @@ test "the replacement of a worker that crashed just before the exit doesn't end 
   run_until(899, Policy { ..usual_policy(), minimum: 1 })
   expect times_said("worker 102 is ready in place of 11") == 1
   check_requests(1)
+}
+
+test "the replacement of a worker that crashed before the request doesn't end the turn" {
+  // Worker 11 is asked at 627 s and exits at 697 s. The replacements start at 660 s and 737 s.
+  Host.exit_seconds = 70
+  Host.restart_seconds = 40
+  Host.processes = Newsroom.new([(100, 1), (100, 1), (100, 1), (100, 0)]).processes
+  Host.processes[3].exits_at = 620
+  run_until(899, Policy { ..usual_policy(), minimum: 1 })
+  expect requests() == "11@627 12@797"
+  expect times_said("worker 102 is ready in place of 11") == 1
 }
 
 test "a pool that has time enough never overruns, and is never said to" (workers: Workers) {

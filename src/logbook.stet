@@ -12,6 +12,7 @@ data Entry {
   began_ms: time.Milliseconds,
   pool_size: Size,
   was_asked: Bool,
+  last_seen_ms: time.Milliseconds? = none,  // Older files lack it.
 }
 
 Entry is Json { is_saved = true }
@@ -31,7 +32,7 @@ pub fn Logbook.load(self) -> Turn? {
     worker: ProcessId { pid: entry.pid, start_ticks: entry.start_ticks },
     began: entry.began_ms,
     pool_size: entry.pool_size,
-    last_seen: entry.began_ms,
+    last_seen: entry.last_seen_ms else entry.began_ms,
     was_asked: entry.was_asked,
   }
 }
@@ -43,6 +44,7 @@ pub fn Logbook.save(self, current: Turn) {
     began_ms: current.began,
     pool_size: current.pool_size,
     was_asked: current.was_asked,
+    last_seen_ms: current.last_seen,
   }
 
   io.save(@file, json.encode(entry), durable: false)

@@ -5,7 +5,8 @@ with Fs, Disk, FileInfo, FileControl = FakeDisk.new()
 
 fn saved_turn(was_asked: Bool = true) -> Turn {
   io.make_folders("state")
-  current = Turn { ..Turn.begin(id(7), pool_at(100s + 1us, [worker(7), worker(8)])), was_asked }
+  begun = Turn.begin(id(7), pool_at(100s + 1us, [worker(7), worker(8)]))
+  current = Turn { ..begun, last_seen: 105s, was_asked }
   Logbook.new("state", "boot", id(1)).save(current)
   current
 }
@@ -16,6 +17,13 @@ test "a turn is read back until it's cleared" {
   expect logbook.load() == current
   logbook.clear()
   expect logbook.load() is none
+}
+
+test "a file that doesn't say when the worker was last seen is still read" {
+  Fs.files["state/turn-boot-1-0.json"] =
+    `{"pid":7,"start_ticks":0,"began_ms":100000,"pool_size":2,"was_asked":true}`.bytes
+  expect Logbook.new("state", "boot", id(1)).load()
+    == Turn { worker: id(7), began: 100s, pool_size: 2, last_seen: 100s, was_asked: true }
 }
 
 test "a turn from another boot or another supervisor isn't read" {

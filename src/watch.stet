@@ -105,8 +105,13 @@ fn Watch.round(edit self, policy: Policy) {
 
 // Ends the current turn if its replacement is ready.
 fn Watch.follow_turn(edit self, pool: Pool, policy: Policy) {
-  current = @current?.after_look(pool, policy) else return
+  earlier = @current else return
+  current = earlier.after_look(pool, policy)
   @current = current
+
+  // The worker has just gone. A later run has to know who started before that.
+  if earlier.replaced_by is none and current.replaced_by is not none { _ = @save(current) }
+
   pid = current.worker.pid
   is_overdue = current.is_handover_overdue(pool.now, policy)
   match current.stage(pool, policy) {

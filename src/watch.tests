@@ -126,6 +126,18 @@ test "a later run takes up the retirement that was under way" {
   check_requests()
 }
 
+test "a later run doesn't take a worker that started during the exit for the replacement" {
+  // Worker 13's replacement starts at 642 s. Worker 11 exits at 657 s, and is never replaced.
+  Host.exit_seconds = 30
+  Host.processes[2].exits_at = 640
+  policy = Policy { ..usual_policy(), minimum: 1 }
+  run_until(650, policy)
+  Host.restart_seconds = 9999
+  run_until(660, policy)
+  run_until(899, policy)
+  expect requests() == "11@627" and times_said("is ready in place of") == 0
+}
+
 test "a request that was recorded but may not have been sent is sent" {
   io.make_folders("state")
   Logbook.new("state", "boot", id(1)).save(Turn.begin(id(12), pool_at(0s, [])))

@@ -46,6 +46,8 @@
   are warnings, and the program goes on. The last good busy periods stay in force.
 - A busy period is withdrawn once two readings in a row lack it. The file can't be a pipe. Announcing
   a period doesn't stop a retirement that has begun.
+- A worker that's still there at the last look before its ceiling is said to overrun, even if it has
+  been asked and may just make it.
 - An overrun is reported at once. The whole plan is printed when it has changed by enough to matter,
   and at most five times a window.
 - Two pools under one supervisor need a state folder each.

@@ -26,6 +26,9 @@ pub data Request {
   unfinished: Int,
 }
 
+// A worker that was killed at the ceiling.
+pub data Overrun { at: Int, process: Process }
+
 data Vacancy { filled_at: Int, leak: Int, was_asked: Bool }
 
 pub shared type Newsroom {
@@ -35,7 +38,7 @@ pub shared type Newsroom {
   pub restart_seconds: Int = 2,
   pub leaks_while_exiting: Bool = true,
   pub requests: List<Request> = [],
-  pub overran: List<Int> = [],  // the pids that were killed at the ceiling
+  pub overran: List<Overrun> = [],
   pub now: Int = 0,
   was_seen_full: Bool = false,  // by this run of the program
   began: MonotonicTime? = none,
@@ -65,7 +68,7 @@ fn Newsroom.pass_a_second(edit self) {
   for process in @processes {
     is_leaking = @leaks_while_exiting or not process.was_asked
     memory = process.memory + if is_leaking { process.leak } else { 0 }
-    if memory >= ceiling { @overran.push(process.pid) }
+    if memory >= ceiling { @overran.push(Overrun { at: @now, process }) }
     if memory >= ceiling or (process.exits_at is some(time) and time <= @now) {
       filled_at = @now + @restart_seconds
       @vacancies.push(Vacancy { filled_at, leak: process.leak, was_asked: process.was_asked })

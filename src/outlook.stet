@@ -64,7 +64,9 @@ pub fn Meter.outlook(
   // A turn begins at the first look after its time, which may be a whole interval later.
   slots = plan.schedule(needs, calendar, policy.margin + policy.interval)
   planned = slots.map(slot => {
-    Prospect { ..in_need[slot.need.id], fate: :retires(slot.start), will_overrun: slot.is_late() }
+    prospect = in_need[slot.need.id]
+    will_overrun = slot.is_late() or is_imminent(prospect.ceiling_at, pool, policy)
+    Prospect { ..prospect, fate: :retires(slot.start), will_overrun }
   })
 
   planned + unplanned
@@ -89,7 +91,8 @@ fn Meter.without_a_turn(
   ceiling_at = time_left.map(left => pool.date + left)
   if current is some(exit) and exit.worker == worker.id {
     gone_at = pool.date_of(exit.expected_handover(pool.now, policy))
-    will_overrun = ceiling_at is some(reached) and reached <= gone_at
+    will_overrun =
+      is_imminent(ceiling_at, pool, policy) or (ceiling_at is some(reached) and reached <= gone_at)
     return Prospect { worker, fate: :leaving, rate, ceiling_at, will_overrun }
   }
 
@@ -106,6 +109,12 @@ fn Meter.without_a_turn(
   }
 
   Prospect { worker, fate, rate, ceiling_at, will_overrun: ceiling_at is not none }
+}
+
+// Whether this is the last look before the ceiling. An exit can be slower than the handover, so
+// it's the last chance to warn, even of a worker that should just make it.
+fn is_imminent(ceiling_at: Moment?, pool: Pool, policy: Policy) -> Bool {
+  ceiling_at is some(reached) and reached <= pool.date + policy.interval
 }
 
 // Returns the worker whose turn has come.

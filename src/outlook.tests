@@ -7,15 +7,16 @@ fn outlook_for(
   others: List<Worker> = [],
   current: Turn? = none,
   periods: [Period] = [],
+  policy: Policy = usual_policy(),
 ) -> List<Prospect> {
   var meter = Meter.new(), pool = pool_at(0s, [])
   for ago in reverse 0..=60 {
     leaking = List.filled_by(megabytes.size, i => worker(i + 1, 0s, megabytes[i] - ago))
     pool = pool_at(1000s - ago * 1s, leaking + others)
-    meter.record(pool, usual_policy())
+    meter.record(pool, policy)
   }
 
-  meter.outlook(pool, current, periods, usual_policy())
+  meter.outlook(pool, current, periods, policy)
 }
 
 fn retires(seconds: Int) -> Fate { :retires(Moment.from_seconds(seconds)) }
@@ -70,6 +71,13 @@ test "a worker that's slow to leave can still overrun" {
   expect overrunning(outlook_for([980, 100, 100], current: current)).is_empty()
   prospects = outlook_for([995, 100, 100], current: current)
   expect prospects[2].fate is :leaving and overrunning(prospects) == [1]
+}
+
+test "a worker is reported at the last look before its ceiling, even if it should just make it" {
+  policy = Policy { ..usual_policy(), interval: 20s }
+  current: Turn? = each(none, Turn { worker: id(1), began: 995s, pool_size: 3, last_seen: 1000s })
+  expect overrunning(outlook_for([979, 100, 100], current: current, policy: policy)).is_empty()
+  expect overrunning(outlook_for([980, 100, 100], current: current, policy: policy)) == [1]
 }
 
 test "the history of a worker that has gone is dropped" {

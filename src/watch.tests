@@ -3,6 +3,7 @@ import io
 import sim
 import system { FakeDisk, FakeStdout }
 import tasks
+import time
 import ./newsroom { Newsroom }
 import ./samples { id, pool_at, usual_policy, worker }
 
@@ -220,9 +221,70 @@ fn Night.check_rules(self) {
   }
 }
 
+// Returns the second since which the output has said that this worker will overrun. A later plan
+// that doesn't mark it takes that back.
+fn named_since(pid: Int) -> Int? {
+  var began: Moment? = none, since: Int? = none, second = 0
+  for line in Stdout.out.utf8_lossy().lines() {
+    first_word = line.words().first() else continue
+    if time.parse(first_word) is some(date) {
+      began = began else date
+      second = (date - (began else date)).seconds()
+      if line.contains(" overrun: worker {pid} ") { since = since else second }
+    } else if first_word == "{pid}" and not line.ends_with("OVERRUNS") {
+      since = none
+    }
+  }
+
+  since
+}
+
+fn Night.check_overruns_were_told(self) {
+  for overrun in Host.overran {
+    // A prediction takes a minute's readings of a ready worker, all in one run.
+    run_began = @restarts.filter(second => second < overrun.at).max() else 0
+    measured_by = max(run_began, overrun.process.started + 60).round_up(5) + 60
+    if measured_by >= overrun.at { continue }
+
+    // It's told as soon as it's certain that the worker can't be asked in time.
+    hopeless_by = if @minimum >= @workers.size {
+      0
+    } else if overrun.process.was_asked {
+      overrun.at - 1
+    } else if overrun.at - 10 < @busy_from + 200 {
+      min(overrun.at - 5, @busy_from - 70)
+    } else {
+      overrun.at - 5
+    }
+
+    expect named_since(overrun.process.pid) is some(second)
+      and second <= max(measured_by, hopeless_by)
+  }
+}
+
 test "the rules hold on any night" (night: Night) {
   night.play()
   night.check_rules()
+}
+
+test "on any night, a worker that overruns was named beforehand" (night: Night) {
+  night.play()
+  night.check_overruns_were_told()
+}
+
+test "a worker that overruns just after its handover was due is named" {
+  // Worker 101 is asked at 220 s, and reaches the ceiling at 231 s.
+  night = Night {
+    workers: [Drawn { memory: 100, leak: 4, crashes_at: 5 }],
+    minimum: 0,
+    exit_seconds: 11,
+    restart_seconds: 1,
+    busy_from: 0,
+    restarts: [156],
+  }
+
+  night.play()
+  expect Host.overran.map(overrun => overrun.at) == [231] and named_since(101) == 230
 }
 
 test "a vacancy isn't forgotten during an exit that outlasts the margin" {

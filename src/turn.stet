@@ -25,6 +25,13 @@ pub spec fn keeps_minimum(pool: Pool, leaving: ProcessId, policy: Policy) -> Boo
     >= policy.minimum
 }
 
+// Whether this look shows that the worker has gone, and that one which started since has warmed up.
+pub spec fn shows_replaced(pool: Pool, retiring: Turn, policy: Policy) -> Bool {
+  (every worker in pool.workers { worker.id != retiring.worker }) and any worker in pool.workers {
+    worker.started > retiring.began and has_warmed_up(worker, pool, policy)
+  }
+}
+
 // The plan only proposes. This decides whether a worker may be asked to exit right now.
 pub fn may_ask(pool: Pool, id: ProcessId, policy: Policy, periods: [Period]) -> Bool {
   claim result
@@ -60,6 +67,23 @@ pub fn Turn.stage(self, pool: Pool, policy: Policy) -> Stage {
     pool.workers.has(replacement)
       and replacement.started > @began
       and has_warmed_up(replacement, pool, policy)
+  }
+
+  // While the pool is short or another newcomer is warming up, the ready one may not be ours.
+  claim if result is :confirmed(_) {
+    (pool.workers.size >= @pool_size or (@replaced_by is some(limit) and limit <= pool.now))
+      and every worker in pool.workers {
+        if max(@began, @last_seen) < worker.started <= (@replaced_by else worker.started) {
+          has_warmed_up(worker, pool, policy)
+        }
+      }
+  }
+
+  // A turn does end, once the pool is full and ready again.
+  claim if shows_replaced(pool, self, policy)
+      and pool.workers.size >= @pool_size
+      and pool.workers.all(worker => has_warmed_up(worker, pool, policy)) {
+    result is :confirmed(_)
   }
 
   if pool.find(@worker) is not none { return :exiting }

@@ -49,6 +49,19 @@ pub fn run(policy: Policy, take announcements: Announcements, take logbook: Logb
     last Logbook.save(_, saved) returned _ and saved.worker == id
   }
 
+  // What a round claims holds all night: each has the operator's policy, and takes up the turn that
+  // the last one left, or that an earlier run saved.
+  claim never uses Host.ask_to_exit except [Watch.round]
+  claim never uses files except [files.read, Watch.round]
+  claim before Watch.round(watch, given) {
+    given == policy
+      and if Watch.round called {
+        last Watch.round(left, _) returned _ and left.current == watch.current
+      } else {
+        last Logbook.load returned saved and saved == watch.current
+      }
+  }
+
   current = logbook.load()
   if current is some(resumed) {
     say("resuming the retirement of worker {resumed.worker.pid}")
@@ -62,6 +75,13 @@ pub fn run(policy: Policy, take announcements: Announcements, take logbook: Logb
     if tasks.sleep(max(next_round - Clock.monotonic(), 0s)) is not :woke { fail Stop.interrupted }
   }
 }
+
+// Whether a real look has shown that this turn is over.
+spec fn was_seen_replaced(earlier: Turn, policy: Policy) -> Bool {
+  any Host.look returned :seen(pool) { turn.shows_replaced(pool, earlier, policy) }
+}
+
+spec fn is_same_turn(a: Turn, b: Turn) -> Bool { a.worker == b.worker and a.began == b.began }
 
 fn Watch.round(edit self, policy: Policy) {
   // One at a time: a request makes its worker the current one, and that only changes once a
@@ -79,9 +99,34 @@ fn Watch.round(edit self, policy: Policy) {
 
   claim before Host.ask_to_exit(id) {
     if old @current is some(earlier) and earlier.worker != id {
-      last Turn.stage(judged, _, _) returned :confirmed(_)
-        and judged.worker == earlier.worker
-        and judged.began == earlier.began
+      last Turn.stage(judged, _, _) returned :confirmed(_) and is_same_turn(judged, earlier)
+    }
+  }
+
+  // That confirmation is by a look of this round, and by the operator's warmup.
+  claim if old @current is some(earlier) and not was_seen_replaced(earlier, policy) {
+    @current is some(later) and is_same_turn(earlier, later)
+  }
+
+  claim before Host.ask_to_exit(id) {
+    if old @current is some(earlier) { earlier.worker == id or was_seen_replaced(earlier, policy) }
+  }
+
+  // A new turn dates from this round, so no older worker can pass for its replacement.
+  claim if @current is some(later) {
+    (old @current is some(earlier) and is_same_turn(earlier, later))
+      or any Host.look returned :seen(pool) { later.began == pool.now }
+  }
+
+  // The record of an unfinished turn is never removed, or replaced by that of another.
+  claim before Logbook.clear(_) {
+    not (Host.ask_to_exit returned :asked)
+      and if old @current is some(earlier) { was_seen_replaced(earlier, policy) }
+  }
+
+  claim before Logbook.save(_, saved) {
+    if old @current is some(earlier) {
+      is_same_turn(earlier, saved) or was_seen_replaced(earlier, policy)
     }
   }
 

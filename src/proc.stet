@@ -67,6 +67,18 @@ pub fn identify(pid: Pid) -> ProcessId? {
 // Changes at every boot, which pids and start times don't.
 pub fn boot_id() -> Text { io.read_text("/proc/sys/kernel/random/boot_id").trim() }
 
+// Whether /proc has shown this very process as a live child of `parent`, and no younger than it's
+// taken to be.
+spec fn was_read_as_child(worker: Worker, parent: Pid) -> Bool {
+  any read_stat(pid) returned some(stat) {
+    worker.id == ProcessId { pid, start_ticks: stat.start_ticks }
+      and stat.parent == parent
+      and not stat.has_exited
+      and stat.is_stopped == worker.is_stopped
+      and worker.started >= 10ms * (stat.start_ticks + 1)
+  }
+}
+
 // The workers are the supervisor's children whose command line has `command_part` in it.
 pub data Linux {
   supervisor: ProcessId,
@@ -77,6 +89,13 @@ pub data Linux {
 
 pub Linux is Host {
   fn look(self) -> Host.look {
+    claim if result is :seen(pool) {
+      (every worker in pool.workers { was_read_as_child(worker, @supervisor.pid) })
+        and last identify(pid) returned some(found)
+        and pid == @supervisor.pid
+        and found == @supervisor
+    }
+
     pool = @scan() catch e { return :failed("{e}") }
 
     // Asking afterward shows that its pid meant the same process all through the scan.
@@ -90,6 +109,8 @@ pub Linux is Host {
       pid == id.pid and start_ticks == id.start_ticks and signal == @signal
     }
 
+    claim (result is :asked) == (ProcessControl.signal_exact returned :done)
+
     match ProcessControl.signal_exact(id.pid, id.start_ticks, @signal) {
       :done => :asked
       :failed(:missing) => :gone
@@ -99,6 +120,10 @@ pub Linux is Host {
 }
 
 fn Linux.scan(self) -> Pool {
+  claim if succeeds {
+    every worker in result.workers { was_read_as_child(worker, @supervisor.pid) }
+  }
+
   // The clock is read first, so that a slow scan can't make a worker seem older than it was.
   now = Process.read_clock(:since_boot) / 1000 * 1us
   var pool = Pool { now, date: Clock.now(), workers: [] }
@@ -106,6 +131,8 @@ fn Linux.scan(self) -> Pool {
   // The same supervisor may be running this program, perhaps through a shell.
   own_pids = [Process.pid(), Process.identity().parent]
   for name in io.list_names("/proc") {
+    invariant every worker in pool.workers { was_read_as_child(worker, @supervisor.pid) }
+
     pid = Pid.of(name.to_int() else continue) else continue
     if own_pids.has(pid) { continue }
     if @read_worker(pid) is some(worker) { pool.workers.push(worker) }
@@ -115,6 +142,8 @@ fn Linux.scan(self) -> Pool {
 }
 
 fn Linux.read_worker(self, pid: Pid) -> Worker? {
+  claim if succeeds and result is some(worker) { was_read_as_child(worker, @supervisor.pid) }
+
   stat = try read_stat(pid)
   if stat.parent != @supervisor.pid or not @has_matching_command(pid) { return none }
   Worker {

@@ -67,6 +67,25 @@ test "a stat file that's cut short fails the look" {
   expect host().look() is :failed(_)
 }
 
+test "a child whose command line can't be read doesn't match" {
+  Fs.files["/proc/11/stat"] = stat_line(11, 10).bytes
+  expect workers_of(host("results")).is_empty()
+}
+
+test "a process that's there but can't be read fails the look, and isn't taken to have gone" {
+  add_process(11, stat_line(11, 10))
+  linux = host()
+  pid = each(10, 11)
+  io.remove("/proc/{pid}/stat")
+  io.make_folders("/proc/{pid}/stat")
+  expect linux.look() is :failed(_)
+}
+
+test "a signal that's refused isn't taken for a worker that has gone" {
+  ProcessControl.signal_exact.answer_next(:failed(:denied))
+  expect host().ask_to_exit(ProcessId { pid: 11, start_ticks: 500 }) is :failed(_)
+}
+
 test "a signal goes to the worker, and not to an heir of its pid" {
   ProcessControl.live_pids.push(11)
   ProcessControl.start_times[11] = 500

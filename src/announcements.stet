@@ -10,8 +10,13 @@ pub fn Announcements.open(file: Path?) -> Announcements {
   announcements
 }
 
-// If this fails, the periods stay as they were.
 pub fn Announcements.reload(edit self) {
+  // If this fails, the periods stay as they were. If not, they're those that it has just parsed.
+  claim if fails { @latest == old @latest and @previous == old @previous }
+  claim if succeeds and @file is not none {
+    @previous == old @latest and last busy.parse returned periods and periods == @latest
+  }
+
   file = @file else return
 
   // A pipe would be empty from the second reading on, which would withdraw every period.
@@ -24,6 +29,8 @@ pub fn Announcements.reload(edit self) {
 // is empty for a moment.
 pub fn Announcements.periods(self) -> List<Period> {
   claim every period in @latest { result.has(period) }
+  claim every period in @previous { result.has(period) }
+  claim every period in result { @latest.has(period) or @previous.has(period) }
 
   if @previous == @latest { @latest } else { @latest + @previous }
 }

@@ -130,6 +130,13 @@ fn Watch.round(edit self, policy: Policy) {
     }
   }
 
+  // The busy periods that a request goes by are those that this round has read, or kept.
+  claim before Host.ask_to_exit(_) {
+    Announcements.reload called
+      and last Announcements.periods(used) returned _
+      and every Announcements.reload(reloaded) returned _ { identical(reloaded, used) }
+  }
+
   @announcements.reload() catch e { @troubles.push("keeping the last good busy periods: {e}") }
   pool = @look() else return
   @vacancies.record(pool, @current?.worker, policy)

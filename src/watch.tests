@@ -63,6 +63,19 @@ test "workers go before a busy period that's announced while the program runs" {
   check_requests()
 }
 
+test "a busy file that's spoiled is reported, and its periods stay in force" {
+  Fs.files["busy"] = "1970-01-01T00:10:00Z 1970-01-01T00:17:00Z".bytes
+  _ = tasks.all(
+    () => run_until(1050),
+    () => {
+      _ = tasks.sleep(100s)
+      Fs.files["busy"] = "tonight".bytes
+    },
+  )
+  expect requests() == "11@316 12@387 13@458"
+  expect times_said("warning: keeping the last good busy periods: line 1") == 1
+}
+
 test "a busy period with no way round it is respected, and the overruns are told in advance" {
   Fs.files["busy"] = "1970-01-01T00:02:30Z 1970-01-01T01:00:00Z".bytes
   run_until(500)

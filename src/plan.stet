@@ -28,6 +28,7 @@ spec fn Calendar.allows(self, slots: [Slot]) -> Bool {
 pub fn schedule(needs: [Need], calendar: Calendar, margin: Duration) -> List<Slot> {
   claim calendar.allows(result)
   claim result.size == needs.size
+  claim is_permutation(result.map(slot => slot.need), needs)
 
   (in_time, late) = triage(needs, calendar)
   aims = latest_starts(in_time, calendar, margin)
@@ -37,6 +38,10 @@ pub fn schedule(needs: [Need], calendar: Calendar, margin: Duration) -> List<Slo
     invariant if slots.last() is some(last) { free == last.start + calendar.turn }
     invariant slots.size == in_time_done + late_done
     invariant in_time_done <= in_time.size and late_done <= late.size
+    invariant every need: Need {
+      slots.map(slot => slot.need).count_of(need)
+        == in_time[..in_time_done].count_of(need) + late[..late_done].count_of(need)
+    }
 
     soonest = calendar.first_start(free)
     is_late_waiting = late_done < late.size
@@ -63,9 +68,15 @@ pub fn schedule(needs: [Need], calendar: Calendar, margin: Duration) -> List<Slo
 // meet saves the most workers. One that's late anyway takes no turn, so it can't make others late.
 fn triage(needs: [Need], calendar: Calendar) -> (List<Need>, List<Need>) {
   claim result.0.size + result.1.size == needs.size
+  claim is_permutation(result.0 + result.1, needs)
 
   var in_time = List<Need>(), late = List<Need>(), start = calendar.first_start(calendar.opens)
-  for need in needs.sorted_by(need => need.deadline) {
+  by_deadline = needs.sorted_by(need => need.deadline)
+  for at, need in by_deadline {
+    invariant every each: Need {
+      in_time.count_of(each) + late.count_of(each) == by_deadline[..at].count_of(each)
+    }
+
     if start <= need.deadline {
       in_time.push(need)
       start = calendar.first_start(start + calendar.turn)

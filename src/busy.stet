@@ -63,6 +63,8 @@ pub fn earliest_clear(periods: [Period], limit: Moment, length: Duration) -> Mom
 // Returns the last clear start that isn't after `limit`. If that would be before `floor`, it may
 // return any time that's no later than `floor`.
 pub fn latest_clear(periods: [Period], limit: Moment, length: Duration, floor: Moment) -> Moment {
+  claim result <= limit and (result <= floor or is_clear(periods, result, length))
+
   var start = limit
   while start > floor {
     in_the_way = periods.first_where(period => period.overlaps(start, length)) else break

@@ -1,5 +1,6 @@
 // Gives each worker a turn to retire, so that as many as possible go in time.
 import ./busy { Period }
+import ./policy { Wait }
 import ./pool { ProcessId }
 
 // A worker has to be asked to exit by `deadline`, or it will overrun.
@@ -22,16 +23,28 @@ spec fn Calendar.allows(self, slots: [Slot]) -> Bool {
   }) and every i in 1..slots.size { slots[i].start >= slots[i - 1].start + @turn }
 }
 
+// Whether these slots are a way to retire every one of the workers in time.
+spec fn Calendar.saves_all(self, slots: [Slot], needs: [Need]) -> Bool {
+  @allows(slots)
+    and is_permutation(slots.map(slot => slot.need), needs)
+    and every slot in slots { slot.start <= slot.need.deadline }
+}
+
 // Returns a slot for each need, in order of time. No worker is retired much sooner than it has to
 // be, since its replacement would only need a turn sooner too. So each goes `margin` before its
 // deadline if there's room, and otherwise earlier. The margin is given up before a deadline is.
-pub fn schedule(needs: [Need], calendar: Calendar, margin: Duration) -> List<Slot> {
+pub fn schedule(needs: [Need], calendar: Calendar, margin: Wait) -> List<Slot> {
   claim calendar.allows(result)
   claim result.size == needs.size
   claim is_permutation(result.map(slot => slot.need), needs)
 
+  // If any plan at all would save every worker, this one does.
+  claim every other: List<Slot> {
+    if calendar.saves_all(other, needs) { calendar.saves_all(result, needs) }
+  }
+
   (in_time, late) = triage(needs, calendar)
-  aims = latest_starts(in_time, calendar, margin)
+  aims = latest_starts(in_time.map(slot => slot.need), calendar, margin)
   var slots = List<Slot>(), free = calendar.opens, in_time_done = 0, late_done = 0
   while in_time_done < in_time.size or late_done < late.size {
     invariant calendar.allows(slots) and free >= calendar.opens
@@ -40,7 +53,16 @@ pub fn schedule(needs: [Need], calendar: Calendar, margin: Duration) -> List<Slo
     invariant in_time_done <= in_time.size and late_done <= late.size
     invariant every need: Need {
       slots.map(slot => slot.need).count_of(need)
-        == in_time[..in_time_done].count_of(need) + late[..late_done].count_of(need)
+        == in_time.map(slot => slot.need)[..in_time_done].count_of(need)
+          + late[..late_done].count_of(need)
+    }
+
+    invariant if in_time_done < in_time.size {
+      free <= max(in_time[in_time_done].start, aims[in_time_done])
+    }
+
+    invariant if late.is_empty() {
+      every slot in slots { slot.start <= slot.need.deadline }
     }
 
     soonest = calendar.first_start(free)
@@ -53,7 +75,11 @@ pub fn schedule(needs: [Need], calendar: Calendar, margin: Duration) -> List<Slo
     } else {
       // While a late worker is waiting, the others get out of its way as soon as they can.
       aim = if is_late_waiting { soonest } else { max(soonest, aims[in_time_done]) }
-      slots.push(Slot { need: in_time[in_time_done], start: calendar.first_start(aim) })
+      spec latest = max(in_time[in_time_done].start, aims[in_time_done])
+      prove busy.is_clear(calendar.periods, latest, calendar.turn)
+      prove soonest <= latest
+      slots.push(Slot { need: in_time[in_time_done].need, start: calendar.first_start(aim) })
+      prove slots[slots.size - 1].start <= latest
       in_time_done += 1
     }
 
@@ -63,22 +89,44 @@ pub fn schedule(needs: [Need], calendar: Calendar, margin: Duration) -> List<Slo
   slots
 }
 
-// Splits the needs into those that can be met and those that can't, each in order of deadline.
-// Turns are all the same length, so giving the soonest turn to the soonest deadline that it can
-// meet saves the most workers. One that's late anyway takes no turn, so it can't make others late.
-fn triage(needs: [Need], calendar: Calendar) -> (List<Need>, List<Need>) {
+// Splits the needs into those that can be met, with their soonest starts, and those that can't,
+// each in order of deadline. Turns are all the same length, so giving the soonest turn to the
+// soonest deadline that it can meet saves the most workers. One that's late anyway takes no turn,
+// so it can't make others late.
+fn triage(needs: [Need], calendar: Calendar) -> (List<Slot>, List<Need>) {
   claim result.0.size + result.1.size == needs.size
-  claim is_permutation(result.0 + result.1, needs)
+  claim is_permutation(result.0.map(slot => slot.need) + result.1, needs)
+  claim calendar.allows(result.0) and every slot in result.0 { slot.start <= slot.need.deadline }
+  claim every other: List<Slot> {
+    if calendar.saves_all(other, needs) { result.1.is_empty() }
+  }
 
-  var in_time = List<Need>(), late = List<Need>(), start = calendar.first_start(calendar.opens)
+  var in_time = List<Slot>(), late = List<Need>(), start = calendar.first_start(calendar.opens)
   by_deadline = needs.sorted_by(need => need.deadline)
   for at, need in by_deadline {
     invariant every each: Need {
-      in_time.count_of(each) + late.count_of(each) == by_deadline[..at].count_of(each)
+      in_time.map(slot => slot.need).count_of(each) + late.count_of(each)
+        == by_deadline[..at].count_of(each)
+    }
+
+    invariant calendar.allows(in_time)
+      and every slot in in_time { slot.start <= slot.need.deadline }
+    invariant start >= calendar.opens and busy.is_clear(calendar.periods, start, calendar.turn)
+    invariant if in_time.last() is some(last) { start >= last.start + calendar.turn }
+    invariant every other: List<Slot> {
+      if calendar.saves_all(other, needs) {
+        late.is_empty() and if at < other.size { start <= other[at].start }
+      }
+    }
+
+    prove every other: List<Slot> {
+      if calendar.saves_all(other, needs) { at < other.size and other[at].start <= need.deadline }
+    } by {
+      starts_by_nth_deadline(calendar, other, needs, by_deadline, at)
     }
 
     if start <= need.deadline {
-      in_time.push(need)
+      in_time.push(Slot { need, start })
       start = calendar.first_start(start + calendar.turn)
     } else {
       late.push(need)
@@ -88,14 +136,58 @@ fn triage(needs: [Need], calendar: Calendar) -> (List<Need>, List<Need>) {
   (in_time, late)
 }
 
+// By the nth soonest deadline, a plan that saves everyone has begun n turns, whatever their order.
+proof fn starts_by_nth_deadline(
+  calendar: Calendar,
+  slots: [Slot],
+  needs: [Need],
+  sorted: [Need],
+  n: Int,
+) {
+  require calendar.saves_all(slots, needs), is_permutation(sorted, needs), 0 <= n < sorted.size
+  require every i in 0..=n { sorted[i].deadline <= sorted[n].deadline }
+  claim n < slots.size and slots[n].start <= sorted[n].deadline
+
+  deadline = sorted[n].deadline
+  prove slots.size == sorted.size
+  prove sorted[..n + 1].count(need => need.deadline <= deadline) == n + 1
+  prove sorted.count(need => need.deadline <= deadline) >= n + 1
+  prove slots.map(slot => slot.need).count(need => need.deadline <= deadline) >= n + 1
+  prove slots.count(slot => slot.need.deadline <= deadline) >= n + 1
+  prove every i in n..slots.size { slots[n].start <= slots[i].start }
+  if slots[n].start > deadline {
+    prove slots[n..].count(slot => slot.need.deadline <= deadline) == 0
+    prove slots[..n].count(slot => slot.need.deadline <= deadline) <= n
+    prove slots == slots[..n] + slots[n..]
+  }
+}
+
 // Works back from the last deadline to the latest time that each turn should begin. It leaves a
 // spare turn before each busy period, so that one slow replacement doesn't shut a worker out.
-fn latest_starts(needs: [Need], calendar: Calendar, margin: Duration) -> List<Moment> {
+fn latest_starts(needs: [Need], calendar: Calendar, margin: Wait) -> List<Moment> {
+  claim result.size == needs.size
+  claim every i in 0..needs.size { is_good_aim(result, i, needs, calendar) }
+
   var starts = needs.map(need => need.deadline - margin)
   for i in reverse 0..starts.size {
+    invariant starts.size == needs.size
+    invariant every j in 0..i { starts[j] <= needs[j].deadline }
+    invariant every j in i..needs.size { is_good_aim(starts, j, needs, calendar) }
+
     if i + 1 < starts.size { starts[i] = min(starts[i], starts[i + 1] - calendar.turn) }
     starts[i] = busy.latest_clear(calendar.periods, starts[i], calendar.turn * 2, calendar.opens)
   }
 
   starts
+}
+
+// An aim is in time. Unless it has passed, it's clear and leaves room for the next.
+spec fn is_good_aim(aims: [Moment], i: Int, needs: [Need], calendar: Calendar) -> Bool {
+  0 <= i < aims.size
+    and i < needs.size
+    and aims[i] <= needs[i].deadline
+    and if aims[i] > calendar.opens {
+      busy.is_clear(calendar.periods, aims[i], calendar.turn)
+        and if i + 1 < aims.size { aims[i] + calendar.turn <= aims[i + 1] }
+    }
 }

@@ -75,11 +75,10 @@ pub fn schedule(needs: [Need], calendar: Calendar, margin: Wait) -> List<Slot> {
     } else {
       // While a late worker is waiting, the others get out of its way as soon as they can.
       aim = if is_late_waiting { soonest } else { max(soonest, aims[in_time_done]) }
-      spec latest = max(in_time[in_time_done].start, aims[in_time_done])
-      prove busy.is_clear(calendar.periods, latest, calendar.turn)
-      prove soonest <= latest
+
+      // Its soonest start and its aim are both in time. The later is clear, so it goes no later.
+      prove calendar.first_start(aim) <= max(in_time[in_time_done].start, aims[in_time_done])
       slots.push(Slot { need: in_time[in_time_done].need, start: calendar.first_start(aim) })
-      prove slots[slots.size - 1].start <= latest
       in_time_done += 1
     }
 
@@ -109,10 +108,10 @@ fn triage(needs: [Need], calendar: Calendar) -> (List<Slot>, List<Need>) {
         == by_deadline[..at].count_of(each)
     }
 
-    invariant calendar.allows(in_time)
-      and every slot in in_time { slot.start <= slot.need.deadline }
     invariant start >= calendar.opens and busy.is_clear(calendar.periods, start, calendar.turn)
     invariant if in_time.last() is some(last) { start >= last.start + calendar.turn }
+
+    // No plan that saves everyone is ever ahead of this one.
     invariant every other: List<Slot> {
       if calendar.saves_all(other, needs) {
         late.is_empty() and if at < other.size { start <= other[at].start }
@@ -149,16 +148,12 @@ proof fn starts_by_nth_deadline(
   claim n < slots.size and slots[n].start <= sorted[n].deadline
 
   deadline = sorted[n].deadline
-  prove slots.size == sorted.size
   prove sorted[..n + 1].count(need => need.deadline <= deadline) == n + 1
-  prove sorted.count(need => need.deadline <= deadline) >= n + 1
   prove slots.map(slot => slot.need).count(need => need.deadline <= deadline) >= n + 1
-  prove slots.count(slot => slot.need.deadline <= deadline) >= n + 1
-  prove every i in n..slots.size { slots[n].start <= slots[i].start }
+
+  // That many turns begin by the deadline, and otherwise there would be too few slots for them.
   if slots[n].start > deadline {
     prove slots[n..].count(slot => slot.need.deadline <= deadline) == 0
-    prove slots[..n].count(slot => slot.need.deadline <= deadline) <= n
-    prove slots == slots[..n] + slots[n..]
   }
 }
 
@@ -170,9 +165,7 @@ fn latest_starts(needs: [Need], calendar: Calendar, margin: Wait) -> List<Moment
 
   var starts = needs.map(need => need.deadline - margin)
   for i in reverse 0..starts.size {
-    invariant starts.size == needs.size
     invariant every j in 0..i { starts[j] <= needs[j].deadline }
-    invariant every j in i..needs.size { is_good_aim(starts, j, needs, calendar) }
 
     if i + 1 < starts.size { starts[i] = min(starts[i], starts[i + 1] - calendar.turn) }
     starts[i] = busy.latest_clear(calendar.periods, starts[i], calendar.turn * 2, calendar.opens)

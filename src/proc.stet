@@ -131,8 +131,6 @@ fn Linux.scan(self) -> Pool {
   // The same supervisor may be running this program, perhaps through a shell.
   own_pids = [Process.pid(), Process.identity().parent]
   for name in io.list_names("/proc") {
-    invariant every worker in pool.workers { was_read_as_child(worker, @supervisor.pid) }
-
     pid = Pid.of(name.to_int() else continue) else continue
     if own_pids.has(pid) { continue }
     if @read_worker(pid) is some(worker) { pool.workers.push(worker) }

@@ -37,6 +37,8 @@ pub shared type Newsroom {
   pub exit_seconds: Int = 3,
   pub restart_seconds: Int = 2,
   pub leaks_while_exiting: Bool = true,
+  // Whether an asked worker's replacement is due from the request, and not from the exit.
+  pub replaces_early: Bool = false,
   pub requests: List<Request> = [],
   pub overran: List<Overrun> = [],
   pub now: Int = 0,
@@ -62,16 +64,20 @@ fn Newsroom.catch_up(edit self, clock: MonotonicTime) {
   while @now < (clock - began).seconds() { @pass_a_second() }
 }
 
+fn Newsroom.open_vacancy(edit self, process: Process) {
+  filled_at = @now + @restart_seconds
+  @vacancies.push(Vacancy { filled_at, leak: process.leak, was_asked: process.was_asked })
+}
+
 fn Newsroom.pass_a_second(edit self) {
   @now += 1
   var survivors = List<Process>()
-  for process in @processes {
+  for process in copy @processes {
     is_leaking = @leaks_while_exiting or not process.was_asked
     memory = process.memory + if is_leaking { process.leak } else { 0 }
     if memory >= ceiling { @overran.push(Overrun { at: @now, process }) }
     if memory >= ceiling or (process.exits_at is some(time) and time <= @now) {
-      filled_at = @now + @restart_seconds
-      @vacancies.push(Vacancy { filled_at, leak: process.leak, was_asked: process.was_asked })
+      if not (@replaces_early and process.was_asked) { @open_vacancy(process) }
     } else {
       survivors.push(Process { ..process, memory })
     }
@@ -124,6 +130,7 @@ pub Newsroom is Host {
     edit process = @processes[position]
     process.was_asked = true
     process.exits_at = process.exits_at else (now + @exit_seconds)
+    if @replaces_early { @open_vacancy(process) }
     :asked
   }
 }

@@ -22,6 +22,14 @@ test "each vacancy is given up after the margin, and the oldest is filled first"
   expect vacancies.after(221s, [1, 4]) == 0
 }
 
+test "with no margin, a vacancy still gets a handover" {
+  policy = Policy { ..usual_policy(), margin: 0s }
+  var vacancies = Vacancies.new()
+  vacancies.record(pool_at(0s, [worker(1)]), none, policy)
+  for now in [1s, 11s] { vacancies.record(pool_at(now, []), none, policy) }
+  expect vacancies.count() == 1
+}
+
 test "a replacement that starts early leaves no vacancy" {
   var vacancies = Vacancies.new()
   _ = vacancies.after(0s, [1, 2])

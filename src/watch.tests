@@ -118,6 +118,27 @@ test "a crash elsewhere puts a retirement off until there's a worker to spare" {
   check_requests()
 }
 
+test "a supervisor that starts replacements early keeps to the plan" {
+  Host.replaces_early = true
+  Host.exit_seconds = 8
+  run_until(899)
+  expect requests() == "11@627 12@698 13@769" and times_said("warning") == 0
+  check_requests()
+}
+
+test "a pool that's made smaller during a turn is waited for, but only for the margin" {
+  _ = tasks.all(
+    () => run_until(899, Policy { ..usual_policy(), minimum: 1 }),
+    () => {
+      _ = tasks.sleep(629s)
+      _ = Host.processes.pop()
+    },
+  )
+  expect requests() == "11@627 12@769" and Host.overran.is_empty()
+  expect Stdout.out.utf8_lossy().contains(":12:30Z worker 101 is ready in place of 11")
+  check_requests(1)
+}
+
 test "a crash just after the plan was made stops the request" {
   var watch = Watch {
     announcements: Announcements.open(none),

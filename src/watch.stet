@@ -119,6 +119,7 @@ fn Watch.round(edit self, policy: Policy) {
   }
 
   // The record of an unfinished turn is never removed, or replaced by that of another.
+  claim never uses files except [files.read, Logbook.save, Logbook.clear]
   claim before Logbook.clear(_) {
     not (Host.ask_to_exit returned :asked)
       and if old @current is some(earlier) { was_seen_replaced(earlier, policy) }
@@ -127,6 +128,12 @@ fn Watch.round(edit self, policy: Policy) {
   claim before Logbook.save(_, saved) {
     if old @current is some(earlier) {
       is_same_turn(earlier, saved) or was_seen_replaced(earlier, policy)
+    }
+  }
+
+  claim before Logbook.save(_, saved) {
+    every Host.ask_to_exit(id) returned answer {
+      if answer is :asked { saved.worker == id }
     }
   }
 

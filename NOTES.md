@@ -9,6 +9,15 @@
   It's reported, and it holds up all other retirements until it goes.
 - **Is a stated time enough to call a replacement ready?** The spec gives no health check, so a
   worker is ready once it's as old as `--warmup`. One that has hung still counts.
+- **How long should a turn wait when it can't tell whose replacement has come?** Linux doesn't say.
+  Waiting for certainty would stop all retirements once the pool is made smaller or a worker keeps
+  crashing, so the wait is limited (see below). Another worker's replacement can then still pass for
+  the right one in rule 3, though the minimum holds. That takes another worker's death, and one of:
+  - the supervisor takes longer than both `--margin` and `--handover` to replace a worker;
+  - this run has never seen the pool at its full size, apart from during an exit;
+  - the true replacement dies during its warmup.
+
+  An extra worker that's added during a turn can pass for the replacement too.
 
 ## Rules that must always hold
 1. A retirement never takes the ready count below my minimum, even to save a worker from its ceiling.

@@ -93,3 +93,13 @@ test "a signal goes to the worker, and not to an heir of its pid" {
   expect host().ask_to_exit(ProcessId { pid: 11, start_ticks: 500 }) is :asked
   expect ProcessControl.sent_signals == [SentSignal { pid: 11, what: :quit, group: false }]
 }
+
+test "the shell that started this program through sudo isn't a worker" {
+  command = "retire\0--match\0results\0"
+  add_process(11, stat_line(11, 10))
+  add_process(20, stat_line(20, 10), "sh\0-c\0sudo retire --match results\0")
+  add_process(21, stat_line(21, 20), "sudo\0{command}")
+  add_process(Process.pid(), stat_line(Process.pid(), 21), command)
+  Process.parent = 21
+  expect workers_of(host("results")).map(worker => worker.id.pid) == [11]
+}

@@ -103,3 +103,23 @@ test "the shell that started this program through sudo isn't a worker" {
   Process.parent = 21
   expect workers_of(host("results")).map(worker => worker.id.pid) == [11]
 }
+
+type Depth = Int where 0 <= it <= 8
+
+test "however this program was started, the workers are the supervisor's other children" (
+  wrappers: Depth,
+  is_under_supervisor: Bool,
+  uses_match: Bool,
+) {
+  for pid in [11, 90] { add_process(pid, stat_line(pid, 10)) }
+  var parent = if is_under_supervisor { 10 } else { 1 }
+  for pid in 20..20 + wrappers {
+    add_process(pid, stat_line(pid, parent))
+    parent = pid
+  }
+
+  add_process(Process.pid(), stat_line(Process.pid(), parent))
+  Process.parent = parent
+  linux = host(if uses_match { "results" } else { "" })
+  expect workers_of(linux).map(worker => worker.id.pid) == [11, 90]
+}

@@ -30,6 +30,7 @@
 6. Only my supervisor's workers are ever signaled, and never a process that has inherited one's pid.
 
 ## Other rules
+- This program isn't a worker, and nor is any process that it was started through.
 - A suspended or dying process isn't ready. Only ready workers are measured or retired.
 - Memory is a worker's own resident size. Its swap and its children's memory don't count.
 - Growth is the least-squares slope over the window. It's counted on from the window's highest

@@ -128,8 +128,7 @@ fn Linux.scan(self) -> Pool {
   now = Process.read_clock(:since_boot) / 1000 * 1us
   var pool = Pool { now, date: Clock.now(), workers: [] }
 
-  // The same supervisor may be running this program, perhaps through a shell.
-  own_pids = [Process.pid(), Process.identity().parent]
+  own_pids = own_lineage()
   for name in io.list_names("/proc") {
     pid = Pid.of(name.to_int() else continue) else continue
     if own_pids.has(pid) { continue }
@@ -137,6 +136,18 @@ fn Linux.scan(self) -> Pool {
   }
 
   pool
+}
+
+// This process and its ancestors. The same supervisor may be running it through a shell, sudo and
+// the like, whose command lines all have `command_part` in them.
+fn own_lineage() -> Set<Int> {
+  var pids = Set.of([Process.pid()]), next = Process.identity().parent
+  while Pid.of(next) is some(pid) and pids.add(pid) {
+    stat = read_stat(pid) else break
+    next = stat.parent
+  }
+
+  pids
 }
 
 fn Linux.read_worker(self, pid: Pid) -> Worker? {

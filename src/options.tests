@@ -20,9 +20,10 @@ fn set_child(pid: Int, start_ticks: Int, megabytes: Int, command: Str = "results
 }
 
 // Supervisor 10 has just started workers 11, 12 and 13, and a logger. Worker 11 alone leaks, so
-// that it has 1,000M at 900 s. Once it's signaled, it's replaced at once by 21. The supervisor
-// exits at 899 s. Returns each step that the program printed, with its second.
-fn play(arguments: Str) -> List<Text> {
+// that it has 1,000M at 900 s. Once it's signaled, it's replaced at once by 21. It goes at once
+// too, unless it stays on with `lingers_as` for its command line. The supervisor exits at 899 s.
+// Returns each step that the program printed, with its second.
+fn play(arguments: Str, lingers_as: Str? = none) -> List<Text> {
   Env.arguments =
     "--supervisor 10 --state s --ceiling 1000M {arguments}".words().map(word => Text(word))
   Fs.files["/proc/sys/kernel/random/boot_id"] = "boot\n".bytes
@@ -44,8 +45,12 @@ fn play(arguments: Str) -> List<Text> {
 
         if ProcessControl.sent_signals.is_empty() {
           set_child(11, boot_ticks, 101 + second)
-        } else if Fs.files.swap_remove("/proc/11/stat") is not none {
+        } else if not Fs.files.has("/proc/21/stat") {
           set_child(21, boot_ticks + (second + 1) * 100, 100)
+          match lingers_as {
+            some(command) => set_child(11, boot_ticks, 101 + second, command)
+            none => _ = Fs.files.swap_remove("/proc/11/stat")
+          }
         }
 
         _ = tasks.sleep(1s)
@@ -93,6 +98,12 @@ test "a child that --match leaves out doesn't count toward --min-ready" {
   steps = play("--min-ready 3 --warmup 0s --interval 1m --match results")
   expect steps[0] == "0 plan: 3 of 3 workers are ready, and the minimum is 3"
   expect steps[1].starts_with("60 overrun: worker 11") and ProcessControl.sent_signals.is_empty()
+}
+
+test "a worker that renames itself as it shuts down hasn't gone" {
+  steps = play("--min-ready 2 --warmup 0s --interval 1m --match results", "shutting down")
+  expect not steps.any(step => step.contains("is ready in place of 11"))
+  expect steps.any(step => step.contains("worker 11 hasn't exited"))
 }
 
 test "--busy moves a turn to before the period" {

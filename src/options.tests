@@ -106,6 +106,13 @@ test "a worker that renames itself as it shuts down hasn't gone" {
   expect steps.any(step => step.contains("worker 11 hasn't exited"))
 }
 
+test "a turn lasts for as long as its worker lives, whatever its command line" (command: Text) {
+  steps = play("--min-ready 2 --warmup 0s --interval 1m --match results", command)
+  expect steps.count(step => step.contains("asked worker 11")) == 1
+  expect not steps.any(step => step.contains("is ready in place of"))
+  expect steps.any(step => step.contains("overrun: worker 11"))
+}
+
 test "--busy moves a turn to before the period" {
   Fs.files["tonight"] = "{Clock.now() + 400s} {Clock.now() + 1h}".bytes
 

@@ -31,6 +31,7 @@
 
 ## Other rules
 - This program isn't a worker, and nor is any process that it was started through.
+- A worker that has been asked stays a worker until it exits, even if it stops matching `--match`.
 - A suspended or dying process isn't ready. Only ready workers are measured or retired.
 - Memory is a worker's own resident size. Its swap and its children's memory don't count.
 - Growth is the least-squares slope over the window. It's counted on from the window's highest

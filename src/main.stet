@@ -26,7 +26,7 @@ claim before watch.run(policy, _, _) {
 }
 
 // So are the supervisor, the workers that count and the signal.
-claim before proc.Linux.look(linux) {
+claim before proc.Linux.look(linux, _) {
   last cli.read<Options>(_, _, _, _, _) returned options
     and linux.supervisor.pid == options.supervisor
     and linux.command_part == options.command_part

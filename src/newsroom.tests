@@ -95,7 +95,7 @@ fn Newsroom.pass_a_second(edit self) {
 }
 
 pub Newsroom is Host {
-  fn look(edit self) -> Host.look {
+  fn look(edit self, _leaving: ProcessId?) -> Host.look {
     @catch_up(Clock.monotonic())
 
     // During an exit, one more worker looks like an early replacement, and not like a larger pool.

@@ -45,8 +45,11 @@ fn play(arguments: Str, lingers_as: Str? = none) -> List<Text> {
 
         if ProcessControl.sent_signals.is_empty() {
           set_child(11, boot_ticks, 101 + second)
-        } else if not Fs.files.has("/proc/21/stat") {
-          set_child(21, boot_ticks + (second + 1) * 100, 100)
+        } else {
+          if not Fs.files.has("/proc/21/stat") {
+            set_child(21, boot_ticks + (second + 1) * 100, 100)
+          }
+
           match lingers_as {
             some(command) => set_child(11, boot_ticks, 101 + second, command)
             none => _ = Fs.files.swap_remove("/proc/11/stat")

@@ -20,7 +20,8 @@ pub data Pool { now: Uptime, date: Moment, workers: List<Worker> }
 
 // Everything that the program sees of its workers, or does to them.
 pub port Host {
-  look() within forever -> seen(Pool) | supervisor_gone | failed(Text)
+  // `leaving` has been asked to exit. It's in the pool until it does, however it has changed.
+  look(leaving: ProcessId?) within forever -> seen(Pool) | supervisor_gone | failed(Text)
   ask_to_exit(id: ProcessId) -> asked | gone | failed(Text)
 }
 

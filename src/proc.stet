@@ -88,7 +88,7 @@ pub data Linux {
 }
 
 pub Linux is Host {
-  fn look(self) -> Host.look {
+  fn look(self, leaving: ProcessId?) -> Host.look {
     claim if result is :seen(pool) {
       (every worker in pool.workers { was_read_as_child(worker, @supervisor.pid) })
         and last identify(pid) returned some(found)
@@ -96,7 +96,7 @@ pub Linux is Host {
         and found == @supervisor
     }
 
-    pool = @scan() catch e { return :failed("{e}") }
+    pool = @scan(leaving) catch e { return :failed("{e}") }
 
     // Asking afterward shows that its pid meant the same process all through the scan.
     supervisor = identify(@supervisor.pid) catch e { return :failed("{e}") }
@@ -119,7 +119,7 @@ pub Linux is Host {
   }
 }
 
-fn Linux.scan(self) -> Pool {
+fn Linux.scan(self, leaving: ProcessId?) -> Pool {
   claim if succeeds {
     every worker in result.workers { was_read_as_child(worker, @supervisor.pid) }
   }
@@ -132,7 +132,7 @@ fn Linux.scan(self) -> Pool {
   for name in io.list_names("/proc") {
     pid = Pid.of(name.to_int() else continue) else continue
     if own_pids.has(pid) { continue }
-    if @read_worker(pid) is some(worker) { pool.workers.push(worker) }
+    if @read_worker(pid, leaving) is some(worker) { pool.workers.push(worker) }
   }
 
   pool
@@ -150,13 +150,17 @@ fn own_lineage() -> Set<Int> {
   pids
 }
 
-fn Linux.read_worker(self, pid: Pid) -> Worker? {
+fn Linux.read_worker(self, pid: Pid, leaving: ProcessId?) -> Worker? {
   claim if succeeds and result is some(worker) { was_read_as_child(worker, @supervisor.pid) }
 
   stat = try read_stat(pid)
-  if stat.parent != @supervisor.pid or not @has_matching_command(pid) { return none }
+  if stat.parent != @supervisor.pid { return none }
+
+  // A worker may change its command line as it shuts down.
+  id = ProcessId { pid, start_ticks: stat.start_ticks }
+  if id != leaving and not @has_matching_command(pid) { return none }
   Worker {
-    id: ProcessId { pid, start_ticks: stat.start_ticks },
+    id,
     // The kernel rounds down, which could end a warmup early.
     started: tick * (stat.start_ticks + 1),
     memory: stat.resident_pages * @page_bytes,

@@ -20,7 +20,7 @@ fn host(command_part: Str = "") -> Linux {
 }
 
 fn workers_of(linux: Linux) -> List<Worker> {
-  :seen(pool) = linux.look() else panic("the look failed")
+  :seen(pool) = linux.look(none) else panic("the look failed")
   pool.workers
 }
 
@@ -53,18 +53,25 @@ test "--match picks children by their whole command line" {
   expect workers_of(host("results --port")).map(worker => worker.id.pid) == [11]
 }
 
+test "a worker that's leaving needn't match any more, but an heir of its pid has to" {
+  add_process(11, stat_line(11, 10), "stopping")
+  start_ticks = each(499, 500)
+  expect host("results").look(ProcessId { pid: 11, start_ticks }) is :seen(pool)
+    and pool.workers.size == if start_ticks == 500 { 1 } else { 0 }
+}
+
 test "a process can't pass for a worker by its name" (name: Text) {
   expect parse_stat(stat_line(11, 3, name: "{name}) S 10 ").bytes)?.parent == 3
 }
 
 test "a supervisor whose pid has been reused is gone" {
   linux = Linux { ..host(), supervisor: ProcessId { pid: 10, start_ticks: 499 } }
-  expect linux.look() is :supervisor_gone
+  expect linux.look(none) is :supervisor_gone
 }
 
 test "a stat file that's cut short fails the look" {
   add_process(11, "11 (worker) S 10 7")
-  expect host().look() is :failed(_)
+  expect host().look(none) is :failed(_)
 }
 
 test "a child whose command line can't be read doesn't match" {
@@ -78,7 +85,7 @@ test "a process that's there but can't be read fails the look, and isn't taken t
   pid = each(10, 11)
   io.remove("/proc/{pid}/stat")
   io.make_folders("/proc/{pid}/stat")
-  expect linux.look() is :failed(_)
+  expect linux.look(none) is :failed(_)
 }
 
 test "a signal that's refused isn't taken for a worker that has gone" {

@@ -226,7 +226,8 @@ fn Watch.clear_logbook(edit self) {
 }
 
 fn Watch.look(edit self) -> Pool? {
-  match Host.look() {
+  leaving = if @current is some(exit) and exit.was_asked { exit.worker } else { none }
+  match Host.look(leaving) {
     :seen(pool) => return pool
     :supervisor_gone => fail Stop.supervisor_gone
     :failed(reason) => @troubles.push("can't see the workers: {reason}")

@@ -96,6 +96,14 @@ test "a worker whose leak speeds up moves to the front" {
   expect times_said("not growing") > 0
 }
 
+test "a worker that's about to overrun goes before one that can wait, so the minimum holds" {
+  // At the first prediction, worker 11 has 5 s left and worker 12 has 120 s.
+  Host.processes = Newsroom.new([(935, 1), (820, 1), (100, 0)]).processes
+  run_until(300)
+  expect requests() == "11@60 12@125" and Host.overran.is_empty()
+  check_requests()
+}
+
 test "a worker that won't exit is asked once, and holds up the rest" {
   Host.exit_seconds = 9999
   run_until(899)

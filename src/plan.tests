@@ -83,3 +83,20 @@ test "no other order would save more workers, and each gets one turn" (
     == most_in_time(deadlines, spans, turn, 0)
   expect slots.map(slot => slot.need).sorted_by(need => need.id.pid) == needs
 }
+
+// If it reaches its ceiling during another's turn, two workers are missing at once.
+test "a worker that will overrun only waits for turns that can't be put off" (
+  drawn: Deadlines,
+  busy_times: List<(Second, Length)>,
+  turn: Length,
+  margin: u8,
+) {
+  spans = busy_times.map(((start, length)) => (Int(start), start + length))
+  needs = needs_at(drawn.map(second => Int(second)))
+  slots = schedule(needs, calendar_of(spans, turn), Int(margin) * 100ms)
+  for i, slot in slots {
+    if slot.is_late() or not slots[i..].any(later => later.is_late()) { continue }
+    saved = slots[i..].filter(each => not each.is_late()).map(each => each.need.deadline.seconds())
+    expect most_in_time(saved, spans, turn, slot.start.seconds() + turn) < saved.size
+  }
+}

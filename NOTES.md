@@ -42,8 +42,8 @@
   interval. Turns are as late as the margin allows, with one turn to spare before a busy period. The
   margin and the spare turn are given up before any deadline is.
 - The plan covers the workers that exist. A replacement joins it once it has been measured.
-- A worker that will overrun anyway is retired as soon as that doesn't cut into the margin of one
-  that can be saved.
+- A worker that will overrun anyway is retired as soon as that costs no other worker its deadline,
+  even if it uses up their margins.
 - A worker is asked once. It may be asked again if a run couldn't record that it had sent the signal.
 - Linux doesn't say who replaces whom. So a turn waits until the pool is back to its size, and then
   until the workers that have started since the exit are all ready. If there's none, one that started

@@ -33,6 +33,9 @@ spec fn Calendar.saves_all(self, slots: [Slot], needs: [Need]) -> Bool {
 // Returns a slot for each need, in order of time. No worker is retired much sooner than it has to
 // be, since its replacement would only need a turn sooner too. So each goes `margin` before its
 // deadline if there's room, and otherwise earlier. The margin is given up before a deadline is.
+//
+// A worker that's late goes as soon as that makes no other late. If it reached its ceiling during
+// another's turn, two would be missing at once.
 pub fn schedule(needs: [Need], calendar: Calendar, margin: Wait) -> List<Slot> {
   claim calendar.allows(result)
   claim result.size == needs.size
@@ -44,7 +47,11 @@ pub fn schedule(needs: [Need], calendar: Calendar, margin: Wait) -> List<Slot> {
   }
 
   (in_time, late) = triage(needs, calendar)
-  aims = latest_starts(in_time.map(slot => slot.need), calendar, margin)
+  saved = in_time.map(slot => slot.need)
+  last_chances = latest_starts(saved, calendar, 0s, calendar.turn)
+
+  // With a spare turn before each busy period, one slow replacement doesn't shut a worker out.
+  aims = latest_starts(saved, calendar, margin, calendar.turn * 2)
   var slots = List<Slot>(), free = calendar.opens, in_time_done = 0, late_done = 0
   while in_time_done < in_time.size or late_done < late.size {
     invariant calendar.allows(slots) and free >= calendar.opens
@@ -57,7 +64,7 @@ pub fn schedule(needs: [Need], calendar: Calendar, margin: Wait) -> List<Slot> {
           + late[..late_done].count_of(need)
     }
 
-    invariant if in_time_done < in_time.size {
+    invariant if late.is_empty() and in_time_done < in_time.size {
       free <= max(in_time[in_time_done].start, aims[in_time_done])
     }
 
@@ -68,7 +75,7 @@ pub fn schedule(needs: [Need], calendar: Calendar, margin: Wait) -> List<Slot> {
     soonest = calendar.first_start(free)
     is_late_waiting = late_done < late.size
     has_room = in_time_done == in_time.size
-      or calendar.first_start(soonest + calendar.turn) <= aims[in_time_done]
+      or calendar.first_start(soonest + calendar.turn) <= last_chances[in_time_done]
     if is_late_waiting and has_room {
       slots.push(Slot { need: late[late_done], start: soonest })
       late_done += 1
@@ -77,7 +84,10 @@ pub fn schedule(needs: [Need], calendar: Calendar, margin: Wait) -> List<Slot> {
       aim = if is_late_waiting { soonest } else { max(soonest, aims[in_time_done]) }
 
       // Its soonest start and its aim are both in time. The later is clear, so it goes no later.
-      prove calendar.first_start(aim) <= max(in_time[in_time_done].start, aims[in_time_done])
+      prove if late.is_empty() {
+        calendar.first_start(aim) <= max(in_time[in_time_done].start, aims[in_time_done])
+      }
+
       slots.push(Slot { need: in_time[in_time_done].need, start: calendar.first_start(aim) })
       in_time_done += 1
     }
@@ -157,9 +167,10 @@ proof fn starts_by_nth_deadline(
   }
 }
 
-// Works back from the last deadline to the latest time that each turn should begin. It leaves a
-// spare turn before each busy period, so that one slow replacement doesn't shut a worker out.
-fn latest_starts(needs: [Need], calendar: Calendar, margin: Wait) -> List<Moment> {
+// Works back from the last deadline to the latest time that each turn can begin, if it's to be
+// `margin` before its deadline and `room` before a busy period.
+fn latest_starts(needs: [Need], calendar: Calendar, margin: Wait, room: Duration) -> List<Moment> {
+  proved require room >= calendar.turn
   claim result.size == needs.size
   claim every i in 0..needs.size { is_good_aim(result, i, needs, calendar) }
 
@@ -168,7 +179,7 @@ fn latest_starts(needs: [Need], calendar: Calendar, margin: Wait) -> List<Moment
     invariant every j in 0..i { starts[j] <= needs[j].deadline }
 
     if i + 1 < starts.size { starts[i] = min(starts[i], starts[i + 1] - calendar.turn) }
-    starts[i] = busy.latest_clear(calendar.periods, starts[i], calendar.turn * 2, calendar.opens)
+    starts[i] = busy.latest_clear(calendar.periods, starts[i], room, calendar.opens)
   }
 
   starts

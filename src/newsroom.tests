@@ -13,6 +13,7 @@ pub data Process {
   leak: Int,  // each second
   exits_at: Int? = none,
   was_asked: Bool = false,
+  is_stopped: Bool = false,
 }
 
 pub data Request {
@@ -73,7 +74,7 @@ fn Newsroom.pass_a_second(edit self) {
   @now += 1
   var survivors = List<Process>()
   for process in copy @processes {
-    is_leaking = @leaks_while_exiting or not process.was_asked
+    is_leaking = not process.is_stopped and (@leaks_while_exiting or not process.was_asked)
     memory = process.memory + if is_leaking { process.leak } else { 0 }
     if memory >= ceiling { @overran.push(Overrun { at: @now, process }) }
     if memory >= ceiling or (process.exits_at is some(time) and time <= @now) {
@@ -104,7 +105,7 @@ pub Newsroom is Host {
     if @now >= @ends_at { return :supervisor_gone }
     workers = @processes.map(process => {
       id = ProcessId { pid: process.pid, start_ticks: 0 }
-      Worker { id, started: process.started * 1s, memory: process.memory << 20 }
+      Worker { id, started: process.started * 1s, memory: process.memory << 20, is_stopped: process.is_stopped }
     })
 
     :seen(Pool { now: @now * 1s, date: Moment.from_seconds(@now), workers })
@@ -118,7 +119,7 @@ pub Newsroom is Host {
       at: now,
       pid: id.pid,
       others_ready: others.count(
-        other => not other.was_asked and now - other.started >= warmup_seconds
+        other => not other.was_asked and not other.is_stopped and now - other.started >= warmup_seconds
       ),
       others_exiting: others.count(other => other.was_asked),
       knew_the_size: @was_seen_full,

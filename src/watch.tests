@@ -96,6 +96,36 @@ test "a worker whose leak speeds up moves to the front" {
   expect times_said("not growing") > 0
 }
 
+test "a worker that a profiler pauses now and then is still retired in time" {
+  Host.processes = Newsroom.new([(100, 1), (100, 0), (100, 0)]).processes
+  _ = tasks.all(
+    () => run_until(1000),
+    () => {
+      _ = tasks.sleep(500ms)
+      for second in 1..1000 {
+        for edit process in Host.processes {
+          process.is_stopped = process.pid == 11 and second % 45 == 0
+        }
+
+        _ = tasks.sleep(1s)
+      }
+    },
+  )
+  expect Host.requests.map(request => request.pid) == [11] and Host.overran.is_empty()
+}
+
+test "after a long stall, the predictions last until there are new ones" {
+  // There are no looks from 540 s to 850 s, and then there's time for all three turns of 13 s.
+  _ = tasks.all(
+    () => run_until(950, Policy { ..usual_policy(), minimum: 0, warmup: 2s }),
+    () => {
+      _ = tasks.sleep(540s)
+      for _ in 0..310 { Host.look.answer_next(:failed("too many open files")) }
+    },
+  )
+  expect Host.requests.map(request => request.pid) == [11, 12, 13] and Host.overran.is_empty()
+}
+
 test "a worker that's about to overrun goes before one that can wait, so the minimum holds" {
   // At the first prediction, worker 11 has 5 s left and worker 12 has 120 s.
   Host.processes = Newsroom.new([(935, 1), (820, 1), (100, 0)]).processes

@@ -105,7 +105,12 @@ pub Newsroom is Host {
     if @now >= @ends_at { return :supervisor_gone }
     workers = @processes.map(process => {
       id = ProcessId { pid: process.pid, start_ticks: 0 }
-      Worker { id, started: process.started * 1s, memory: process.memory << 20, is_stopped: process.is_stopped }
+      Worker {
+        id,
+        started: process.started * 1s,
+        memory: process.memory << 20,
+        is_stopped: process.is_stopped,
+      }
     })
 
     :seen(Pool { now: @now * 1s, date: Moment.from_seconds(@now), workers })
@@ -119,7 +124,9 @@ pub Newsroom is Host {
       at: now,
       pid: id.pid,
       others_ready: others.count(
-        other => not other.was_asked and not other.is_stopped and now - other.started >= warmup_seconds
+        other => not other.was_asked
+          and not other.is_stopped
+          and now - other.started >= warmup_seconds
       ),
       others_exiting: others.count(other => other.was_asked),
       knew_the_size: @was_seen_full,

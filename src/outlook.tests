@@ -86,3 +86,26 @@ test "the history of a worker that has gone is dropped" {
   meter.record(pool_at(101s, [worker(2)]), usual_policy())
   expect meter.histories.keys() == [id(2)]
 }
+
+type Gap = Int where 1 <= it <= 400
+
+// Each look has the seconds since the last, and whether the worker spent them suspended.
+test "a steady leak is known after a minute's running, whatever the stalls and suspensions" (
+  looks: List<(Gap, Bool)>,
+) {
+  policy = Policy { ..usual_policy(), ceiling: 1 << 50 }
+  var meter = Meter.new(), now = 1000s, seconds_run = 0
+  meter.record(pool_at(now, [worker(1, 0s, 0)]), policy)
+  for (gap, is_stopped) in looks {
+    now += gap * 1s
+    if not is_stopped { seconds_run += gap }
+    pool = pool_at(now, [Worker { ..worker(1, 0s, seconds_run), is_stopped }])
+    meter.record(pool, policy)
+    prospect = meter.outlook(pool, none, [], policy)[0]
+    if is_stopped or seconds_run < 60 {
+      expect prospect.rate is none and not prospect.will_overrun
+    } else {
+      expect prospect.rate is some(rate) and (rate - 1_048_576.0).abs() < 1.0
+    }
+  }
+}

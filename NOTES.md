@@ -35,8 +35,8 @@
 - A suspended or dying process isn't ready. Only ready workers are measured or retired.
 - Memory is a worker's own resident size. Its swap and its children's memory don't count.
 - Growth is the least-squares slope over the window. It's counted on from the window's highest
-  reading, and there's no prediction until a fifth of the window has been measured. A new run
-  measures afresh.
+  reading, and there's no prediction until a fifth of the window has been measured. Time that a
+  worker spends suspended is left out. A new run measures afresh.
 - A worker that isn't growing is never retired, unless it's at the ceiling.
 - A worker's deadline is one handover before its ceiling. A turn is a handover, a warmup and an
   interval. Turns are as late as the margin allows, with one turn to spare before a busy period. The

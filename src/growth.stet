@@ -1,26 +1,40 @@
 // Measures how fast one worker's memory grows, and predicts when it will reach the ceiling.
 import ./pool { Uptime }
 
-data Reading { at: Uptime, memory: Size }
+// Its time leaves out the worker's suspensions so far, in which it couldn't grow.
+data Reading { at: Duration, memory: Size }
 
 // The readings from the last `window`. Older ones are dropped so that a change of rate shows.
-pub type History { window: Duration, readings: Deque<Reading> }
+pub type History { window: Duration, readings: Deque<Reading>, suspended_for: Duration = 0s }
 
 pub fn History.new(window: Duration) -> History { History { window, readings: Deque() } }
 
-pub fn History.record(edit self, at: Uptime, memory: Size) {
+// A shorter run of readings is mostly noise.
+fn History.shortest_span(self) -> Duration { @window / 5 }
+
+pub fn History.record(edit self, now: Uptime, memory: Size) {
+  at = now - @suspended_for
   @readings.push_back(Reading { at, memory })
 
-  // Two are always kept, so that a long stall of this program doesn't leave it without a rate.
-  while @readings.size > 2 and at - @readings[0].at > @window { @readings.pop_front() }
+  // After a long stall of this program, an old reading stays until the new ones give a rate.
+  while @readings.size > 2
+      and at - @readings[0].at > @window
+      and at - @readings[1].at >= @shortest_span() {
+    @readings.pop_front()
+  }
 }
 
-// Returns the least-squares slope, in bytes per second. Returns none until the readings span a
-// fifth of the window, since a shorter run is mostly noise.
+// Takes the worker to have been suspended since its last reading.
+pub fn History.record_suspension(edit self, now: Uptime) {
+  if @readings.last() is some(last) { @suspended_for = now - last.at }
+}
+
+// Returns the least-squares slope, in bytes per second. Returns none until there are enough
+// readings.
 pub fn History.rate(self) -> F64? {
   first = try @readings.first()
   span = (try @readings.last()).at - first.at
-  if span <= 0s or span < @window / 5 { return none }
+  if span <= 0s or span < @shortest_span() { return none }
 
   var total_seconds = 0.0
   for reading in @readings { total_seconds += (reading.at - first.at).float_seconds() }

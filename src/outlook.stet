@@ -23,18 +23,22 @@ pub data Prospect {
   will_overrun: Bool,
 }
 
-// The history of each ready worker.
+// The history of each worker that has been ready.
 pub type Meter { histories: Map<ProcessId, History> = Map() }
 
 pub fn Meter.new() -> Meter { Meter {} }
 
 // A worker that's warming up fills its caches, which says nothing about its leak.
 pub fn Meter.record(edit self, pool: Pool, policy: Policy) {
-  ready = pool.workers.filter(worker => worker.is_ready(pool.now, policy.warmup))
-  ready_ids = Set.of(ready.map(worker => worker.id))
-  @histories.retain((id, _) => ready_ids.has(id))
-  for worker in ready {
-    @histories.get_or_insert(worker.id, History.new(policy.window)).record(pool.now, worker.memory)
+  ids = Set.of(pool.workers.map(worker => worker.id))
+  @histories.retain((id, _) => ids.has(id))
+  for worker in pool.workers {
+    if worker.is_ready(pool.now, policy.warmup) {
+      @histories.get_or_insert(worker.id, History.new(policy.window))
+        .record(pool.now, worker.memory)
+    } else if edit @histories.get(worker.id) is some(history) {
+      history.record_suspension(pool.now)
+    }
   }
 }
 
@@ -80,7 +84,7 @@ fn Meter.without_a_turn(
   current: Turn?,
   policy: Policy,
 ) -> Prospect {
-  history = @histories.get(worker.id)
+  history = if worker.is_stopped { none } else { @histories.get(worker.id) }
   rate = history?.rate()
   time_left: Duration? = if worker.memory >= policy.ceiling {
     0s

@@ -147,6 +147,23 @@ test "nobody else is asked while a replacement is missing, even above the minimu
   expect requests() == "11@627" and times_said("worker 11 hasn't been replaced") == 1
 }
 
+test "a replacement that's suspended or keeps crashing is said to hold up the rest" {
+  is_suspended = each(true, false)
+  Host.restart_seconds = 0
+  _ = tasks.all(
+    () => run_until(760),
+    () => {
+      _ = tasks.sleep(600s)
+      for _ in 0..5 {
+        _ = tasks.sleep(35s)
+        edit newest = Host.processes[2]
+        if is_suspended { newest.is_stopped = true } else { newest.exits_at = 0 }
+      }
+    },
+  )
+  expect requests() == "11@627" and times_said("and the others are waiting") == 1
+}
+
 test "a crash elsewhere puts a retirement off until there's a worker to spare" {
   // The turns were to be at 698 s and 769 s, but the third worker's replacement is ready at 752 s.
   Host.processes[2].leak = 0

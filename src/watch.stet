@@ -164,6 +164,12 @@ fn Watch.round(edit self, policy: Policy) {
 
 // Ends the current turn if its replacement is ready.
 fn Watch.follow_turn(edit self, pool: Pool, policy: Policy) {
+  // A turn that outlasts its place in the plan is a trouble, whatever is holding it up.
+  claim if @current is some(unfinished)
+      and pool.now - unfinished.began > policy.handover + policy.warmup + policy.interval {
+    @troubles.size > (old @troubles).size
+  }
+
   earlier = @current else return
   current = earlier.after_look(pool, policy)
   @current = current

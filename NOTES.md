@@ -51,6 +51,7 @@
 - The pool's size includes workers that a run has seen go and that haven't been replaced yet. If it's
   still short a margin later (or a handover, if that's longer), it's taken to have shrunk. A turn
   then goes by the workers that have started since the exit.
+- A turn that takes longer than planned gets a warning, which says what the others are waiting for.
 - If no replacement comes, nobody else is retired. To give up on it, stop the program and remove the
   `turn-` file from the state folder.
 - Nobody is asked while the retirement can't be saved. That, a failed look and a spoiled busy file

@@ -186,7 +186,9 @@ fn Watch.follow_turn(edit self, pool: Pool, policy: Policy) {
     :unreplaced => if is_overdue {
       @troubles.push("worker {pid} hasn't been replaced, and the others are waiting")
     }
-    :warming(_) => {}
+    :warming(_) => if pool.now - current.began > policy.turn_length() {
+      @troubles.push("worker {pid}'s replacement isn't ready, and the others are waiting")
+    }
     :confirmed(replacement) => {
       say("worker {replacement.id.pid} is ready in place of {pid}")
       @current = none

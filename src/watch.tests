@@ -194,6 +194,20 @@ test "a pool that's made smaller during a turn is waited for, but only for the m
   check_requests(1)
 }
 
+test "a pool that's made smaller isn't waited for all night because one worker keeps crashing" {
+  // The first worker lasts 100 s, and the last is taken away.
+  Host.processes = Newsroom.new([(100, 9)] + List.filled(8, (100, 1)) + [(100, 0)]).processes
+  _ = tasks.all(
+    () => run_until(1000, Policy { ..usual_policy(), minimum: 1 }),
+    () => {
+      _ = tasks.sleep(20s)
+      _ = Host.processes.pop()
+    },
+  )
+  expect Host.overran.filter(overrun => overrun.process.leak == 1).map(overrun => overrun.at) == []
+  check_requests(1)
+}
+
 test "a crash just after the plan was made stops the request" {
   var watch = Watch {
     announcements: Announcements.open(none),

@@ -447,6 +447,32 @@ test "the replacement of a worker that crashed before the request doesn't end th
   expect times_said("worker 102 is ready in place of 11") == 1
 }
 
+type Removed = Int where 0 <= it <= 3
+type FatalLeak = Int where 8 <= it <= 90  // A worker lasts from 10 s to 113 s.
+type PromptDelay = Int where 0 <= it <= 3
+
+test "a scale-down is over before long, however often a prompt supervisor's workers crash" (
+  removed: Removed,
+  removed_at: Delay,
+  crashing: List<FatalLeak>,
+  restart_seconds: PromptDelay,
+) {
+  workers = List.filled(3, (100, 1)) + crashing.first_items(3).map(leak => (100, Int(leak)))
+  Host.processes = Newsroom.new(workers + List.filled(removed, (100, 0))).processes
+  Host.restart_seconds = restart_seconds
+  _ = tasks.all(
+    () => run_until(899, Policy { ..usual_policy(), minimum: 1 }),
+    () => {
+      _ = tasks.sleep(Int(removed_at) * 1s)
+      Host.processes.retain(process => process.leak > 0)
+    },
+  )
+
+  // The slow leakers' turns are as they'd be with no scale-down.
+  expect requests().ends_with("11@627 12@698 13@769")
+  for pid in 11..=13 { expect times_said("warning: worker {pid}") == 0 }
+}
+
 test "a pool that has time enough never overruns, and is never said to" (workers: Workers) {
   // The shortest life is 450 s, and five turns take 375 s.
   Host.processes = Newsroom.new(workers.map(each => (100, Int(each.leak) / 2))).processes

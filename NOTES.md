@@ -15,7 +15,9 @@
   the right one in rule 3, though the minimum holds. That takes another worker's death, and one of:
   - the supervisor takes longer than both `--margin` and `--handover` to replace a worker;
   - this run has never seen the pool at its full size, apart from during an exit;
-  - the true replacement dies during its warmup.
+  - the true replacement dies during its warmup;
+  - deaths keep the pool short for twice that wait, and every replacement that this run has seen
+    happened to start within a handover of one, so that it looks like a scale-down.
 
   An extra worker that's added during a turn can pass for the replacement too.
 
@@ -50,7 +52,9 @@
   during the exit will do. Workers that start once the pool has filled up don't hold the turn up.
 - The pool's size includes workers that a run has seen go and that haven't been replaced yet. If it's
   still short a margin later (or a handover, if that's longer), it's taken to have shrunk. A turn
-  then goes by the workers that have started since the exit.
+  then goes by the workers that have started since the exit. If other workers keep dying meanwhile,
+  it takes twice as long, and if this run has ever seen the supervisor take more than a handover, it
+  takes until they stop.
 - A turn that takes longer than planned gets a warning, which says what the others are waiting for.
 - If no replacement comes, nobody else is retired. To give up on it, stop the program and remove the
   `turn-` file from the state folder.

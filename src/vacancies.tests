@@ -22,6 +22,20 @@ test "each vacancy is given up after the margin, and the oldest is filled first"
   expect vacancies.after(221s, [1, 4]) == 0
 }
 
+test "a vacancy that's handed on for two margins is given up, unless the supervisor is slow" {
+  delay = each(11s, 12s)
+  var vacancies = Vacancies.new()
+  _ = vacancies.after(0s, [1, 2, 3])
+  _ = vacancies.after(10s, [1, 2])
+  for crash in 1..=2 {
+    _ = vacancies.after(crash * 100s, [1])
+    _ = vacancies.after(crash * 100s + delay, [1, 10 + crash])
+  }
+
+  expect vacancies.after(250s, [1, 12]) == 1
+  expect vacancies.after(251s, [1, 12]) == if delay == 11s { 0 } else { 1 }
+}
+
 test "with no margin, a vacancy still gets a handover" {
   policy = Policy { ..usual_policy(), margin: 0s }
   var vacancies = Vacancies.new()

@@ -409,6 +409,26 @@ test "a vacancy isn't forgotten during an exit that outlasts the margin" {
   night.check_rules()
 }
 
+test "a slow supervisor's workers that often come just after a death don't make a scale-down" {
+  // Workers start at 750 s, 821 s and 900 s, each within 5 s of another's death.
+  night = Night {
+    workers: [
+      Drawn { memory: 100, leak: 1, crashes_at: none },
+      Drawn { memory: 100, leak: 3, crashes_at: none },
+      Drawn { memory: 100, leak: 3, crashes_at: 0 },
+      Drawn { memory: 100, leak: 4, crashes_at: none },
+    ],
+    minimum: 0,
+    exit_seconds: 71,
+    restart_seconds: 75,
+    busy_from: 96,
+    restarts: [],
+  }
+
+  night.play()
+  night.check_rules()
+}
+
 // A drawn crash seldom falls within a turn, so this puts one at each stage of the first.
 test "the rules hold whenever another worker crashes" {
   leaking = Drawn { memory: 700, leak: 1, crashes_at: none }
@@ -458,19 +478,24 @@ test "a scale-down is over before long, however often a prompt supervisor's work
   restart_seconds: PromptDelay,
 ) {
   workers = List.filled(3, (100, 1)) + crashing.first_items(3).map(leak => (100, Int(leak)))
-  Host.processes = Newsroom.new(workers + List.filled(removed, (100, 0))).processes
-  Host.restart_seconds = restart_seconds
-  _ = tasks.all(
-    () => run_until(899, Policy { ..usual_policy(), minimum: 1 }),
-    () => {
-      _ = tasks.sleep(Int(removed_at) * 1s)
-      Host.processes.retain(process => process.leak > 0)
-    },
-  )
 
-  // The slow leakers' turns are as they'd be with no scale-down.
-  expect requests().ends_with("11@627 12@698 13@769")
-  for pid in 11..=13 { expect times_said("warning: worker {pid}") == 0 }
+  // The slow leakers' turns are just as they are on a night with no scale-down.
+  turns = [0, removed].map(extra => {
+    with Host = Newsroom.new(workers + List.filled(extra, (100, 0))) {
+      Host.restart_seconds = restart_seconds
+      _ = tasks.all(
+        () => run_until(899, Policy { ..usual_policy(), minimum: 1 }),
+        () => {
+          _ = tasks.sleep(Int(removed_at) * 1s)
+          Host.processes.retain(process => process.leak > 0)
+        },
+      )
+      io.remove_tree("state")
+      Host.requests.filter(request => request.pid <= 13).map(request => request.at)
+    }
+  })
+
+  expect turns[0].size == 3 and turns[1] == turns[0]
 }
 
 test "a pool that has time enough never overruns, and is never said to" (workers: Workers) {

@@ -124,6 +124,16 @@ test "--busy moves a turn to before the period" {
   expect steps.filter(step => step.contains("asked")) == ["360 asked worker 11 to exit"]
 }
 
+test "a saved retirement that's cut short stops the program, which says what to remove" {
+  Env.arguments = "--supervisor 10 --state s --ceiling 1G --min-ready 2 --warmup 0s".words()
+    .map(word => Text(word))
+  Fs.files["/proc/sys/kernel/random/boot_id"] = "boot\n".bytes
+  Fs.files["/proc/10/stat"] = stat_line(10, 1).bytes
+  Fs.files["s/turn-boot-10-500.json"] = `{"pid":11,"start_t`.bytes
+  expect main.main() == 1
+  expect Log.lines.join("\n").contains("s/turn-boot-10-500.json")
+}
+
 test "--state holds the lock and the retirement that's under way" {
   _ = play("--min-ready 2 --warmup 6m --interval 1m")
   expect io.list_names("s") == ["10.lock", "turn-boot-10-500.json"]

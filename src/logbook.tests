@@ -38,3 +38,15 @@ test "a damaged file isn't taken for no turn" {
   Fs.files["state/turn-boot-1-0.json"] = []
   expect Logbook.new("state", "boot", id(1)).load() fails json.Error { .. }
 }
+
+test "whatever is wrong with the file, the failure names it" (kept: u8, added: List<u8>) {
+  _ = saved_turn()
+  name = "state/turn-boot-1-0.json"
+  Fs.files[name] = concat([Fs.files[name].first_items(kept), added])
+  loaded = Logbook.new("state", "boot", id(1)).load() catch e {
+    expect "{e}".contains(name)
+    return
+  }
+
+  expect loaded is not none
+}

@@ -17,6 +17,14 @@ data Entry {
 
 Entry is Json { is_saved = true }
 
+pub data Damaged { file: Path, cause: json.Error }
+
+Damaged is Shown {
+  fn text(self) -> LogLine {
+    "can't read the retirement that's saved in {@file}: {@cause}"
+  }
+}
+
 pub type Logbook { file: Path }
 
 // The name says which boot and which supervisor the file is about. So a run never reads one that a
@@ -27,7 +35,7 @@ pub fn Logbook.new(folder: Path, boot_id: Str, supervisor: ProcessId) -> Logbook
 
 pub fn Logbook.load(self) -> Turn? {
   saved = io.read(@file) catch io.Error { reason: :missing, .. } { return none }
-  entry = json.decode_saved<Entry>(saved)
+  entry = json.decode_saved<Entry>(saved) catch cause { fail Damaged { file: @file, cause } }
   Turn {
     worker: ProcessId { pid: entry.pid, start_ticks: entry.start_ticks },
     began: entry.began_ms,

@@ -36,7 +36,7 @@ test "a turn from another boot or another supervisor isn't read" {
 test "a damaged file isn't taken for no turn" {
   _ = saved_turn()
   Fs.files["state/turn-boot-1-0.json"] = []
-  expect Logbook.new("state", "boot", id(1)).load() fails json.Error { .. }
+  expect Logbook.new("state", "boot", id(1)).load() fails Damaged { .. }
 }
 
 test "whatever is wrong with the file, the failure names it" (kept: u8, added: List<u8>) {

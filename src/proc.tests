@@ -60,6 +60,20 @@ test "a worker that's leaving needn't match any more, but an heir of its pid has
     and pool.workers.size == if start_ticks == 500 { 1 } else { 0 }
 }
 
+test "a real stat line is read" {
+  line = "31410 (cat) R 31312 31312 1436 0 -1 4194304 102 0 0 0 0 0 0 0 20 0 1 0 73160 3133440 386 "
+    + "18446744073709551615 94417192521728 94417192541609 140727784000608 0 0 0 0 0 0 0 0 0 17 3 0 "
+    + "0 0 0 0 94417192557616 94417192559232 94417962696704 140727784008208 140727784008228 "
+    + "140727784008228 140727784009707 0\n"
+  expect parse_stat(line.bytes) == Stat {
+    parent: 31312,
+    start_ticks: 73160,
+    resident_pages: 386,
+    is_stopped: false,
+    has_exited: false,
+  }
+}
+
 test "a process can't pass for a worker by its name" (name: Text) {
   expect parse_stat(stat_line(11, 3, name: "{name}) S 10 ").bytes)?.parent == 3
 }

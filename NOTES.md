@@ -1,6 +1,16 @@
 # Notes
 
 ## Open questions
+- **Can a worker's orphans be told from workers?** If the supervisor is pid 1 or a subreaper, as in
+  many containers, it adopts what a worker has forked and left running. One that fits `--match` then
+  counts as a ready worker, and a retirement can leave too few real ones. Asking the supervisor for
+  its workers' pids would settle it, but the spec names no supervisor.
+- **Should a worker that's about to overrun count toward the minimum?** It does, until it dies. It
+  goes first whenever that costs no deadline, but otherwise it can die during another's turn and leave
+  the pool one below the minimum. Not counting it would stop all turns when every worker is close.
+- **Should a leak's latest rate count, as well as the window's?** Only the window's does, so that a
+  garbage collector's ups and downs don't retire healthy workers. So a worker that frees a lot and
+  then leaks fast can still show as "not growing" when it reaches the ceiling, and is never named.
 - **May a worker be retired during a busy period, to keep it from overrunning?** The spec says to
   plan "around" them, so it never is. The program says that the worker will overrun, and the
   operator can open a gap by editing the file of busy periods. If a busy period is longer than a
@@ -21,6 +31,14 @@
 
   An extra worker that's added during a turn can pass for the replacement too.
 
+  The wait can also cause overruns, after a scale-down. If the supervisor starts replacements before
+  the exit, a turn can last until some other worker dies. If it has ever been slower than
+  `--handover`, every turn takes a margin for as long as workers keep dying. Both get a warning.
+- **Is the spare turn before a busy period always worth it?** If no gap between periods fits two turns,
+  a leaking worker is retired in the first gap, even with hours to go, and then so is its replacement.
+- **Should retirements go on when nobody reads the output?** A full pipe or a paused terminal stops
+  the program until it can print again. The alternative is to drop lines, and so warnings.
+
 ## Rules that must always hold
 1. A retirement never takes the ready count below my minimum, even to save a worker from its ceiling.
 2. A replacement doesn't count as ready until its warmup is over.
@@ -34,7 +52,8 @@
 ## Other rules
 - This program isn't a worker, and nor is any process that it was started through.
 - A worker that has been asked stays a worker until it exits, even if it stops matching `--match`.
-- A suspended or dying process isn't ready. Only ready workers are measured or retired.
+- A suspended or dying process isn't ready. Only ready workers are measured or retired. A process
+  whose main thread has exited is taken to have gone.
 - Memory is a worker's own resident size. Its swap and its children's memory don't count.
 - Growth is the least-squares slope over the window. It's counted on from the window's highest
   reading, and there's no prediction until a fifth of the window has been measured. Time that a
@@ -62,8 +81,9 @@
   are warnings, and the program goes on. The last good busy periods stay in force.
 - A busy period is withdrawn once two readings in a row lack it. The file can't be a pipe. Announcing
   a period doesn't stop a retirement that has begun.
-- A worker that's still there at the last look before its ceiling is said to overrun, even if it has
-  been asked and may just make it.
+- A worker that's still there at the last look before its predicted ceiling is said to overrun, even
+  if it has been asked and may just make it.
 - An overrun is reported at once. The whole plan is printed when it has changed by enough to matter,
   and at most five times a window.
-- Two pools under one supervisor need a state folder each.
+- Two pools under one supervisor need a state folder each. If the folder is removed during a run, the
+  lock goes with it, and nobody is asked until it's made again.

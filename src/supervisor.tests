@@ -1,0 +1,153 @@
+// Runs the real main beside a pretend supervisor that adopts orphans, on a pretend /proc.
+import sim
+import system { FakeDisk, FakeEnv, FakeLog, FakeStdout }
+import tasks
+import unix { FakeMachine, FakeProcess }
+import ./main
+import ./samples { stat_line }
+
+with Fs, Disk, FileInfo, FileControl = FakeDisk.new(),
+  Process, ProcessControl = FakeProcess.new(),
+  Machine = FakeMachine.new(),
+  Env = FakeEnv.new(),
+  Console, Stdout = FakeStdout.new(),
+  Log = FakeLog.new()
+
+// Times are counted from the start of the run. Every process starts with 10M.
+data Child {
+  pid: Int,
+  leak: Int = 0,  // in tenths of a megabyte a second
+  parent: Int = 10,
+  is_helper: Bool = false,
+  started: Duration = 0s,
+  exits_at: Duration = forever,
+}
+
+fn helper(pid: Int, parent: Int, leak: Int = 0, started: Duration = 0s) -> Child {
+  Child { pid, leak, parent, is_helper: true, started }
+}
+
+data Request { pid: Int, at: Duration }
+
+// It has the pid 10.
+data Supervisor {
+  children: List<Child>,
+  replaces: Bool = true,
+  exit_time: Duration = 0s,
+  now: Duration = 0s,
+  next_pid: Int = 101,
+  requests: List<Request> = [],
+  overran: Set<Int> = Set(),  // Nothing is killed at the ceiling.
+}
+
+// The workers get the pids 11, 12 and so on.
+fn supervising(leaks: [Int]) -> Supervisor {
+  Supervisor { children: List.filled_by(leaks.size, i => Child { pid: 11 + i, leak: leaks[i] }) }
+}
+
+fn Supervisor.take_signals(edit self) {
+  for signal in replace(edit ProcessControl.sent_signals, []) {
+    @requests.push(Request { pid: signal.pid, at: @now })
+    for edit child in @children {
+      if child.pid == signal.pid { child.exits_at = @now + @exit_time }
+    }
+  }
+}
+
+fn Supervisor.reap(edit self) {
+  now = @now
+  for gone in @children.filter(child => child.exits_at <= now) {
+    @children.retain(child => child.pid != gone.pid)
+    _ = Fs.files.swap_remove("/proc/{gone.pid}/stat")
+    for edit child in @children {
+      if child.parent == gone.pid { child.parent = 10 }
+    }
+
+    if @replaces and not gone.is_helper {
+      @children.push(Child { pid: @next_pid, leak: gone.leak, started: now })
+      @next_pid += 1
+    }
+  }
+}
+
+fn Supervisor.write_proc(edit self, first_tick: Int) {
+  ProcessControl.live_pids = @children.map(child => child.pid)
+  for child in @children {
+    pages = 10 * 256 + child.leak * 256 * (@now - child.started).ms() / 10_000
+    if pages >= 100 * 256 { @overran.add(child.pid) }
+    start_ticks = first_tick + child.started.ms() / 10
+    Fs.files["/proc/{child.pid}/stat"] =
+      stat_line(child.pid, child.parent, start_ticks: start_ticks, pages: pages).bytes
+  }
+}
+
+// Runs the program until the supervisor exits at `end`. It calls `step` just after each look.
+fn Supervisor.play(edit self, arguments: Str, end: Duration, step: fn(edit Supervisor)) {
+  sim.set_max_delay(0ms)
+  usual = "--ceiling 100M --warmup 1s --handover 0.5s --margin 2s --window 5s --interval 100ms"
+  Env.arguments = "--supervisor 10 --state s {usual} {arguments}".words().map(word => Text(word))
+  Fs.files["/proc/sys/kernel/random/boot_id"] = "boot\n".bytes
+  Fs.files["/proc/10/stat"] = stat_line(10, 1).bytes
+  Process.time_asleep = 1h
+  first_tick = Process.read_clock(:since_boot) / 10_000_000 - 1
+  @write_proc(first_tick)
+  (_, exit_code) = tasks.all(
+    () => {
+      _ = tasks.sleep(50ms)
+      while @now < end {
+        @take_signals()
+        step(edit self)
+        @now += 100ms
+        @reap()
+        @write_proc(first_tick)
+        _ = tasks.sleep(100ms)
+      }
+
+      _ = Fs.files.swap_remove("/proc/10/stat")
+    },
+    () => main.main(),
+  )
+  expect exit_code == 1 and Log.lines == ["retire: the supervisor has exited"]
+}
+
+fn Supervisor.asked(self) -> List<Int> { @requests.map(request => request.pid) }
+fn was_said(words: Str) -> Bool { Stdout.out.utf8_lossy().contains(words) }
+
+test "a crashed worker's helper doesn't count toward the minimum" {
+  var supervisor = supervising([0, 40])
+  supervisor.children[0].exits_at = 2s
+  supervisor.children.push(helper(7777, 11))
+  supervisor.play("--min-ready 2", 25s, _ => {})
+  expect supervisor.asked() == [] and not was_said("7777") and not was_said("of 3 workers")
+  expect was_said("overrun: worker 12 will")
+}
+
+test "a crashed worker's helper isn't retired, however it leaks" {
+  var supervisor = supervising([0, 0])
+  supervisor.children[0].exits_at = 2s
+  supervisor.children.push(helper(7777, 11, leak: 40))
+  supervisor.play("--min-ready 1", 25s, _ => {})
+  expect supervisor.asked() == [] and supervisor.overran.has(7777) and not was_said("7777")
+}
+
+test "a helper that's forked during an exit isn't the replacement" {
+  var supervisor = Supervisor { ..supervising([40, 40, 40]), replaces: false, exit_time: 1s }
+  supervisor.play("--min-ready 1", 25s, night => {
+    if night.requests.first() is some(first) and first.at == night.now {
+      night.children.push(helper(7777, first.pid, started: night.now + 100ms))
+    }
+  })
+
+  expect supervisor.asked().size == 1 and not was_said("in place of")
+  expect was_said("warning: worker {supervisor.asked()[0]} hasn't been replaced")
+}
+
+test "a worker that has inherited a helper's pid counts, and is retired" {
+  // Worker 11's replacement starts a look after the helper's exit, or with no look between them.
+  var supervisor = supervising([40, 0])
+  supervisor.children =
+    [Child { ..helper(101, 12), exits_at: each(2.9s, 3s) }] + supervisor.children
+  supervisor.children[1].exits_at = 3s
+  supervisor.play("--min-ready 1", 30s, _ => {})
+  expect supervisor.asked() == [101] and supervisor.overran.is_empty()
+}

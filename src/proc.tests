@@ -144,3 +144,54 @@ test "however this program was started, the workers are the supervisor's other c
   linux = host(if uses_match { "results" } else { "" })
   expect workers_of(linux).map(worker => worker.id.pid) == [11, 90]
 }
+
+type Member = Int where 11 <= it <= 15
+type Parent = Int where 9 <= it <= 15  // 9 has nothing to do with the supervisor.
+
+type Event =
+  | start(Member, Parent)  // Any process that had the pid exits first.
+  | exit(Member)
+  | look
+  | failed_look
+  | look_that_misses(Member)
+
+data Life { parent: Int, start_ticks: Int, was_seen_elsewhere: Bool = false }
+
+test "the workers are the children that no look has seen with another parent" (
+  events: List<Event>,
+) {
+  linux = host()
+  var lives = Map<Int, Life>()
+  for tick, event in events + [:look] {
+    if event is :start(pid, _) | :exit(pid) {
+      _ = lives.swap_remove(pid)
+      io.remove_tree("/proc/{pid}")
+      for _, edit life in lives {
+        if life.parent == pid { life.parent = 10 }
+      }
+
+      if event is :start(_, parent) { lives[pid] = Life { parent, start_ticks: tick } }
+      continue
+    }
+
+    var expected = List<Int>()
+    for pid, edit life in lives {
+      add_process(pid, stat_line(pid, life.parent, start_ticks: life.start_ticks))
+      if event is :look_that_misses(missed) and missed == pid {
+        io.remove("/proc/{pid}/stat")
+      } else if life.parent != 10 {
+        life.was_seen_elsewhere = true
+      } else if not life.was_seen_elsewhere {
+        expected.push(pid)
+      }
+    }
+
+    if event is :failed_look {
+      add_process(99, "cut short")
+      expect linux.look(none) is :failed(_)
+      io.remove_tree("/proc/99")
+    } else {
+      expect workers_of(linux).map(worker => Int(worker.id.pid)) == expected.sorted()
+    }
+  }
+}

@@ -1,10 +1,6 @@
 # Notes
 
 ## Open questions
-- **Can a worker's orphans be told from workers?** If the supervisor is pid 1 or a subreaper, as in
-  many containers, it adopts what a worker has forked and left running. One that fits `--match` then
-  counts as a ready worker, and a retirement can leave too few real ones. Asking the supervisor for
-  its workers' pids would settle it, but the spec names no supervisor.
 - **Should a worker that's about to overrun count toward the minimum?** It does, until it dies. It
   goes first whenever that costs no deadline, but otherwise it can die during another's turn and leave
   the pool one below the minimum. Not counting it would stop all turns when every worker is close.
@@ -48,9 +44,14 @@
 5. If every worker can be retired before its ceiling, the plan does that. If not, I'm told which
    will overrun.
 6. Only my supervisor's workers are ever signaled, and never a process that has inherited one's pid.
+7. A process that this run has seen under another parent never counts toward my minimum, and is never
+   signaled.
 
 ## Other rules
 - This program isn't a worker, and nor is any process that it was started through.
+- Nor is a process that any look of this run has seen with a parent other than the supervisor, even a
+  look that then failed. It isn't listed or taken for a replacement. A later process with the same pid
+  is judged afresh.
 - A worker that has been asked stays a worker until it exits, even if it stops matching `--match`.
 - A suspended or dying process isn't ready. Only ready workers are measured or retired. A process
   whose main thread has exited is taken to have gone.

@@ -132,7 +132,7 @@ fn run(options: Options) -> u8 {
     signal: options.signal.signal,
   }
 
-  with Host = linux {
+  with Host = take linux {
     watch.run(options.policy(), announcements, Logbook.new(folder, proc.boot_id(), supervisor))
   }
 

@@ -79,16 +79,22 @@ spec fn was_read_as_child(worker: Worker, parent: Pid) -> Bool {
   }
 }
 
-// The workers are the supervisor's children whose command line has `command_part` in it.
+// The workers are the supervisor's children whose command line has `command_part` in it, apart from
+// the orphans that it has adopted.
 pub data Linux {
   supervisor: ProcessId,
   command_part: Text,
   page_bytes: Int,
   signal: unix.SignalKind,
+  outsiders: Set<ProcessId> = Set(),  // the processes that a look has seen with another parent
 }
 
 pub Linux is Host {
-  fn look(self, leaving: ProcessId?) -> Host.look {
+  fn look(edit self, leaving: ProcessId?) -> Host.look {
+    claim if result is :seen(pool) {
+      every worker in pool.workers { not (old @outsiders).has(worker.id) }
+    }
+
     claim if result is :seen(pool) {
       (every worker in pool.workers { was_read_as_child(worker, @supervisor.pid) })
         and last identify(pid) returned some(found)
@@ -119,9 +125,16 @@ pub Linux is Host {
   }
 }
 
-fn Linux.scan(self, leaving: ProcessId?) -> Pool {
+fn Linux.scan(edit self, leaving: ProcessId?) -> Pool {
+  // An outsider is remembered for as long as its pid is in use.
+  claim every id in old @outsiders {
+    @outsiders.has(id) or last listed_pids returned pids and not pids.has(id.pid)
+  }
+
   claim if succeeds {
-    every worker in result.workers { was_read_as_child(worker, @supervisor.pid) }
+    every worker in result.workers {
+      was_read_as_child(worker, @supervisor.pid) and not (old @outsiders).has(worker.id)
+    }
   }
 
   // The clock is read first, so that a slow scan can't make a worker seem older than it was.
@@ -129,13 +142,24 @@ fn Linux.scan(self, leaving: ProcessId?) -> Pool {
   var pool = Pool { now, date: Clock.now(), workers: [] }
 
   own_pids = own_lineage()
-  for name in io.list_names("/proc") {
-    pid = Pid.of(name.to_int() else continue) else continue
-    if own_pids.has(pid) { continue }
-    if @read_worker(pid, leaving) is some(worker) { pool.workers.push(worker) }
+  pids = listed_pids()
+  for pid in pids {
+    invariant every id in old @outsiders { @outsiders.has(id) }
+    invariant every worker in pool.workers {
+      was_read_as_child(worker, @supervisor.pid) and not (old @outsiders).has(worker.id)
+    }
+
+    worker = @read_worker(pid, leaving) else continue
+    if not own_pids.has(pid) { pool.workers.push(worker) }
   }
 
+  // One that's listed but couldn't be read may be back at the next look.
+  @outsiders.retain(id => pids.has(id.pid))
   pool
+}
+
+fn listed_pids() -> Set<Pid> {
+  Set.of(io.list_names("/proc").filter_map(name => Pid.of(try name.to_int())))
 }
 
 // This process and its ancestors. The same supervisor may be running it through a shell, sudo and
@@ -150,14 +174,24 @@ fn own_lineage() -> Set<Int> {
   pids
 }
 
-fn Linux.read_worker(self, pid: Pid, leaving: ProcessId?) -> Worker? {
-  claim if succeeds and result is some(worker) { was_read_as_child(worker, @supervisor.pid) }
+fn Linux.read_worker(edit self, pid: Pid, leaving: ProcessId?) -> Worker? {
+  claim if succeeds and result is some(worker) {
+    was_read_as_child(worker, @supervisor.pid) and not (old @outsiders).has(worker.id)
+  }
+
+  claim every id in old @outsiders { @outsiders.has(id) }
+  claim every read_stat(_) returned found {
+    if found is some(stat) and stat.parent != @supervisor.pid {
+      @outsiders.has(ProcessId { pid, start_ticks: stat.start_ticks })
+    }
+  }
 
   stat = try read_stat(pid)
-  if stat.parent != @supervisor.pid { return none }
+  id = ProcessId { pid, start_ticks: stat.start_ticks }
+  if stat.parent != @supervisor.pid { @outsiders.add(id) }
+  if @outsiders.has(id) { return none }
 
   // A worker may change its command line as it shuts down.
-  id = ProcessId { pid, start_ticks: stat.start_ticks }
   if id != leaving and not @has_matching_command(pid) { return none }
   Worker {
     id,

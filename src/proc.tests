@@ -19,8 +19,10 @@ fn host(command_part: Str = "") -> Linux {
   }
 }
 
+fn first_look(take linux: Linux, leaving: ProcessId? = none) -> Host.look { linux.look(leaving) }
+
 fn workers_of(linux: Linux) -> List<Worker> {
-  :seen(pool) = linux.look(none) else panic("the look failed")
+  :seen(pool) = first_look(linux) else panic("the look failed")
   pool.workers
 }
 
@@ -56,7 +58,7 @@ test "--match picks children by their whole command line" {
 test "a worker that's leaving needn't match any more, but an heir of its pid has to" {
   add_process(11, stat_line(11, 10), "stopping")
   start_ticks = each(499, 500)
-  expect host("results").look(ProcessId { pid: 11, start_ticks }) is :seen(pool)
+  expect first_look(host("results"), ProcessId { pid: 11, start_ticks }) is :seen(pool)
     and pool.workers.size == if start_ticks == 500 { 1 } else { 0 }
 }
 
@@ -80,12 +82,12 @@ test "a process can't pass for a worker by its name" (name: Text) {
 
 test "a supervisor whose pid has been reused is gone" {
   linux = Linux { ..host(), supervisor: ProcessId { pid: 10, start_ticks: 499 } }
-  expect linux.look(none) is :supervisor_gone
+  expect first_look(linux) is :supervisor_gone
 }
 
 test "a stat file that's cut short fails the look" {
   add_process(11, "11 (worker) S 10 7")
-  expect host().look(none) is :failed(_)
+  expect first_look(host()) is :failed(_)
 }
 
 test "a child whose command line can't be read doesn't match" {
@@ -99,7 +101,7 @@ test "a process that's there but can't be read fails the look, and isn't taken t
   pid = each(10, 11)
   io.remove("/proc/{pid}/stat")
   io.make_folders("/proc/{pid}/stat")
-  expect linux.look(none) is :failed(_)
+  expect first_look(linux) is :failed(_)
 }
 
 test "a signal that's refused isn't taken for a worker that has gone" {
@@ -160,8 +162,7 @@ data Life { parent: Int, start_ticks: Int, was_seen_elsewhere: Bool = false }
 test "the workers are the children that no look has seen with another parent" (
   events: List<Event>,
 ) {
-  linux = host()
-  var lives = Map<Int, Life>()
+  var linux = host(), lives = Map<Int, Life>()
   for tick, event in events + [:look] {
     if event is :start(pid, _) | :exit(pid) {
       _ = lives.swap_remove(pid)
@@ -191,7 +192,11 @@ test "the workers are the children that no look has seen with another parent" (
       expect linux.look(none) is :failed(_)
       io.remove_tree("/proc/99")
     } else {
-      expect workers_of(linux).map(worker => Int(worker.id.pid)) == expected.sorted()
+      expect linux.look(none) is :seen(pool)
+        and pool.workers.map(worker => Int(worker.id.pid)) == expected.sorted()
+
+      // Those that have gone don't pile up.
+      expect linux.outsiders.all(id => id.pid == 10 or lives.has(id.pid))
     }
   }
 }

@@ -62,6 +62,10 @@ pub fn run(policy: Policy, take announcements: Announcements, take logbook: Logb
       }
   }
 
+  // Any other way to print waits for as long as the reader likes, and dies with a closed pipe.
+  claim never uses Stdout except [Stdout.write_unbuffered]
+  claim never uses Log
+
   current = logbook.load()
   if current is some(resumed) {
     say("resuming the retirement of worker {resumed.worker.pid}")

@@ -32,8 +32,6 @@
   `--handover`, every turn takes a margin for as long as workers keep dying. Both get a warning.
 - **Is the spare turn before a busy period always worth it?** If no gap between periods fits two turns,
   a leaking worker is retired in the first gap, even with hours to go, and then so is its replacement.
-- **Should retirements go on when nobody reads the output?** A full pipe or a paused terminal stops
-  the program until it can print again. The alternative is to drop lines, and so warnings.
 
 ## Rules that must always hold
 1. A retirement never takes the ready count below my minimum, even to save a worker from its ceiling.
@@ -46,6 +44,7 @@
 6. Only my supervisor's workers are ever signaled, and never a process that has inherited one's pid.
 7. A process that this run has seen under another parent never counts toward my minimum, and is never
    signaled.
+8. Nothing that the output's reader does stops retirements, or makes one more than five seconds late.
 
 ## Other rules
 - This program isn't a worker, and nor is any process that it was started through.
@@ -86,5 +85,11 @@
   if it has been asked and may just make it.
 - An overrun is reported at once. The whole plan is printed when it has changed by enough to matter,
   and at most five times a window.
+- A file, or a reader that keeps up, gets every line in order. Lines wait for a slow reader until it's
+  more than 1M behind, and later ones are dropped until it has caught up. If a write fails, as on a
+  closed pipe or a full disk, the lines that were waiting are dropped too.
+- The warning that lines were dropped has the time when that began, or when a write last failed. The
+  first look after it has been written tells the plan, its overruns and any troubles afresh.
+- When the program stops, the reader gets two seconds to take the last lines.
 - Two pools under one supervisor need a state folder each. If the folder is removed during a run, the
   lock goes with it, and nobody is asked until it's made again.

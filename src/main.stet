@@ -1,6 +1,7 @@
 // Reads the options, and starts the watch on the real machine.
 import cli
 import io
+import serving
 import settings
 import unix
 import ./announcements { Announcements }
@@ -141,5 +142,9 @@ fn run(options: Options) -> u8 {
 
 fn main() -> u8 {
   options = cli.read<Options>("retire") catch e { return cli.report(e) }
-  run(options) catch e { io.report(1, "retire: {e}") }
+  run(options) catch e {
+    // Standard error may be a stalled pipe too. Only a server's log gives up on one.
+    _serving = serving.begin()
+    io.report(1, "retire: {e}")
+  }
 }

@@ -10,7 +10,7 @@ with Fs, Disk, FileInfo, FileControl = FakeDisk.new(),
   Process, ProcessControl = FakeProcess.new(),
   Machine = FakeMachine.new(),
   Env = FakeEnv.new(),
-  Console, Stdout = FakeStdout.new(),
+  Stdout = FakeStdout.new(),
   Log = FakeLog.new()
 
 fn set_child(pid: Int, start_ticks: Int, megabytes: Int, command: Str = "results") {

@@ -15,8 +15,6 @@ pub type Reporter {
 
 pub fn Reporter.new() -> Reporter { Reporter {} }
 
-pub fn say(message: Str) { Console.print("{date_text(Clock.now())} {message}") }
-
 // Takes all that's wrong now, and returns a message for each thing that wasn't wrong last time.
 pub fn Reporter.note_troubles(edit self, take troubles: List<Text>) -> List<Text> {
   fresh = troubles.filter(trouble => not @troubles.has(trouble))
@@ -111,4 +109,4 @@ fn table_text(prospects: [Prospect]) -> Text {
 }
 
 fn megabytes(bytes: F64) -> Text { "{(bytes / 1_048_576.0).to_fixed(1)}M" }
-fn date_text(date: Moment) -> Text { "{date.round_down(1s)}".replace(".000Z", "Z") }
+pub fn date_text(date: Moment) -> Text { "{date.round_down(1s)}".replace(".000Z", "Z") }

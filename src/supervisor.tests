@@ -1,19 +1,20 @@
 // Runs the real main beside a pretend supervisor that adopts orphans, on a pretend /proc.
 import sim
-import system { FakeDisk, FakeEnv, FakeLog, FakeStdout }
+import system { FakeDisk, FakeEnv, FakeLog }
 import tasks
 import unix { FakeMachine, FakeProcess }
 import ./main
+import ./reader { Mood, Reader }
 import ./samples { stat_line }
 
 with Fs, Disk, FileInfo, FileControl = FakeDisk.new(),
   Process, ProcessControl = FakeProcess.new(),
   Machine = FakeMachine.new(),
   Env = FakeEnv.new(),
-  Console, Stdout = FakeStdout.new(),
+  Stdout = Reader.new(),
   Log = FakeLog.new()
 
-// Times are counted from the start of the run. Every process starts with 10M.
+// Times are counted from the start of the run.
 data Child {
   pid: Int,
   leak: Int = 0,  // in tenths of a megabyte a second
@@ -21,6 +22,7 @@ data Child {
   is_helper: Bool = false,
   started: Duration = 0s,
   exits_at: Duration = forever,
+  memory: Int = 1000,  // in hundredths of a megabyte
 }
 
 fn helper(pid: Int, parent: Int, leak: Int = 0, started: Duration = 0s) -> Child {
@@ -73,7 +75,7 @@ fn Supervisor.reap(edit self) {
 fn Supervisor.write_proc(edit self, first_tick: Int) {
   ProcessControl.live_pids = @children.map(child => child.pid)
   for child in @children {
-    pages = 10 * 256 + child.leak * 256 * (@now - child.started).ms() / 10_000
+    pages = child.memory * 256 / 100
     if pages >= 100 * 256 { @overran.add(child.pid) }
     start_ticks = first_tick + child.started.ms() / 10
     Fs.files["/proc/{child.pid}/stat"] =
@@ -98,6 +100,7 @@ fn Supervisor.play(edit self, arguments: Str, end: Duration, step: fn(edit Super
         @take_signals()
         step(edit self)
         @now += 100ms
+        for edit child in @children { child.memory += child.leak }
         @reap()
         @write_proc(first_tick)
         _ = tasks.sleep(100ms)
@@ -150,4 +153,30 @@ test "a worker that has inherited a helper's pid counts, and is retired" {
   supervisor.children[1].exits_at = 3s
   supervisor.play("--min-ready 1", 30s, _ => {})
   expect supervisor.asked() == [101] and supervisor.overran.is_empty()
+}
+
+test "workers are retired in time when the output is full or closed" {
+  mood: Mood = each(:stalled, :closed, :broken)
+  var supervisor = supervising([20, 20, 20, 20])
+  supervisor.play("--min-ready 3 --margin 8s", 50s, night => {
+    if night.now == 5s { Stdout.mood = mood }
+  })
+
+  expect supervisor.asked().sorted() == [11, 12, 13, 14] and supervisor.overran.is_empty()
+}
+
+test "an overrun that was found while the output was full or closed is told afterward" {
+  mood: Mood = each(:stalled, :closed)
+  var supervisor = supervising([0, 0])
+  supervisor.play("--min-ready 2", 20.3s, night => {
+    Stdout.mood = if 5s <= night.now < 20s { mood } else { :reading }
+    if night.now == 8s { night.children[0].leak = 20 }
+  })
+
+  (_, after_warning) = Stdout.out.utf8_lossy().cut_text("warning: lines were dropped")
+  expect was_said("overrun: worker 11 will")
+  expect (after_warning is none) == (mood is :stalled)
+  if after_warning is some(text) {
+    expect text.contains("overrun: worker 11 will") and text.contains("plan: 2 of 2 workers")
+  }
 }

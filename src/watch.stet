@@ -4,9 +4,10 @@ import ./announcements { Announcements }
 import ./busy
 import ./logbook { Logbook }
 import ./outlook { Meter }
+import ./output { Output }
 import ./policy { Policy }
 import ./pool { Host, Pid, Pool }
-import ./report { Reporter, say }
+import ./report { Reporter }
 import ./turn { Turn }
 import ./vacancies { Vacancies }
 
@@ -29,9 +30,13 @@ type Watch {
   meter: Meter = Meter.new(),
   vacancies: Vacancies = Vacancies.new(),
   reporter: Reporter = Reporter.new(),
+  output: Output = Output.new(),
   // What has gone wrong in this round. A later round may do better, so none of it stops the loop.
   troubles: List<Text> = [],
 }
+
+// How long the reader of the output gets to take the last lines.
+const parting_wait = 2s
 
 // Runs until it fails with a Stop.
 pub fn run(policy: Policy, take announcements: Announcements, take logbook: Logbook) {
@@ -64,20 +69,35 @@ pub fn run(policy: Policy, take announcements: Announcements, take logbook: Logb
 
   // Any other way to print waits for as long as the reader likes, and dies with a closed pipe.
   claim never uses Stdout except [Stdout.write_unbuffered]
+  claim never uses Stdout.write_unbuffered except [Output.write]
   claim never uses Log
 
   current = logbook.load()
+  var watch = Watch { announcements, logbook, current }
   if current is some(resumed) {
-    say("resuming the retirement of worker {resumed.worker.pid}")
+    watch.output.say("resuming the retirement of worker {resumed.worker.pid}")
   }
 
-  var watch = Watch { announcements, logbook, current }
   loop {
     next_round = Clock.monotonic() + policy.interval
-    watch.round(policy)
-    for message in watch.reporter.note_troubles(replace(edit watch.troubles, [])) { say(message) }
+    watch.round(policy) catch e {
+      watch.print(parting_wait)
+      fail e
+    }
+
+    for message in watch.reporter.note_troubles(replace(edit watch.troubles, [])) {
+      watch.output.say(message)
+    }
+
+    // A slow reader only gets the time that would have been spent asleep.
+    watch.print(next_round - Clock.monotonic())
     if tasks.sleep(max(next_round - Clock.monotonic(), 0s)) is not :woke { fail Stop.interrupted }
   }
+}
+
+// A reader that has missed some lines is told everything afresh, by the next round.
+fn Watch.print(edit self, time: Duration) {
+  if @output.write(time) { @reporter = Reporter.new() }
 }
 
 // Whether a real look has shown that this turn is over.
@@ -154,7 +174,7 @@ fn Watch.round(edit self, policy: Policy) {
   @follow_turn(pool, policy)
   @meter.record(pool, policy)
   prospects = @meter.outlook(pool, @current, @announcements.periods(), policy)
-  for message in @reporter.note_plan(prospects, pool, policy) { say(message) }
+  for message in @reporter.note_plan(prospects, pool, policy) { @output.say(message) }
 
   if @current is some(unfinished) {
     // An earlier run died before it could note that it had asked.
@@ -194,7 +214,7 @@ fn Watch.follow_turn(edit self, pool: Pool, policy: Policy) {
       @troubles.push("worker {pid}'s replacement isn't ready, and the others are waiting")
     }
     :confirmed(replacement) => {
-      say("worker {replacement.id.pid} is ready in place of {pid}")
+      @output.say("worker {replacement.id.pid} is ready in place of {pid}")
       @current = none
       @clear_logbook()
     }
@@ -203,6 +223,7 @@ fn Watch.follow_turn(edit self, pool: Pool, policy: Policy) {
 
 // Returns whether the worker was asked to exit.
 fn Watch.ask(edit self, next: Turn, policy: Policy) -> Bool {
+  @print(0s)  // An overrun is told at once, and the save may be slow.
   if not @save(next) { return false }
 
   // Saving and printing can stall for a long time on a machine that's short of memory. So this
@@ -218,7 +239,7 @@ fn Watch.ask(edit self, next: Turn, policy: Policy) -> Bool {
   asked = Turn { ..next, was_asked: true }
   @current = asked
   _ = @save(asked)
-  say("asked worker {next.worker.pid} to exit")
+  @output.say("asked worker {next.worker.pid} to exit")
   true
 }
 

@@ -1,16 +1,17 @@
 // Whole nights, played against a pretend supervisor in simulated time.
 import io
 import sim
-import system { FakeDisk, FakeStdout }
+import system { FakeDisk }
 import tasks
 import time
 import ./newsroom { Newsroom }
+import ./reader { Mood, Reader }
 import ./samples { id, pool_at, usual_policy, worker }
 
 // Unless something is done, all three reach the ceiling at 900 s.
 with Host = Newsroom.new([(100, 1), (100, 1), (100, 1)]),
   Fs, Disk, FileInfo, FileControl = FakeDisk.new(),
-  Console, Stdout = FakeStdout.new()
+  Stdout = Reader.new()
 
 // Starts the program, and runs it until the given second of the night.
 fn run_until(second: Int, policy: Policy = usual_policy()) {
@@ -505,6 +506,42 @@ test "a pool that has time enough never overruns, and is never said to" (workers
   run_until(2000, policy)
   expect Host.overran.is_empty() and times_said("overrun") == 0
   check_requests(policy.minimum)
+}
+
+test "nothing that the output's reader does changes a retirement" (moods: List<(Delay, Mood, u8)>) {
+  sim.set_max_delay(0ms)
+  _ = tasks.all(
+    () => run_until(899),
+    () => {
+      _ = tasks.sleep(550s)
+      for (seconds, mood, room) in moods.first_items(8) {
+        _ = tasks.sleep(Int(seconds) * 1s)
+        Stdout.mood = mood
+        Stdout.room = room
+      }
+    },
+  )
+  expect requests() == "11@627 12@698 13@769"
+}
+
+test "a reader that has missed lines is told of the troubles that it missed" {
+  Host.exit_seconds = 9999
+  Stdout.mood = :closed
+  _ = tasks.all(
+    () => run_until(702),
+    () => {
+      _ = tasks.sleep(700s)
+      Stdout.mood = :reading
+    },
+  )
+  expect times_said("lines were dropped") == 1 and times_said("worker 11 hasn't exited") == 1
+}
+
+test "what was said in the last round is printed before the program stops" {
+  io.make_folders("state")
+  Logbook.new("state", "boot", id(1)).save(Turn.begin(id(12), pool_at(0s, [])))
+  run_until(0)
+  expect times_said("resuming") == 1
 }
 
 test "the rules hold wherever the program is killed or its disk fails" {

@@ -76,6 +76,22 @@ def paused_terminal():
         supervise(5)
 
 
-for case in [full_pipe, closed_pipe_that_is_opened_again, paused_terminal]:
+def exit_with_both_streams_full():
+    _, writer = os.pipe()
+    fill(writer)
+    supervisor = subprocess.Popen(["sleep", "3"])
+    arguments = f"--supervisor {supervisor.pid} --ceiling 1G --min-ready 1 --warmup 0s --state state"
+    command = [os.environ["PROGRAM"], *arguments.split()]
+    code = subprocess.call(command, stdout=writer, stderr=writer, timeout=40)
+    supervisor.wait()
+    assert code == 1
+
+
+for case in [
+    full_pipe,
+    closed_pipe_that_is_opened_again,
+    paused_terminal,
+    exit_with_both_streams_full,
+]:
     print(case.__name__, flush=True)
     case()

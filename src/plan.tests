@@ -100,3 +100,44 @@ test "a worker that will overrun only waits for turns that can't be put off" (
     expect most_in_time(saved, spans, turn, slot.start.seconds() + turn) < saved.size
   }
 }
+
+type Pause = Int where 0 <= it <= 10
+type Deadline = Int where 0 <= it <= 90
+
+// A time between busy periods that has room for a turn.
+data Gap { start: Int, end: Int }
+
+// Turns take 4 s. Each drawn pair is a busy period, and the pause before the next.
+test "a spare turn is kept if that moves the retirement back by one gap at most, and only then" (
+  drawn: List<Deadline>,
+  busy_times: List<(Length, Pause)>,
+  opens: Deadline?,
+) {
+  var spans = List<(Int, Int)>(), gaps: List<Gap> = [Gap { start: -999, end: 0 }], second = 0
+  for (length, pause) in busy_times {
+    spans.insert(0, (second, second + length))
+    second += length + pause
+    if pause >= 4 { gaps.push(Gap { start: second - pause, end: second }) }
+  }
+
+  spans.push((second, second + 1))
+  gaps.push(Gap { start: second + 1, end: 999 })
+  calendar = Calendar { ..calendar_of(spans, 4), opens: at(opens else (-999)) }
+  slots = schedule(needs_at(drawn.first_items(6).map(each => Int(each))), calendar, 2s)
+  if slots.any(slot => slot.is_late()) { return }
+  for i, slot in slots {
+    start = slot.start.seconds()
+    limit = min(slot.need.deadline.seconds() - 2, (slots.get(i + 1)?.start.seconds() else 999) - 4)
+
+    // No look could begin a turn in a gap that it fills exactly.
+    unspared = gaps.find_last_where(gap => gap.start <= limit and gap.end - gap.start > 4)
+      else panic("the first gap is long")
+    spared = gaps.find_last_where(gap => gap.start <= limit and gap.end - gap.start >= 8)
+      else panic("the first gap is long")
+    can_spare = unspared - spared <= 1
+    expected = if can_spare { min(limit, gaps[spared].end - 8) } else { gaps[unspared].start }
+
+    // It's only later if that time has passed, or is taken.
+    expect if opens is none { start == expected } else { start >= expected }
+  }
+}

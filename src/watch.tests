@@ -508,6 +508,26 @@ test "a pool that has time enough never overruns, and is never said to" (workers
   check_requests(policy.minimum)
 }
 
+type Slack = Int where 1 <= it <= 100
+
+// A look comes every 10 s, so one may not fall in the part of a gap where a turn can begin.
+test "however short the gaps are, workers are retired in time, and not much sooner" (
+  slack: Slack,
+  busy_seconds: Delay,
+  first_period: Delay,
+) {
+  Host.processes = Newsroom.new([(100, 1), (100, 0), (100, 0)]).processes
+  cycle = busy_seconds + 80 + slack
+  starts = List.filled_by(12, i => Moment.from_seconds(first_period + i * cycle))
+  Fs.files["busy"] =
+    starts.map(start => "{start} {start + Int(busy_seconds) * 1s}\n").join("").bytes
+  run_until(901, Policy { ..usual_policy(), margin: 0s, interval: 10s })
+
+  // With no busy periods, it would be asked at 880 s.
+  expect Host.requests.size == 1 and Host.requests[0].at >= 880 - cycle - 80
+  expect Host.overran.is_empty() and times_said("overrun") == 0
+}
+
 test "nothing that the output's reader does changes a retirement" (moods: List<(Delay, Mood, u8)>) {
   sim.set_max_delay(0ms)
   _ = tasks.all(

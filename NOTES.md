@@ -30,8 +30,9 @@
   The wait can also cause overruns, after a scale-down. If the supervisor starts replacements before
   the exit, a turn can last until some other worker dies. If it has ever been slower than
   `--handover`, every turn takes a margin for as long as workers keep dying. Both get a warning.
-- **Is the spare turn before a busy period always worth it?** If no gap between periods fits two turns,
-  a leaking worker is retired in the first gap, even with hours to go, and then so is its replacement.
+- **Is "one gap at most" counted for each retirement by itself?** It is: from where that one would go
+  without its own spare turn, while later ones keep theirs. So when many workers share a deadline, the
+  first can be several gaps earlier than in a plan with no spare turns at all.
 
 ## Rules that must always hold
 1. A retirement never takes the ready count below my minimum, even to save a worker from its ceiling.
@@ -62,6 +63,12 @@
 - A worker's deadline is one handover before its ceiling. A turn is a handover, a warmup and an
   interval. Turns are as late as the margin allows, with one turn to spare before a busy period. The
   margin and the spare turn are given up before any deadline is.
+- A gap is a time between busy periods, or before the first, that has room for a turn. Keeping its
+  spare turn may move a retirement back by one gap at most. Otherwise the spare turn is given up, and
+  the worker goes at the start of its gap. One whose time has passed goes as soon as it can.
+- It takes a moment to begin a turn, so a gap with less than 0.1 s over a turn isn't counted on, and
+  the worker goes earlier. A turn that's waiting for a gap gets a look at its time, even between
+  intervals.
 - The plan covers the workers that exist. A replacement joins it once it has been measured.
 - A worker that will overrun anyway is retired as soon as that costs no other worker its deadline,
   even if it uses up their margins.

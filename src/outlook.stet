@@ -126,3 +126,19 @@ pub fn due(prospects: [Prospect], now: Moment) -> ProcessId? {
   first = try prospects.first()
   if first.fate is :retires(start) and start <= now { first.worker.id } else { none }
 }
+
+// A gap between busy periods may leave less than an interval in which to begin a turn. So a turn
+// that's waiting for a gap gets a look at its very time.
+pub fn time_to_next_look(
+  prospects: [Prospect],
+  now: Moment,
+  periods: [Period],
+  policy: Policy,
+) -> Duration {
+  if prospects.first()?.fate is some(:retires(start))
+      and not busy.is_clear(periods, now, policy.turn_length()) {
+    min(start - now, policy.interval)
+  } else {
+    policy.interval
+  }
+}

@@ -17,6 +17,28 @@ fn Calendar.first_start(self, limit: Moment) -> Moment {
   busy.earliest_clear(@periods, limit, @turn)
 }
 
+// It takes a moment to look and to save, so a turn can't be begun in a gap that it fills exactly.
+const time_to_begin = 100ms
+
+// Returns when to aim for a turn that has to begin by `limit`. With a spare turn before a busy
+// period, one slow replacement doesn't shut a worker out. That's worth going back one gap, but no
+// further. Failing that, the turn is first in its gap, to spare what it can.
+fn Calendar.aim(self, limit: Moment) -> Moment {
+  claim result <= limit and (result <= @opens or busy.is_clear(@periods, result, @turn))
+
+  if busy.is_clear(@periods, limit, @turn * 2) { return limit }
+  latest = busy.latest_clear(@periods, limit, @turn + min(time_to_begin, @turn), @opens)
+  if latest <= @opens { return latest }
+
+  earliest = @first_start(latest - @turn)
+  if busy.is_clear(@periods, earliest, @turn * 2) {
+    return busy.latest_clear(@periods, latest, @turn * 2, @opens)
+  }
+
+  gap_before = busy.latest_clear(@periods, earliest - @turn, @turn, @opens) - @turn
+  if busy.is_clear(@periods, gap_before, @turn * 2) { gap_before } else { earliest }
+}
+
 spec fn Calendar.allows(self, slots: [Slot]) -> Bool {
   (every slot in slots {
     slot.start >= @opens and busy.is_clear(@periods, slot.start, @turn)
@@ -48,10 +70,8 @@ pub fn schedule(needs: [Need], calendar: Calendar, margin: Wait) -> List<Slot> {
 
   (in_time, late) = triage(needs, calendar)
   saved = in_time.map(slot => slot.need)
-  last_chances = latest_starts(saved, calendar, 0s, calendar.turn)
-
-  // With a spare turn before each busy period, one slow replacement doesn't shut a worker out.
-  aims = latest_starts(saved, calendar, margin, calendar.turn * 2)
+  last_chances = latest_starts(saved, calendar, 0s, with_spare: false)
+  aims = latest_starts(saved, calendar, margin, with_spare: true)
   var slots = List<Slot>(), free = calendar.opens, in_time_done = 0, late_done = 0
   while in_time_done < in_time.size or late_done < late.size {
     invariant calendar.allows(slots) and free >= calendar.opens
@@ -168,9 +188,13 @@ proof fn starts_by_nth_deadline(
 }
 
 // Works back from the last deadline to the latest time that each turn can begin, if it's to be
-// `margin` before its deadline and `room` before a busy period.
-fn latest_starts(needs: [Need], calendar: Calendar, margin: Wait, room: Duration) -> List<Moment> {
-  proved require room >= calendar.turn
+// `margin` before its deadline, and perhaps to have a spare turn.
+fn latest_starts(
+  needs: [Need],
+  calendar: Calendar,
+  margin: Wait,
+  with_spare: Bool,
+) -> List<Moment> {
   claim result.size == needs.size
   claim every i in 0..needs.size { is_good_aim(result, i, needs, calendar) }
 
@@ -179,7 +203,11 @@ fn latest_starts(needs: [Need], calendar: Calendar, margin: Wait, room: Duration
     invariant every j in 0..i { starts[j] <= needs[j].deadline }
 
     if i + 1 < starts.size { starts[i] = min(starts[i], starts[i + 1] - calendar.turn) }
-    starts[i] = busy.latest_clear(calendar.periods, starts[i], room, calendar.opens)
+    starts[i] = if with_spare {
+      calendar.aim(starts[i])
+    } else {
+      busy.latest_clear(calendar.periods, starts[i], calendar.turn, calendar.opens)
+    }
   }
 
   starts

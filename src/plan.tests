@@ -32,6 +32,18 @@ test "deadlines in a busy period are met before it, with a turn to spare" {
   expect planned([150, 160, 300], [(100, 200)]) == "1@70 2@80 3@295"
 }
 
+test "a spare turn may be a gap earlier, and a pause that has no room for a turn isn't a gap" {
+  expect planned([150], [(100, 110), (119, 125), (140, 200)]) == "1@80"
+}
+
+test "a spare turn that's two gaps earlier is given up" {
+  expect planned([150], [(100, 105), (115, 125), (140, 200)]) == "1@125"
+}
+
+test "a turn isn't left to a gap that it fills exactly" {
+  expect planned([150], [(50, 60), (75, 80), (95, 130), (140, 200)]) == "1@80"
+}
+
 test "the margin and the spare turn are given up before a deadline is" {
   expect planned([0, 10]) == "1@0 2@10"
   expect planned([150, 150], [(20, 200)]) == "1@0 2@10"

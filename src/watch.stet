@@ -79,8 +79,8 @@ pub fn run(policy: Policy, take announcements: Announcements, take logbook: Logb
   }
 
   loop {
-    next_round = Clock.monotonic() + policy.interval
-    watch.round(policy) catch e {
+    began = Clock.monotonic()
+    pause = watch.round(policy) catch e {
       watch.print(parting_wait)
       fail e
     }
@@ -90,6 +90,7 @@ pub fn run(policy: Policy, take announcements: Announcements, take logbook: Logb
     }
 
     // A slow reader only gets the time that would have been spent asleep.
+    next_round = began + pause
     watch.print(next_round - Clock.monotonic())
     if tasks.sleep(max(next_round - Clock.monotonic(), 0s)) is not :woke { fail Stop.interrupted }
   }
@@ -107,7 +108,8 @@ spec fn was_seen_replaced(earlier: Turn, policy: Policy) -> Bool {
 
 spec fn is_same_turn(a: Turn, b: Turn) -> Bool { a.worker == b.worker and a.began == b.began }
 
-fn Watch.round(edit self, policy: Policy) {
+// Returns how long after its start the next round is due.
+fn Watch.round(edit self, policy: Policy) -> Duration {
   // One at a time: a request makes its worker the current one, and that only changes once a
   // replacement is confirmed.
   claim Host.ask_to_exit.calls.size <= 1
@@ -169,11 +171,12 @@ fn Watch.round(edit self, policy: Policy) {
   }
 
   @announcements.reload() catch e { @troubles.push("keeping the last good busy periods: {e}") }
-  pool = @look() else return
+  pool = @look() else return policy.interval
   @vacancies.record(pool, @current?.worker, policy)
   @follow_turn(pool, policy)
   @meter.record(pool, policy)
-  prospects = @meter.outlook(pool, @current, @announcements.periods(), policy)
+  periods = @announcements.periods()
+  prospects = @meter.outlook(pool, @current, periods, policy)
   for message in @reporter.note_plan(prospects, pool, policy) { @output.say(message) }
 
   if @current is some(unfinished) {
@@ -184,6 +187,8 @@ fn Watch.round(edit self, policy: Policy) {
   } else if outlook.due(prospects, pool.date) is some(id) {
     if not @ask(Turn.begin(id, pool, @vacancies.count()), policy) { @clear_logbook() }
   }
+
+  outlook.time_to_next_look(prospects, pool.date, periods, policy)
 }
 
 // Ends the current turn if its replacement is ready.

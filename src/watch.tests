@@ -219,7 +219,7 @@ test "a crash just after the plan was made stops the request" {
   io.make_folders("state")
   Host.look.answer_next(:seen(pool_at(1h, [worker(11, 0s, 1000), worker(12), worker(13)])))
   Host.look.answer_next(:seen(pool_at(1h, [worker(11, 0s, 1000), worker(12)])))
-  watch.round(usual_policy())
+  _ = watch.round(usual_policy())
   expect Host.look.calls.size == 2 and requests() == "" and watch.logbook.load() is none
 }
 

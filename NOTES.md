@@ -1,35 +1,6 @@
 # Notes
 
 ## Open questions
-- **Should a worker that's about to overrun count toward the minimum?** It does, until it dies. It
-  goes first whenever that costs no deadline, but otherwise it can die during another's turn and leave
-  the pool one below the minimum. Not counting it would stop all turns when every worker is close.
-- **Should a leak's latest rate count, as well as the window's?** Only the window's does, so that a
-  garbage collector's ups and downs don't retire healthy workers. So a worker that frees a lot and
-  then leaks fast can still show as "not growing" when it reaches the ceiling, and is never named.
-- **May a worker be retired during a busy period, to keep it from overrunning?** The spec says to
-  plan "around" them, so it never is. The program says that the worker will overrun, and the
-  operator can open a gap by editing the file of busy periods. If a busy period is longer than a
-  worker's life, every worker overruns unless someone does.
-- **Should a worker that ignores the request be killed?** The spec only says "asks", so it isn't.
-  It's reported, and it holds up all other retirements until it goes.
-- **Is a stated time enough to call a replacement ready?** The spec gives no health check, so a
-  worker is ready once it's as old as `--warmup`. One that has hung still counts.
-- **How long should a turn wait when it can't tell whose replacement has come?** Linux doesn't say.
-  Waiting for certainty would stop all retirements once the pool is made smaller or a worker keeps
-  crashing, so the wait is limited (see below). Another worker's replacement can then still pass for
-  the right one in rule 3, though the minimum holds. That takes another worker's death, and one of:
-  - the supervisor takes longer than both `--margin` and `--handover` to replace a worker;
-  - this run has never seen the pool at its full size, apart from during an exit;
-  - the true replacement dies during its warmup;
-  - deaths keep the pool short for twice that wait, and every replacement that this run has seen
-    happened to start within a handover of one, so that it looks like a scale-down.
-
-  An extra worker that's added during a turn can pass for the replacement too.
-
-  The wait can also cause overruns, after a scale-down. If the supervisor starts replacements before
-  the exit, a turn can last until some other worker dies. If it has ever been slower than
-  `--handover`, every turn takes a margin for as long as workers keep dying. Both get a warning.
 - **Is "one gap at most" counted for each retirement by itself?** It is: from where that one would go
   without its own spare turn, while later ones keep theirs. So when many workers share a deadline, the
   first can be several gaps earlier than in a plan with no spare turns at all.
@@ -53,16 +24,21 @@
   look that then failed. It isn't listed or taken for a replacement. A later process with the same pid
   is judged afresh.
 - A worker that has been asked stays a worker until it exits, even if it stops matching `--match`.
-- A suspended or dying process isn't ready. Only ready workers are measured or retired. A process
-  whose main thread has exited is taken to have gone.
+- Ready means as old as `--warmup`, and not suspended. There's no health check.
+- A worker that will overrun counts toward the minimum until it goes.
+- Only ready workers are measured or retired. A process that's dying, or whose main thread has
+  exited, is taken to have gone.
 - Memory is a worker's own resident size. Its swap and its children's memory don't count.
 - Growth is the least-squares slope over the window. It's counted on from the window's highest
   reading, and there's no prediction until a fifth of the window has been measured. Time that a
   worker spends suspended is left out. A new run measures afresh.
+- Only the window's rate counts, and not the latest, so that a garbage collector's ups and downs don't
+  retire healthy workers.
 - A worker that isn't growing is never retired, unless it's at the ceiling.
 - A worker's deadline is one handover before its ceiling. A turn is a handover, a warmup and an
   interval. Turns are as late as the margin allows, with one turn to spare before a busy period. The
   margin and the spare turn are given up before any deadline is.
+- Nobody is retired in a busy period, even to save them. They're said to overrun.
 - A gap is a time between busy periods, or before the first, that has room for a turn. Keeping its
   spare turn may move a retirement back by one gap at most. Otherwise the spare turn is given up, and
   the worker goes at the start of its gap. One whose time has passed goes as soon as it can.
@@ -73,6 +49,7 @@
 - A worker that will overrun anyway is retired as soon as that costs no other worker its deadline,
   even if it uses up their margins.
 - A worker is asked once. It may be asked again if a run couldn't record that it had sent the signal.
+- A worker that ignores the request isn't killed. It's reported, and holds up the rest until it goes.
 - Linux doesn't say who replaces whom. So a turn waits until the pool is back to its size, and then
   until the workers that have started since the exit are all ready. If there's none, one that started
   during the exit will do. Workers that start once the pool has filled up don't hold the turn up.
@@ -81,6 +58,19 @@
   then goes by the workers that have started since the exit. If other workers keep dying meanwhile,
   it takes twice as long, and if this run has ever seen the supervisor take more than a handover, it
   takes until they stop.
+- That wait is limited, or a scale-down or a crashing worker would stop all retirements. So another
+  worker's replacement can pass for the right one in rule 3, though the minimum holds. That takes
+  another worker's death, and one of:
+  - the supervisor takes longer than both `--margin` and `--handover` to replace a worker;
+  - this run has never seen the pool at its full size, apart from during an exit;
+  - the true replacement dies during its warmup;
+  - deaths keep the pool short for twice that wait, and every replacement that this run has seen
+    happened to start within a handover of one, so that it looks like a scale-down.
+
+  An extra worker that's added during a turn can pass for the replacement too.
+- After a scale-down, that wait can cause overruns. If the supervisor starts replacements before the
+  exit, a turn can last until some other worker dies. If it has ever been slower than `--handover`,
+  every turn takes a margin for as long as workers keep dying. Both get a warning.
 - A turn that takes longer than planned gets a warning, which says what the others are waiting for.
 - If no replacement comes, nobody else is retired. To give up on it, stop the program and remove the
   `turn-` file from the state folder.

@@ -1,6 +1,5 @@
 // Standard output, whose reader may stall or go away. The workers matter more than the log, so
 // lines wait here for as long as there's room, and are then dropped.
-import cost
 import tasks
 import ./report
 
@@ -37,8 +36,6 @@ fn Output.begin_dropping(edit self) {
 // Writes as much as the reader takes in this time. Returns true if the reader has just had the
 // warning that lines were dropped.
 pub fn Output.write(edit self, time: Duration) -> Bool {
-  claim cost.wait_time() <= max(time, 10ms)
-
   if @waiting.is_empty() { return false }
   match tasks.limit_waits(max(time, shortest_wait), () => Stdout.write_unbuffered(@waiting, 0)) {
     :done => return replace(edit self, Output.new()).is_dropping

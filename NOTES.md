@@ -1,15 +1,18 @@
 # Notes
 
 ## Open questions
-- **Is "one gap at most" counted for each retirement by itself?** It is: from where that one would go
-  without its own spare turn, while later ones keep theirs. So when many workers share a deadline, the
-  first can be several gaps earlier than in a plan with no spare turns at all.
+- **May a failing worker that leaks be retired long before its own ceiling, to save others?** It is,
+  since rule 5 asks for that, even before `--replace-after` or without it. That's only done if ready
+  workers can't go until it has, and if its memory has risen in both halves of what's been measured.
+  Otherwise one new page would retire a failing worker that doesn't leak.
 
 ## Rules that must always hold
-1. A retirement never takes the ready count below my minimum, even to save a worker from its ceiling.
+1. Retiring a ready worker never takes the ready count below my minimum, even to save it from its
+   ceiling.
 2. A replacement doesn't count as ready until its warmup is over.
 3. Workers go one at a time. Nobody else is asked until the last one has gone and its replacement is
-   ready, even if this program is restarted in between.
+   ready, even if this program is restarted in between. Only that replacement may be, if it's failing,
+   and the turn then waits for its replacement.
 4. No retirement is begun that would run into a busy period that I've announced.
 5. If every worker can be retired before its ceiling, the plan does that. If not, I'm told which
    will overrun.
@@ -17,6 +20,9 @@
 7. A process that this run has seen under another parent never counts toward my minimum, and is never
    signaled.
 8. Nothing that the output's reader does stops retirements, or makes one more than five seconds late.
+9. With `--check`, a worker without a current pass of its own never counts toward my minimum or ends a
+   turn.
+10. No worker is killed unless it was asked at least `--kill-after` earlier.
 
 ## Other rules
 - This program isn't a worker, and nor is any process that it was started through.
@@ -24,17 +30,26 @@
   look that then failed. It isn't listed or taken for a replacement. A later process with the same pid
   is judged afresh.
 - A worker that has been asked stays a worker until it exits, even if it stops matching `--match`.
-- Ready means as old as `--warmup`, and not suspended. There's no health check.
+- Ready means as old as `--warmup`, and not suspended. With `--check`, its latest result has to be a
+  pass too.
+- A worker is checked from the moment that it has warmed up, once a look has seen it, and until it's
+  asked or suspended. A slow check delays no look, and no other worker's check.
+- A result lapses three periods after its check began. A new run, or a look that finds the worker
+  suspended, forgets it. A check that can't be started gives a warning, and leaves the last result.
+- A worker is failing from the end of its first failed check, until a pass or until it has no result.
+  The next look tells of each such failure and pass, unless the worker has gone or is suspended.
+- A worker with no result is never asked. If its turn has come, those behind it wait for its result.
 - A worker that will overrun counts toward the minimum until it goes.
-- Only ready workers are measured or retired. A process that's dying, or whose main thread has
-  exited, is taken to have gone.
+- Only workers that have warmed up and aren't suspended are measured or retired. A process that's
+  dying, or whose main thread has exited, is taken to have gone.
 - Memory is a worker's own resident size. Its swap and its children's memory don't count.
 - Growth is the least-squares slope over the window. It's counted on from the window's highest
   reading, and there's no prediction until a fifth of the window has been measured. Time that a
   worker spends suspended is left out. A new run measures afresh.
 - Only the window's rate counts, and not the latest, so that a garbage collector's ups and downs don't
   retire healthy workers.
-- A worker that isn't growing is never retired, unless it's at the ceiling.
+- A worker that isn't growing is never retired, unless it's at the ceiling, or has been failing for
+  `--replace-after`.
 - A worker's deadline is one handover before its ceiling. A turn is a handover, a warmup and an
   interval. Turns are as late as the margin allows, with one turn to spare before a busy period. The
   margin and the spare turn are given up before any deadline is.
@@ -42,14 +57,28 @@
 - A gap is a time between busy periods, or before the first, that has room for a turn. Keeping its
   spare turn may move a retirement back by one gap at most. Otherwise the spare turn is given up, and
   the worker goes at the start of its gap. One whose time has passed goes as soon as it can.
+- That one gap is counted for each retirement by itself, while later ones keep their spare turns. So
+  when many workers share a deadline, the first can be several gaps early.
 - It takes a moment to begin a turn, so a gap with less than 0.1 s over a turn isn't counted on, and
   the worker goes earlier. A turn that's waiting for a gap gets a look at its time, even between
   intervals.
 - The plan covers the workers that exist. A replacement joins it once it has been measured.
 - A worker that will overrun anyway is retired as soon as that costs no other worker its deadline,
   even if it uses up their margins.
-- A worker is asked once. It may be asked again if a run couldn't record that it had sent the signal.
-- A worker that ignores the request isn't killed. It's reported, and holds up the rest until it goes.
+- The plan expects replacements and unchecked workers to pass, and failing workers not to recover.
+- A failing worker needs no ready one to spare, but goes in turn and outside busy periods. Once it has
+  been failing for `--replace-after`, it takes the first turn that costs no other worker its deadline,
+  ahead of any that will overrun anyway. The longest failing goes first, and then the lowest pid.
+  Failing that, one that's within the margin of its own deadline takes such a turn.
+- A failing replacement that a turn is waiting for may just be slow to start. So the others use up their
+  margins, all but one turn, before it's retired for their sake.
+- If a turn was waiting for several new workers when one of them was retired, it still waits for the
+  rest.
+- A worker is asked once. It may be asked again if a run couldn't record that it had sent the signal,
+  and `--kill-after` then counts from the second request. For a request that an older version recorded,
+  it counts from the first look that finds the record.
+- A worker that ignores the request is reported, and holds up the rest until it goes. It's only killed
+  with `--kill-after`, which waits for neither the minimum nor a busy period.
 - Linux doesn't say who replaces whom. So a turn waits until the pool is back to its size, and then
   until the workers that have started since the exit are all ready. If there's none, one that started
   during the exit will do. Workers that start once the pool has filled up don't hold the turn up.

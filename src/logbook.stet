@@ -12,7 +12,10 @@ data Entry {
   began_ms: time.Milliseconds,
   pool_size: Size,
   was_asked: Bool,
-  last_seen_ms: time.Milliseconds? = none,  // Older files lack it.
+  // Older files lack the rest.
+  last_seen_ms: time.Milliseconds? = none,
+  asked_by_ms: time.Milliseconds? = none,
+  was_killed: Bool = false,
 }
 
 Entry is Json { is_saved = true }
@@ -42,6 +45,8 @@ pub fn Logbook.load(self) -> Turn? {
     pool_size: entry.pool_size,
     last_seen: entry.last_seen_ms else entry.began_ms,
     was_asked: entry.was_asked,
+    asked_by: entry.asked_by_ms,
+    was_killed: entry.was_killed,
   }
 }
 
@@ -53,6 +58,9 @@ pub fn Logbook.save(self, current: Turn) {
     pool_size: current.pool_size,
     was_asked: current.was_asked,
     last_seen_ms: current.last_seen,
+    // The file drops any part of a millisecond, which mustn't bring a kill forward.
+    asked_by_ms: current.asked_by.map(time => Duration.from_ms(time.micros().ceil_div(1000))),
+    was_killed: current.was_killed,
   }
 
   io.save(@file, json.encode(entry), durable: false)

@@ -24,6 +24,7 @@ claim before watch.run(policy, _, _) {
     and policy.margin == options.margin
     and policy.window == options.window
     and policy.interval == options.interval
+    and policy.kill_after == options.kill_after
 }
 
 // So are the supervisor, the workers that count and the signal.
@@ -33,9 +34,11 @@ claim before proc.Linux.look(linux, _) {
     and linux.command_part == options.command_part
 }
 
-claim before ProcessControl.signal_exact(_, _, signal) {
-  last cli.read<Options>(_, _, _, _, _) returned options and signal == options.signal.signal
+claim before proc.Linux.ask_to_exit(linux, _) {
+  last cli.read<Options>(_, _, _, _, _) returned options and linux.signal == options.signal.signal
 }
+
+claim never uses ProcessControl.signal_exact except [proc.Linux.ask_to_exit, proc.Linux.kill]
 
 claim every request: Request { request.signal.name == request.name }
 
@@ -53,6 +56,7 @@ data Options {
   margin: Wait = 5m,        // how much sooner than necessary to retire a worker
   window: Span = 5m,        // how far back to measure growth
   interval: Span = 1s,      // how often to look at the workers
+  kill_after: Span?,        // kill a worker that's still there this long after it was asked
 }
 
 Options is cli.Cli {
@@ -68,6 +72,7 @@ Options is cli.Cli {
   margin as "--margin DURATION"
   window as "--window DURATION"
   interval as "--interval DURATION"
+  kill_after as "--kill-after DURATION"
 }
 
 table Request | signal: unix.SignalKind {
@@ -103,6 +108,7 @@ fn Options.policy(self) -> Policy {
     margin: @margin,
     window: @window,
     interval: @interval,
+    kill_after: @kill_after,
   }
 }
 

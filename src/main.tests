@@ -14,6 +14,7 @@ test "bad options are refused" with scenarios {
     expect refusal("--supervisor 0").contains("--supervisor")
     expect refusal("--warmup=-1s").contains("has to be a length of time")
     expect refusal("--interval 0s").contains("has to be more than zero")
+    expect refusal("--kill-after 0s").contains("has to be more than zero")
     expect refusal("--min-ready=-1").contains("--min-ready")
     expect refusal("--ceiling lots").contains("must be a size")
     expect refusal("--ceiling 0").contains("must be a size")

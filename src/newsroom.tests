@@ -27,6 +27,8 @@ pub data Request {
   unfinished: Int,
 }
 
+pub data Kill { at: Int, pid: Int }
+
 // A worker that was killed at the ceiling.
 pub data Overrun { at: Int, process: Process }
 
@@ -36,11 +38,13 @@ pub shared type Newsroom {
   pub processes: List<Process>,
   pub ends_at: Int = 0,  // when the supervisor seems to exit
   pub exit_seconds: Int = 3,
+  pub dying_seconds: Int = 0,  // after a kill
   pub restart_seconds: Int = 2,
   pub leaks_while_exiting: Bool = true,
   // Whether an asked worker's replacement is due from the request, and not from the exit.
   pub replaces_early: Bool = false,
   pub requests: List<Request> = [],
+  pub kills: List<Kill> = [],
   pub overran: List<Overrun> = [],
   pub now: Int = 0,
   was_seen_full: Bool = false,  // by this run of the program
@@ -139,6 +143,13 @@ pub Newsroom is Host {
     process.was_asked = true
     process.exits_at = process.exits_at else (now + @exit_seconds)
     if @replaces_early { @open_vacancy(process) }
-    :asked
+    :asked(now * 1s)
+  }
+
+  fn kill(edit self, id: ProcessId) -> Host.kill {
+    position = @processes.find_where(process => process.pid == id.pid) else return :gone
+    @kills.push(Kill { at: @now, pid: id.pid })
+    @processes[position].exits_at = @now + @dying_seconds
+    :killed
   }
 }

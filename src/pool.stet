@@ -1,8 +1,11 @@
 // The supervisor's workers, as seen at one moment, and which of them are ready.
+import unix
 
 // A time, counted from the machine's boot. Linux dates processes by this clock, and setting the
 // date doesn't move it.
 pub type Uptime = Duration
+
+pub fn uptime() -> Uptime { Process.read_clock(:since_boot) / 1000 * 1us }
 
 pub type Pid = Int where 1 <= it
 
@@ -22,7 +25,10 @@ pub data Pool { now: Uptime, date: Moment, workers: List<Worker> }
 pub port Host {
   // `leaving` has been asked to exit. It's in the pool until it does, however it has changed.
   look(leaving: ProcessId?) within forever -> seen(Pool) | supervisor_gone | failed(Text)
-  ask_to_exit(id: ProcessId) -> asked | gone | failed(Text)
+
+  // The time is no earlier than the request.
+  ask_to_exit(id: ProcessId) -> asked(Uptime) | gone | failed(Text)
+  kill(id: ProcessId) -> killed | gone | failed(Text)
 }
 
 pub fn Worker.is_ready(self, now: Uptime, warmup: Duration) -> Bool {

@@ -1,7 +1,7 @@
 // Finds a supervisor's workers in Linux's /proc, and signals them.
 import io
 import unix
-import ./pool { Host, Pid, Pool, ProcessId, Worker }
+import ./pool { Host, Pid, Pool, ProcessId, Worker, uptime }
 
 // The unit of times in /proc, which doesn't depend on the kernel's own timer.
 const tick = 10ms
@@ -115,10 +115,24 @@ pub Linux is Host {
       pid == id.pid and start_ticks == id.start_ticks and signal == @signal
     }
 
-    claim (result is :asked) == (ProcessControl.signal_exact returned :done)
+    claim (result is :asked(_)) == (ProcessControl.signal_exact returned :done)
+    claim before uptime() { ProcessControl.signal_exact returned :done }
+    claim if result is :asked(time) { last uptime returned now and now == time }
 
     match ProcessControl.signal_exact(id.pid, id.start_ticks, @signal) {
-      :done => :asked
+      :done => :asked(uptime())
+      :failed(:missing) => :gone
+      :failed(e) => :failed("{e}")
+    }
+  }
+
+  fn kill(self, id: ProcessId) -> Host.kill {
+    claim before ProcessControl.signal_exact(pid, start_ticks, signal) {
+      pid == id.pid and start_ticks == id.start_ticks and signal is :kill
+    }
+
+    match ProcessControl.signal_exact(id.pid, id.start_ticks, :kill) {
+      :done => :killed
       :failed(:missing) => :gone
       :failed(e) => :failed("{e}")
     }
@@ -138,8 +152,7 @@ fn Linux.scan(edit self, leaving: ProcessId?) -> Pool {
   }
 
   // The clock is read first, so that a slow scan can't make a worker seem older than it was.
-  now = Process.read_clock(:since_boot) / 1000 * 1us
-  var pool = Pool { now, date: Clock.now(), workers: [] }
+  var pool = Pool { now: uptime(), date: Clock.now(), workers: [] }
 
   own_pids = own_lineage()
   pids = listed_pids()

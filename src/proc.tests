@@ -113,8 +113,16 @@ test "a signal goes to the worker, and not to an heir of its pid" {
   ProcessControl.live_pids.push(11)
   ProcessControl.start_times[11] = 500
   expect host().ask_to_exit(ProcessId { pid: 11, start_ticks: 499 }) is :gone
-  expect host().ask_to_exit(ProcessId { pid: 11, start_ticks: 500 }) is :asked
+  expect host().ask_to_exit(ProcessId { pid: 11, start_ticks: 500 }) is :asked(_)
   expect ProcessControl.sent_signals == [SentSignal { pid: 11, what: :quit, group: false }]
+}
+
+test "a kill goes to the worker, and not to an heir of its pid" {
+  ProcessControl.live_pids.push(11)
+  ProcessControl.start_times[11] = 500
+  expect host().kill(ProcessId { pid: 11, start_ticks: 499 }) is :gone
+  expect host().kill(ProcessId { pid: 11, start_ticks: 500 }) is :killed
+  expect ProcessControl.sent_signals == [SentSignal { pid: 11, what: :kill, group: false }]
 }
 
 test "the shell that started this program through sudo isn't a worker" {

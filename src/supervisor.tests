@@ -22,6 +22,7 @@ data Child {
   is_helper: Bool = false,
   started: Duration = 0s,
   exits_at: Duration = forever,
+  ignores_requests: Bool = false,
   memory: Int = 1000,  // in hundredths of a megabyte
 }
 
@@ -36,9 +37,12 @@ data Supervisor {
   children: List<Child>,
   replaces: Bool = true,
   exit_time: Duration = 0s,
+  // The program is stopped at the first time, and started again at the second.
+  downtime: (Duration, Duration)? = none,
   now: Duration = 0s,
   next_pid: Int = 101,
   requests: List<Request> = [],
+  kills: List<Request> = [],
   overran: Set<Int> = Set(),  // Nothing is killed at the ceiling.
 }
 
@@ -49,9 +53,13 @@ fn supervising(leaks: [Int]) -> Supervisor {
 
 fn Supervisor.take_signals(edit self) {
   for signal in replace(edit ProcessControl.sent_signals, []) {
-    @requests.push(Request { pid: signal.pid, at: @now })
-    for edit child in @children {
-      if child.pid == signal.pid { child.exits_at = @now + @exit_time }
+    edit child = @children.first_where(each => each.pid == signal.pid) else panic("it's alive")
+    if signal.what is :kill {
+      @kills.push(Request { pid: signal.pid, at: @now })
+      child.exits_at = @now
+    } else {
+      @requests.push(Request { pid: signal.pid, at: @now })
+      if not child.ignores_requests { child.exits_at = @now + @exit_time }
     }
   }
 }
@@ -93,6 +101,7 @@ fn Supervisor.play(edit self, arguments: Str, end: Duration, step: fn(edit Super
   Process.time_asleep = 1h
   first_tick = Process.read_clock(:since_boot) / 10_000_000 - 1
   @write_proc(first_tick)
+  downtime = copy @downtime
   (_, exit_code) = tasks.all(
     () => {
       _ = tasks.sleep(50ms)
@@ -108,7 +117,15 @@ fn Supervisor.play(edit self, arguments: Str, end: Duration, step: fn(edit Super
 
       _ = Fs.files.swap_remove("/proc/10/stat")
     },
-    () => main.main(),
+    () => {
+      if downtime is some((from, until)) {
+        _ = tasks.limit_waits(from, () => main.main())
+        expect replace(edit Log.lines, []) == ["retire: interrupted"]
+        _ = tasks.sleep(until - from)
+      }
+
+      main.main()
+    },
   )
   expect exit_code == 1 and Log.lines == ["retire: the supervisor has exited"]
 }
@@ -199,4 +216,14 @@ test "a turn is spared before a busy period that has room before it" {
   var supervisor = supervising([36, 0])
   supervisor.play("--min-ready 1 --busy busy", 30s, _ => {})
   expect supervisor.requests == [Request { pid: 11, at: 14.8s }]
+}
+
+test "a worker that ignores its request is killed in time to save the others" {
+  var supervisor = supervising([20, 20, 20, 20])
+  supervisor.children[0].ignores_requests = true
+  supervisor.downtime = each(none, (32.65s, 33.7s))
+  supervisor.play("--min-ready 3 --margin 8s --kill-after 4s", 50s, _ => {})
+  expect supervisor.requests[0] == Request { pid: 11, at: 31.7s }
+  expect supervisor.kills == [Request { pid: 11, at: 35.7s }] and was_said("killed worker 11\n")
+  expect supervisor.asked().sorted() == [11, 12, 13, 14] and supervisor.overran.is_empty()
 }

@@ -6,9 +6,11 @@ import ./pool { Pool, ProcessId, Uptime, Worker }
 pub data Turn {
   worker: ProcessId,
   began: Uptime,
-  pool_size: Size,          // when it began, with any vacancies
-  last_seen: Uptime,        // the last look that found the worker alive
-  was_asked: Bool = false,  // whether the request is known to have been sent
+  pool_size: Size,           // when it began, with any vacancies
+  last_seen: Uptime,         // the last look that found the worker alive
+  was_asked: Bool = false,   // whether the request is known to have been sent
+  asked_by: Uptime? = none,  // a time by which it had been
+  was_killed: Bool = false,
   // Once the worker has gone, the time by which its replacement is taken to have started.
   replaced_by: Uptime? = none,
 }
@@ -52,7 +54,12 @@ pub fn Turn.begin(worker: ProcessId, pool: Pool, vacancies: Size = 0) -> Turn {
 
 // Returns the turn with what this look shows of it.
 pub fn Turn.after_look(self, pool: Pool, policy: Policy) -> Turn {
-  if pool.find(@worker) is not none { return Turn { ..self, last_seen: pool.now } }
+  if pool.find(@worker) is not none {
+    // An older version didn't record when it asked.
+    asked_by: Uptime? = if @was_asked { @asked_by else pool.now } else { none }
+    return Turn { ..self, last_seen: pool.now, asked_by }
+  }
+
   var limit = @replaced_by else (pool.now + policy.longest_vacancy())
   if pool.workers.size >= @pool_size {
     limit = min(limit, pool.workers.map(worker => worker.started).max() else limit)
@@ -111,6 +118,12 @@ fn Turn.replacement(self, pool: Pool) -> Worker? {
 
 pub fn Turn.is_handover_overdue(self, now: Uptime, policy: Policy) -> Bool {
   now - @began > policy.handover
+}
+
+// Returns how much longer the worker has to exit by itself, or none if no kill is to come.
+pub fn Turn.time_until_kill(self, pool: Pool, policy: Policy) -> Duration? {
+  if @was_killed or pool.find(@worker) is none { return none }
+  (try policy.kill_after) - (pool.now - try @asked_by)
 }
 
 // When to expect the worker to be gone and its replacement started. Once that's overdue, the best

@@ -57,6 +57,7 @@ pub fn run(policy: Policy, take announcements: Announcements, take logbook: Logb
   // What a round claims holds all night: each has the operator's policy, and takes up the turn that
   // the last one left, or that an earlier run saved.
   claim never uses Host.ask_to_exit except [Watch.round]
+  claim never uses Host.kill except [Watch.round]
   claim never uses files except [files.read, Watch.round]
   claim before Watch.round(watch, given) {
     given == policy
@@ -108,6 +109,20 @@ spec fn was_seen_replaced(earlier: Turn, policy: Policy) -> Bool {
 
 spec fn is_same_turn(a: Turn, b: Turn) -> Bool { a.worker == b.worker and a.began == b.began }
 
+// Whether the turn has a time for its request only if that's what the request returned, or what an
+// earlier turn had. Where that one was asked at an unknown time, a look since will do.
+spec fn dates_request_truly(later: Turn, before: Turn?) -> Bool {
+  kept = before is some(earlier) and earlier.worker == later.worker and earlier.was_asked
+  (if later.was_asked {
+    kept or any Host.ask_to_exit(id) returned :asked(_) { id == later.worker }
+  })
+    and if later.asked_by is some(time) {
+      (before?.worker == later.worker and before?.asked_by == time)
+        or (kept and any Host.look returned :seen(pool) { pool.now == time })
+        or any Host.ask_to_exit(id) returned :asked(sent) { id == later.worker and sent == time }
+    }
+}
+
 // Returns how long after its start the next round is due.
 fn Watch.round(edit self, policy: Policy) -> Duration {
   // One at a time: a request makes its worker the current one, and that only changes once a
@@ -115,7 +130,7 @@ fn Watch.round(edit self, policy: Policy) -> Duration {
   claim Host.ask_to_exit.calls.size <= 1
   claim if succeeds {
     every Host.ask_to_exit(id) returned answer {
-      if answer is :asked { @current?.worker == id }
+      if answer is :asked(_) { @current?.worker == id }
     }
   }
 
@@ -147,7 +162,7 @@ fn Watch.round(edit self, policy: Policy) -> Duration {
   // The record of an unfinished turn is never removed, or replaced by that of another.
   claim never uses files except [files.read, Logbook.save, Logbook.clear]
   claim before Logbook.clear(_) {
-    not (Host.ask_to_exit returned :asked)
+    not (Host.ask_to_exit returned :asked(_))
       and if old @current is some(earlier) { was_seen_replaced(earlier, policy) }
   }
 
@@ -159,7 +174,7 @@ fn Watch.round(edit self, policy: Policy) -> Duration {
 
   claim before Logbook.save(_, saved) {
     every Host.ask_to_exit(id) returned answer {
-      if answer is :asked { saved.worker == id }
+      if answer is :asked(_) { saved.worker == id }
     }
   }
 
@@ -170,10 +185,25 @@ fn Watch.round(edit self, policy: Policy) -> Duration {
       and every Announcements.reload(reloaded) returned _ { identical(reloaded, used) }
   }
 
+  // Only a worker that was asked is killed, and only once its time is up.
+  claim before Host.kill(id) {
+    old @current is some(earlier)
+      and earlier.worker == id
+      and earlier.was_asked
+      and earlier.asked_by is some(asked_by)
+      and policy.kill_after is some(wait)
+      and last Host.look returned :seen(pool)
+      and asked_by.micros() + wait.micros() <= pool.now.micros()
+  }
+
+  claim if @current is some(later) { dates_request_truly(later, old @current) }
+  claim before Logbook.save(_, saved) { dates_request_truly(saved, old @current) }
+
   @announcements.reload() catch e { @troubles.push("keeping the last good busy periods: {e}") }
   pool = @look() else return policy.interval
   @vacancies.record(pool, @current?.worker, policy)
   @follow_turn(pool, policy)
+  @kill_if_due(pool, policy)
   @meter.record(pool, policy)
   periods = @announcements.periods()
   prospects = @meter.outlook(pool, @current, periods, policy)
@@ -188,7 +218,9 @@ fn Watch.round(edit self, policy: Policy) -> Duration {
     if not @ask(Turn.begin(id, pool, @vacancies.count()), policy) { @clear_logbook() }
   }
 
-  outlook.time_to_next_look(prospects, pool.date, periods, policy)
+  pause = outlook.time_to_next_look(prospects, pool.date, periods, policy)
+  time_left = @current?.time_until_kill(pool, policy) else return pause
+  if time_left > 0s { min(pause, time_left) } else { pause }
 }
 
 // Ends the current turn if its replacement is ready.
@@ -203,8 +235,9 @@ fn Watch.follow_turn(edit self, pool: Pool, policy: Policy) {
   current = earlier.after_look(pool, policy)
   @current = current
 
-  // The worker has just gone. A later run has to know who started before that.
-  if earlier.replaced_by is none and current.replaced_by is not none { _ = @save(current) }
+  // A later run has to know who started before the worker went, and when it was asked.
+  has_just_gone = earlier.replaced_by is none and current.replaced_by is not none
+  if has_just_gone or current.asked_by != earlier.asked_by { _ = @save(current) }
 
   pid = current.worker.pid
   is_overdue = current.is_handover_overdue(pool.now, policy)
@@ -226,6 +259,21 @@ fn Watch.follow_turn(edit self, pool: Pool, policy: Policy) {
   }
 }
 
+fn Watch.kill_if_due(edit self, pool: Pool, policy: Policy) {
+  current = @current else return
+  time_left = current.time_until_kill(pool, policy) else return
+  if time_left > 0s { return }
+  match Host.kill(current.worker) {
+    :killed => @output.say("killed worker {current.worker.pid}")
+    :gone => return
+    :failed(reason) => fail Stop.cannot_signal(current.worker.pid, reason)
+  }
+
+  killed = Turn { ..current, was_killed: true }
+  @current = killed
+  _ = @save(killed)
+}
+
 // Returns whether the worker was asked to exit.
 fn Watch.ask(edit self, next: Turn, policy: Policy) -> Bool {
   @print(0s)  // An overrun is told at once, and the save may be slow.
@@ -235,13 +283,13 @@ fn Watch.ask(edit self, next: Turn, policy: Policy) -> Bool {
   // looks again, and nothing slow comes between that and the signal.
   pool = @look() else return false
   if not turn.may_ask(pool, next.worker, policy, @announcements.periods()) { return false }
-  match Host.ask_to_exit(next.worker) {
-    :asked => {}
+  asked_by = match Host.ask_to_exit(next.worker) {
+    :asked(time) => time
     :gone => return false
     :failed(reason) => fail Stop.cannot_signal(next.worker.pid, reason)
   }
 
-  asked = Turn { ..next, was_asked: true }
+  asked = Turn { ..next, was_asked: true, asked_by }
   @current = asked
   _ = @save(asked)
   @output.say("asked worker {next.worker.pid} to exit")

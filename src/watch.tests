@@ -5,6 +5,7 @@ import system { FakeDisk }
 import tasks
 import time
 import ./newsroom { Newsroom }
+import ./policy { Span }
 import ./reader { Mood, Reader }
 import ./samples { id, pool_at, usual_policy, worker }
 
@@ -140,6 +141,64 @@ test "a worker that won't exit is asked once, and holds up the rest" {
   run_until(899)
   expect requests() == "11@627" and times_said("worker 11 hasn't exited") == 1
   for pid in 11..=13 { expect times_said("overrun: worker {pid} ") == 1 }
+}
+
+fn kills() -> Text { Host.kills.map(kill => "{kill.pid}@{kill.at}").join(" ") }
+fn killing_after(wait: Span) -> Policy { Policy { ..usual_policy(), kill_after: wait } }
+
+test "a worker that won't exit is killed once, even if it's slow to die and the program restarts" {
+  Host.exit_seconds = 9999
+  Host.dying_seconds = 20
+  run_until(each(630, 660), killing_after(30s))
+  run_until(700, killing_after(30s))
+  expect kills() == "11@657" and times_said("killed worker 11\n") == 1
+}
+
+test "a kill waits for neither the minimum, nor a busy period, nor the next interval" {
+  Host.exit_seconds = 9999
+  Host.processes = Newsroom.new([(990, 0), (100, 0), (100, 0)]).processes
+  Host.processes[1].exits_at = 80
+  Fs.files["busy"] = "1970-01-01T00:01:30Z 1970-01-01T01:00:00Z".bytes
+  run_until(200, Policy { ..killing_after(95s), ceiling: 900 << 20, interval: 20s })
+  expect requests() == "11@0" and kills() == "11@95"
+}
+
+test "a worker that exits in time isn't killed" {
+  run_until(899, killing_after(3s))
+  expect Host.requests.size == 3 and kills() == ""
+}
+
+test "a worker that goes just before the kill isn't said to be killed" {
+  Host.kill.answer_next(:gone)
+  run_until(700, killing_after(2s))
+  expect Host.kill.calls.size == 1 and times_said("killed") == 0
+}
+
+test "a request that an older version recorded is timed from the first look that finds it" {
+  io.make_folders("state")
+  Fs.files["state/turn-boot-1-0.json"] =
+    `{"pid":12,"start_ticks":0,"began_ms":-90000,"pool_size":3,"was_asked":true}`.bytes
+  run_until(20, killing_after(30s))
+  run_until(100, killing_after(30s))
+  expect requests() == "" and kills() == "12@30"
+}
+
+test "the record never makes a request older than it is" {
+  io.make_folders("state")
+  logbook = Logbook.new("state", "boot", id(1))
+  logbook.save(Turn { ..Turn.begin(id(12), pool_at(0s, [])), was_asked: true, asked_by: 1001us })
+  expect logbook.load()?.asked_by == 2ms
+}
+
+test "a kill that's refused stops the program" {
+  Host.kill.answer_next(:failed("denied"))
+  Host.ends_at = 899
+  io.make_folders("state")
+  expect run(
+    killing_after(1s),
+    Announcements.open(none),
+    Logbook.new("state", "boot", id(1)),
+  ) fails Stop.cannot_signal(11, "denied")
 }
 
 test "nobody else is asked while a replacement is missing, even above the minimum" {
@@ -578,4 +637,19 @@ test "the rules hold wherever the program is killed or its disk fails" {
   }))
 
   check_requests()
+}
+
+test "no worker is killed early, wherever the program is killed or its disk fails" {
+  Host.processes = Newsroom.new([(700, 1), (700, 1), (700, 1)]).processes
+  Host.exit_seconds = 9999
+  Host.ends_at = 160
+  io.make_folders("state")
+  policy = Policy { ..killing_after(50s), window: 1m, interval: 20s }
+  simulate(() => sim.with_crashes(() => {
+    run(policy, Announcements.open(none), Logbook.new("state", "boot", id(1))) catch _ {}
+  }))
+
+  for kill in Host.kills {
+    expect Host.requests.any(request => request.pid == kill.pid and request.at + 50 <= kill.at)
+  }
 }

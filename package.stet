@@ -4,4 +4,5 @@ stet 55 sha384:26ddffcae810c9e652173bd82c143449b901fbec22662ef3d37be99e9c436ea6b
 limits src/main.stet
   may read /proc, $--busy
   may edit $--state
-  only src/proc may use programs
+  may run $--check *
+  only src/proc, src/checks may use programs

@@ -3,16 +3,18 @@ import cli
 import io
 import serving
 import settings
+import tasks
 import unix
 import ./announcements { Announcements }
+import ./checks
 import ./logbook { Logbook }
 import ./policy { Policy, Span, Wait }
 import ./pool { Host, Pid }
 import ./proc
 import ./watch
 
-// The only signals are those that watch.run's claims allow.
-claim never uses programs except [watch.run]
+// The only signals are those that watch.run's claims allow, and those that end a check.
+claim never uses programs except [watch.run, checks.find, checks.run]
 
 // The policy in those claims is the one that the operator stated.
 claim before watch.run(policy, _, _) {
@@ -24,6 +26,7 @@ claim before watch.run(policy, _, _) {
     and policy.margin == options.margin
     and policy.window == options.window
     and policy.interval == options.interval
+    and policy.check_every == if options.check is none { none } else { options.check_every else 5s }
     and policy.kill_after == options.kill_after
 }
 
@@ -56,8 +59,10 @@ data Options {
   margin: Wait = 5m,        // how much sooner than necessary to retire a worker
   window: Span = 5m,        // how far back to measure growth
   interval: Span = 1s,      // how often to look at the workers
+  check: cli.Setting?,      // a program that's given a worker's pid, and exits with 0 if it serves
+  check_every: Span?,       // how often to check each worker, if not every 5s
   kill_after: Span?,        // kill a worker that's still there this long after it was asked
-}
+} where check is not none or check_every is none, "--check-every needs --check"
 
 Options is cli.Cli {
   supervisor as "--supervisor PID"
@@ -72,6 +77,8 @@ Options is cli.Cli {
   margin as "--margin DURATION"
   window as "--window DURATION"
   interval as "--interval DURATION"
+  check as "--check PROGRAM"
+  check_every as "--check-every DURATION"
   kill_after as "--kill-after DURATION"
 }
 
@@ -108,13 +115,20 @@ fn Options.policy(self) -> Policy {
     margin: @margin,
     window: @window,
     interval: @interval,
+    check_every: if @check is none { none } else { @check_period() },
     kill_after: @kill_after,
   }
 }
 
+fn Options.check_period(self) -> Span { @check_every else 5s }
+
 fn run(options: Options) -> u8 {
   announcements = Announcements.open(options.busy?.path()) catch e {
     return io.report(2, "retire: --busy: {e}")
+  }
+
+  if options.check is some(program) {
+    checks.find(program.setting()) catch e { return io.report(2, "retire: --check: {e}") }
   }
 
   supervisor = proc.identify(options.supervisor)
@@ -139,8 +153,15 @@ fn run(options: Options) -> u8 {
     signal: options.signal.signal,
   }
 
+  logbook = Logbook.new(folder, proc.boot_id(), supervisor)
   with Host = take linux {
-    watch.run(options.policy(), announcements, Logbook.new(folder, proc.boot_id(), supervisor))
+    tasks.cancel_when(
+      () => watch.run(options.policy(), announcements, logbook),
+      () => match options.check {
+        some(program) => checks.run(program.setting(), options.check_period())
+        none => _ = tasks.sleep(forever)
+      },
+    )
   }
 
   0

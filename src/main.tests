@@ -15,6 +15,10 @@ test "bad options are refused" with scenarios {
     expect refusal("--warmup=-1s").contains("has to be a length of time")
     expect refusal("--interval 0s").contains("has to be more than zero")
     expect refusal("--kill-after 0s").contains("has to be more than zero")
+    expect refusal("--check probe --check-every 0s").contains("has to be more than zero")
+    expect refusal("--check-every 1s").contains("--check-every needs --check")
+    Exec.only_scripts = true
+    expect refusal("--check ./absent").starts_with("retire: --check: no such file")
     expect refusal("--min-ready=-1").contains("--min-ready")
     expect refusal("--ceiling lots").contains("must be a size")
     expect refusal("--ceiling 0").contains("must be a size")

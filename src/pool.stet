@@ -12,11 +12,19 @@ pub type Pid = Int where 1 <= it
 // Pids are reused, so it takes the start time, in the kernel's ticks, to name a process for good.
 pub data ProcessId { pid: Pid, start_ticks: Size }
 
+// The result of a check. A failure says when the unbroken run of failures began.
+pub data Result { began: Uptime, failing_since: Uptime? }
+
+pub fn Result.is_current(self, now: Uptime, period: Duration) -> Bool {
+  (now - @began).micros() < period.micros() * 3
+}
+
 pub data Worker {
   id: ProcessId,
   started: Uptime,
   memory: Size,              // resident bytes
   is_stopped: Bool = false,  // suspended by a signal or a debugger
+  result: Result? = none,    // its latest, which may have lapsed
 }
 
 pub data Pool { now: Uptime, date: Moment, workers: List<Worker> }

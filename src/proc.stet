@@ -1,6 +1,7 @@
 // Finds a supervisor's workers in Linux's /proc, and signals them.
 import io
 import unix
+import ./checks { Checks }
 import ./pool { Host, Pid, Pool, ProcessId, Worker, uptime }
 
 // The unit of times in /proc, which doesn't depend on the kernel's own timer.
@@ -212,6 +213,7 @@ fn Linux.read_worker(edit self, pid: Pid, leaving: ProcessId?) -> Worker? {
     started: tick * (stat.start_ticks + 1),
     memory: stat.resident_pages * @page_bytes,
     is_stopped: stat.is_stopped,
+    result: Checks.latest(id),
   }
 }
 

@@ -2,6 +2,7 @@
 import tasks
 import ./announcements { Announcements }
 import ./busy
+import ./checks { Checks }
 import ./logbook { Logbook }
 import ./outlook { Meter }
 import ./output { Output }
@@ -200,7 +201,8 @@ fn Watch.round(edit self, policy: Policy) -> Duration {
   claim before Logbook.save(_, saved) { dates_request_truly(saved, old @current) }
 
   @announcements.reload() catch e { @troubles.push("keeping the last good busy periods: {e}") }
-  pool = @look() else return policy.interval
+  pool = @look(policy) else return policy.interval
+  @tell_of_checks()
   @vacancies.record(pool, @current?.worker, policy)
   @follow_turn(pool, policy)
   @kill_if_due(pool, policy)
@@ -221,6 +223,12 @@ fn Watch.round(edit self, policy: Policy) -> Duration {
   pause = outlook.time_to_next_look(prospects, pool.date, periods, policy)
   time_left = @current?.time_until_kill(pool, policy) else return pause
   if time_left > 0s { min(pause, time_left) } else { pause }
+}
+
+fn Watch.tell_of_checks(edit self) {
+  news = Checks.take_news()
+  for message in news.messages { @output.say(message) }
+  @troubles.extend(news.troubles)
 }
 
 // Ends the current turn if its replacement is ready.
@@ -281,7 +289,7 @@ fn Watch.ask(edit self, next: Turn, policy: Policy) -> Bool {
 
   // Saving and printing can stall for a long time on a machine that's short of memory. So this
   // looks again, and nothing slow comes between that and the signal.
-  pool = @look() else return false
+  pool = @look(policy) else return false
   if not turn.may_ask(pool, next.worker, policy, @announcements.periods()) { return false }
   asked_by = match Host.ask_to_exit(next.worker) {
     :asked(time) => time
@@ -289,6 +297,7 @@ fn Watch.ask(edit self, next: Turn, policy: Policy) -> Bool {
     :failed(reason) => fail Stop.cannot_signal(next.worker.pid, reason)
   }
 
+  Checks.excuse(next.worker)
   asked = Turn { ..next, was_asked: true, asked_by }
   @current = asked
   _ = @save(asked)
@@ -311,10 +320,14 @@ fn Watch.clear_logbook(edit self) {
   }
 }
 
-fn Watch.look(edit self) -> Pool? {
+fn Watch.look(edit self, policy: Policy) -> Pool? {
   leaving = if @current is some(exit) and exit.was_asked { exit.worker } else { none }
   match Host.look(leaving) {
-    :seen(pool) => return pool
+    :seen(pool) => {
+      Checks.follow(pool, policy)
+      if leaving is some(id) { Checks.excuse(id) }
+      return pool
+    }
     :supervisor_gone => fail Stop.supervisor_gone
     :failed(reason) => @troubles.push("can't see the workers: {reason}")
     :timed_out | :canceled | :malformed => @troubles.push("can't see the workers")

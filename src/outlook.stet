@@ -3,7 +3,7 @@ import ./busy { Period }
 import ./growth { History }
 import ./plan { Calendar, Need }
 import ./policy { Policy }
-import ./pool { Pool, ProcessId, Worker }
+import ./pool { Health, Pool, ProcessId, Worker }
 import ./turn { Turn }
 
 pub type Fate =
@@ -14,16 +14,18 @@ pub type Fate =
   | steady
   | retires(Moment)
   | cannot_be_spared
+  | held_up  // by a failing replacement
 
 pub data Prospect {
   worker: Worker,
+  health: Health = :passing,
   fate: Fate,
   rate: F64?,  // bytes per second
   ceiling_at: Moment?,
   will_overrun: Bool,
 }
 
-// The history of each worker that has been ready.
+// The history of each worker that has warmed up.
 pub type Meter { histories: Map<ProcessId, History> = Map() }
 
 pub fn Meter.new() -> Meter { Meter {} }
@@ -33,7 +35,7 @@ pub fn Meter.record(edit self, pool: Pool, policy: Policy) {
   ids = Set.of(pool.workers.map(worker => worker.id))
   @histories.retain((id, _) => ids.has(id))
   for worker in pool.workers {
-    if worker.is_ready(pool.now, policy.warmup) {
+    if not worker.is_stopped and worker.health(pool.now, policy) is not :warming {
       @histories.get_or_insert(worker.id, History.new(policy.window))
         .record(pool.now, worker.memory)
     } else if edit @histories.get(worker.id) is some(history) {
@@ -54,12 +56,18 @@ pub fn Meter.outlook(
   var unplanned = List<Prospect>(), in_need = Map<ProcessId, Prospect>(), needs = List<Need>()
   for worker in pool.workers {
     prospect = @without_a_turn(worker, pool, current, policy)
-    if prospect.fate is :cannot_be_spared and prospect.ceiling_at is some(ceiling_at) {
+    if prospect.fate is :cannot_be_spared
+        and prospect.health is not :failing(_)
+        and prospect.ceiling_at is some(ceiling_at) {
       in_need[worker.id] = prospect
       needs.push(Need { id: worker.id, deadline: ceiling_at - policy.handover })
     } else {
       unplanned.push(prospect)
     }
+  }
+
+  if current is some(unfinished) and not unfinished.failing_replacements(pool, policy).is_empty() {
+    return in_need.values().map(prospect => Prospect { ..prospect, fate: :held_up }) + unplanned
   }
 
   opening = turn.next_opening(pool, current, policy) else return in_need.values() + unplanned
@@ -93,16 +101,17 @@ fn Meter.without_a_turn(
   }
 
   ceiling_at = time_left.map(left => pool.date + left)
+  health = worker.health(pool.now, policy)
   if current is some(exit) and exit.worker == worker.id {
     gone_at = pool.date_of(exit.expected_handover(pool.now, policy))
     will_overrun =
       is_imminent(ceiling_at, pool, policy) or (ceiling_at is some(reached) and reached <= gone_at)
-    return Prospect { worker, fate: :leaving, rate, ceiling_at, will_overrun }
+    return Prospect { worker, health, fate: :leaving, rate, ceiling_at, will_overrun }
   }
 
   fate: Fate = if worker.is_stopped {
     :stopped
-  } else if not worker.is_ready(pool.now, policy.warmup) {
+  } else if health is :warming {
     :warming
   } else if ceiling_at is not none {
     :cannot_be_spared
@@ -112,7 +121,7 @@ fn Meter.without_a_turn(
     :steady
   }
 
-  Prospect { worker, fate, rate, ceiling_at, will_overrun: ceiling_at is not none }
+  Prospect { worker, health, fate, rate, ceiling_at, will_overrun: ceiling_at is not none }
 }
 
 // Whether this is the last look before the ceiling. An exit can be slower than the handover, so

@@ -1,5 +1,6 @@
 // The supervisor's workers, as seen at one moment, and which of them are ready.
 import unix
+import ./policy { Policy }
 
 // A time, counted from the machine's boot. Linux dates processes by this clock, and setting the
 // date doesn't move it.
@@ -39,17 +40,29 @@ pub port Host {
   kill(id: ProcessId) -> killed | gone | failed(Text)
 }
 
-pub fn Worker.is_ready(self, now: Uptime, warmup: Duration) -> Bool {
-  claim if result { now.micros() >= @started.micros() + warmup.micros() }
+// Without checks, every worker that has warmed up is taken to be passing.
+pub type Health = warming | unchecked | failing(since: Uptime) | passing
 
-  not @is_stopped and now.micros() - @started.micros() >= warmup.micros()
+pub fn Worker.health(self, now: Uptime, policy: Policy) -> Health {
+  claim if result is not :warming { now.micros() >= @started.micros() + policy.warmup.micros() }
+
+  if now.micros() - @started.micros() < policy.warmup.micros() { return :warming }
+  period = policy.check_every else return :passing
+  latest = @result else return :unchecked
+  if @is_stopped or not latest.is_current(now, period) { return :unchecked }
+  if latest.failing_since is some(since) { :failing(since) } else { :passing }
+}
+
+pub fn Worker.is_ready(self, now: Uptime, policy: Policy) -> Bool {
+  claim if result { now.micros() >= @started.micros() + policy.warmup.micros() }
+
+  not @is_stopped and @health(now, policy) is :passing
+}
+
+pub fn Worker.is_failing(self, now: Uptime, policy: Policy) -> Bool {
+  @health(now, policy) is :failing(_)
 }
 
 pub fn Pool.find(self, id: ProcessId) -> Worker? { @workers.first_where(worker => worker.id == id) }
 
 pub fn Pool.date_of(self, time: Uptime) -> Moment { @date + (time - @now) }
-
-test "a worker is ready from the moment that its warmup ends" {
-  worker = Worker { id: ProcessId { pid: 7, start_ticks: 0 }, started: 10s, memory: 0 }
-  expect not worker.is_ready(70s - 1us, 1m) and worker.is_ready(70s, 1m)
-}

@@ -1,6 +1,6 @@
 import system { FakeDisk }
 import unix { FakeProcess, SentSignal }
-import ./samples { stat_line }
+import ./samples { stat_line, usual_policy }
 
 with Fs, Disk, FileInfo, FileControl = FakeDisk.new(), Process, ProcessControl = FakeProcess.new()
 
@@ -46,7 +46,7 @@ test "strangers, grandchildren, the dead, the dying and this program aren't work
 
 test "a suspended worker is never ready" {
   add_process(11, stat_line(11, 10, state: each("T", "t")))
-  expect not workers_of(host())[0].is_ready(24h, 1s)
+  expect not workers_of(host())[0].is_ready(24h, usual_policy())
 }
 
 test "--match picks children by their whole command line" {

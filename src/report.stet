@@ -3,7 +3,7 @@ import printf
 import unicode
 import ./outlook { Fate, Prospect }
 import ./policy { Policy }
-import ./pool { Pool, ProcessId, Uptime }
+import ./pool { Health, Pool, ProcessId, Uptime }
 
 pub type Reporter {
   shown: Map<ProcessId, Prospect> = Map(),
@@ -53,6 +53,7 @@ fn Reporter.has_news(self, prospects: [Prospect], pool: Pool, policy: Policy) ->
     before = @shown.get(prospect.worker.id) else return true
     prospect.will_overrun != @warned.has(prospect.worker.id)
       or prospect.will_overrun != before.will_overrun
+      or health_mark(prospect.health) != health_mark(before.health)
       or has_changed(before.fate, prospect.fate, pool.date, policy)
   })
 }
@@ -83,11 +84,19 @@ fn fate_text(fate: Fate) -> Text {
     :steady => "not growing"
     :retires(start) => "retires at {date_text(start)}"
     :cannot_be_spared => "can't be spared from the minimum"
+    :held_up => "held up by a failing replacement"
   }
 }
 
+table health_mark(health: Health) -> Str {
+  :unchecked           => ", UNCHECKED"
+  :failing(_)          => ", FAILING"
+  :warming or :passing => ""
+}
+
 fn plan_text(prospects: [Prospect], policy: Policy) -> Text {
-  ready = prospects.count(prospect => not (prospect.fate is :warming | :stopped | :leaving))
+  ready =
+    prospects.count(each => each.health is :passing and not (each.fate is :stopped | :leaving))
   summary = "{ready} of {prospects.size} workers are ready, and the minimum is {policy.minimum}"
   if prospects.is_empty() { summary } else { "{summary}\n{table_text(prospects)}" }
 }
@@ -101,7 +110,9 @@ fn table_text(prospects: [Prospect]) -> Text {
       "{megabytes(F64(prospect.worker.memory))}",
       prospect.rate.map(rate => megabytes(rate * 60.0)) else "-",
       prospect.ceiling_at.map(date => date_text(date)) else "-",
-      fate_text(prospect.fate) + if prospect.will_overrun { ", OVERRUNS" } else { "" },
+      fate_text(prospect.fate)
+        + health_mark(prospect.health)
+        + if prospect.will_overrun { ", OVERRUNS" } else { "" },
     ])
   }
 

@@ -18,6 +18,7 @@ test "the plan is a table, after any overruns" {
   var reporter = Reporter.new()
   warming = Prospect {
     worker: worker(9, 90s),
+    health: :warming,
     fate: :warming,
     rate: none,
     ceiling_at: none,

@@ -1,6 +1,6 @@
 // Values that several modules' tests share.
 import ./policy { Policy }
-import ./pool { Pid, Pool, ProcessId, Worker }
+import ./pool { Pid, Pool, ProcessId, Result, Worker }
 
 // A turn takes 71 s.
 pub fn usual_policy() -> Policy {
@@ -13,6 +13,12 @@ pub fn usual_policy() -> Policy {
     window: 5m,
     interval: 1s,
   }
+}
+
+pub fn checking_policy() -> Policy { Policy { ..usual_policy(), check_every: 5s } }
+
+pub fn checked(base: Worker, began: Duration, failing_since: Duration? = none) -> Worker {
+  Worker { ..base, result: Result { began, failing_since } }
 }
 
 pub fn id(pid: Pid) -> ProcessId { ProcessId { pid, start_ticks: 0 } }

@@ -1,4 +1,5 @@
 // Runs the real main beside a pretend supervisor that adopts orphans, on a pretend /proc.
+import exec { FakeExec, FakeStreams, Script, Scripts }
 import sim
 import system { FakeDisk, FakeEnv, FakeLog }
 import tasks
@@ -9,6 +10,8 @@ import ./samples { stat_line }
 
 with Fs, Disk, FileInfo, FileControl = FakeDisk.new(),
   Process, ProcessControl = FakeProcess.new(),
+  Exec, Scripts = FakeExec.new(),
+  Net = FakeStreams.new(),
   Machine = FakeMachine.new(),
   Env = FakeEnv.new(),
   Stdout = Reader.new(),
@@ -23,6 +26,9 @@ data Child {
   started: Duration = 0s,
   exits_at: Duration = forever,
   ignores_requests: Bool = false,
+  // Its check fails from the first of these ages until the second.
+  fails_at: (Duration, Duration) = (forever, forever),
+  check_hangs: Bool = false,
   memory: Int = 1000,  // in hundredths of a megabyte
 }
 
@@ -36,6 +42,9 @@ data Request { pid: Int, at: Duration }
 data Supervisor {
   children: List<Child>,
   replaces: Bool = true,
+  can_check: Bool = true,
+  // What the next replacements are like. Later ones leak as the last worker did, and pass.
+  replacements: List<Child> = [],
   exit_time: Duration = 0s,
   // The program is stopped at the first time, and started again at the second.
   downtime: (Duration, Duration)? = none,
@@ -74,15 +83,35 @@ fn Supervisor.reap(edit self) {
     }
 
     if @replaces and not gone.is_helper {
-      @children.push(Child { pid: @next_pid, leak: gone.leak, started: now })
+      like = if @replacements.is_empty() {
+        Child { pid: 0, leak: gone.leak }
+      } else {
+        @replacements.remove(0)
+      }
+
+      @children.push(Child { ..like, pid: @next_pid, started: now })
       @next_pid += 1
     }
   }
 }
 
+fn Supervisor.write_check(self, child: Child) {
+  (from, until) = child.fails_at
+  script = Script {
+    code: if from <= @now - child.started < until { 1 } else { 0 },
+    steps: if child.check_hangs { [:sleep(1h)] } else { [] },
+    runnable: @can_check,
+  }
+
+  Exec.register("probe", script, ["{child.pid}"])
+}
+
 fn Supervisor.write_proc(edit self, first_tick: Int) {
   ProcessControl.live_pids = @children.map(child => child.pid)
+  Exec.scripts.clear()
+  Exec.register("probe", Script { code: 1 })  // for a pid that has gone
   for child in @children {
+    @write_check(child)
     pages = child.memory * 256 / 100
     if pages >= 100 * 256 { @overran.add(child.pid) }
     start_ticks = first_tick + child.started.ms() / 10
@@ -226,4 +255,74 @@ test "a worker that ignores its request is killed in time to save the others" {
   expect supervisor.requests[0] == Request { pid: 11, at: 31.7s }
   expect supervisor.kills == [Request { pid: 11, at: 35.7s }] and was_said("killed worker 11\n")
   expect supervisor.asked().sorted() == [11, 12, 13, 14] and supervisor.overran.is_empty()
+}
+
+const checking = "--min-ready 3 --margin 8s --check probe --check-every 0.5s"
+
+fn failing_until(age: Duration, leak: Int = 0) -> Child {
+  Child { pid: 0, leak, fails_at: (0s, age) }
+}
+
+fn last_plan() -> List<Text> {
+  plan = Stdout.out.utf8_lossy().split_text(" plan: ").last() else panic("there's a plan")
+  plan.lines().map(line => Text(line))
+}
+
+fn plan_for(pid: Int) -> Text {
+  last_plan().first_where(line => line.trim().starts_with("{pid} ")) else panic("it has a line")
+}
+
+test "a replacement that never passes stops the retirements, and the overruns are named" {
+  var supervisor = Supervisor { ..supervising([40, 40, 40, 40]), replacements: [failing_until(1h)] }
+  supervisor.play(checking, 20s, _ => {})
+  expect supervisor.asked() == [11] and not was_said("in place of")
+  expect last_plan()[0].starts_with("3 of 4") and plan_for(101).ends_with("not growing, FAILING")
+  for pid in 12..=14 {
+    expect was_said("overrun: worker {pid} will")
+    expect plan_for(pid).ends_with("held up by a failing replacement, OVERRUNS")
+  }
+}
+
+test "a replacement that's slow to pass is waited for" {
+  var supervisor = supervising([20, 20])
+  supervisor.replacements = List.filled(2, failing_until(3s, leak: each(0, 20)))
+  supervisor.play("{checking} --min-ready 1 --margin 20s", 44s, _ => {})
+  expect supervisor.asked() == [11, 12] and supervisor.overran.is_empty()
+  expect 3s < supervisor.requests[1].at - supervisor.requests[0].at < 4s
+}
+
+test "a worker whose check hangs is failing, and the others are checked and retired as usual" {
+  var supervisor = supervising([0, 40, 0, 0])
+  supervisor.children[0].check_hangs = true
+  supervisor.play("{checking} --min-ready 2", 25s, _ => {})
+  expect supervisor.asked() == [12] and supervisor.overran.is_empty()
+  expect plan_for(11).ends_with("FAILING")
+  for pid in [11, 13, 14] { expect Exec.calls.count(call => call[1] == "{pid}") == 49 }
+}
+
+test "a worker that has been asked isn't checked" {
+  var supervisor = Supervisor { ..supervising([40, 0]), exit_time: 1h }
+  supervisor.play("{checking} --min-ready 1", 20s, night => {
+    if night.requests.is_empty() { Exec.calls.clear() }
+  })
+
+  expect supervisor.asked() == [11] and Exec.calls.count(call => call[1] == "11") == 0
+}
+
+test "when the check can't be started, results lapse and nobody is asked" {
+  var supervisor = supervising([each(0, 100), 0, 0, 0])
+  supervisor.play("{checking} --min-ready 0 --margin 0s", 8s, night => {
+    night.can_check = night.now < 5s
+    if night.now == 7s { night.children[0].memory += night.children[0].leak * 100 }
+  })
+
+  expect Stdout.out.utf8_lossy().count("warning: can't start the check") == 1
+  expect supervisor.asked() == [] and last_plan()[0].starts_with("0 of 4")
+  for pid in 11..=14 { expect plan_for(pid).contains("UNCHECKED") }
+}
+
+test "workers are checked every 5 s by default" {
+  var supervisor = supervising([0])
+  supervisor.play("--min-ready 1 --check probe", 12s, _ => {})
+  expect Exec.calls == List.filled(3, ["probe", "11"])
 }

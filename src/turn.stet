@@ -18,19 +18,32 @@ pub data Turn {
 pub type Stage = exiting | unreplaced | warming(Worker) | confirmed(Worker)
 
 // The spec's meaning of "ready", kept apart from the code's so that each checks the other.
-pub spec fn has_warmed_up(worker: Worker, pool: Pool, policy: Policy) -> Bool {
+pub spec fn counts_as_ready(worker: Worker, pool: Pool, policy: Policy) -> Bool {
+  has_warmed_up(worker, pool, policy)
+    and if policy.check_every is not none {
+      has_current_result(worker, pool, policy) and worker.result?.failing_since is none
+    }
+}
+
+spec fn has_warmed_up(worker: Worker, pool: Pool, policy: Policy) -> Bool {
   worker.started.micros() + policy.warmup.micros() <= pool.now.micros() and not worker.is_stopped
 }
 
+spec fn has_current_result(worker: Worker, pool: Pool, policy: Policy) -> Bool {
+  policy.check_every is some(period)
+    and worker.result is some(latest)
+    and pool.now.micros() < latest.began.micros() + 3 * period.micros()
+}
+
 pub spec fn keeps_minimum(pool: Pool, leaving: ProcessId, policy: Policy) -> Bool {
-  pool.workers.count(worker => worker.id != leaving and has_warmed_up(worker, pool, policy))
+  pool.workers.count(worker => worker.id != leaving and counts_as_ready(worker, pool, policy))
     >= policy.minimum
 }
 
-// Whether this look shows that the worker has gone, and that one which started since has warmed up.
+// Whether this look shows that the worker has gone, and that one which started since is ready.
 pub spec fn shows_replaced(pool: Pool, retiring: Turn, policy: Policy) -> Bool {
   (every worker in pool.workers { worker.id != retiring.worker }) and any worker in pool.workers {
-    worker.started > retiring.began and has_warmed_up(worker, pool, policy)
+    worker.started > retiring.began and counts_as_ready(worker, pool, policy)
   }
 }
 
@@ -39,12 +52,10 @@ pub fn may_ask(pool: Pool, id: ProcessId, policy: Policy, periods: [Period]) -> 
   claim result
     == (keeps_minimum(pool, id, policy)
       and busy.is_clear(periods, pool.date, policy.turn_length())
-      and pool.workers.any(worker => worker.id == id and has_warmed_up(worker, pool, policy)))
+      and pool.workers.any(worker => worker.id == id and counts_as_ready(worker, pool, policy)))
 
-  is_ready =
-    pool.workers.any(worker => worker.id == id and worker.is_ready(pool.now, policy.warmup))
-  others =
-    pool.workers.count(worker => worker.id != id and worker.is_ready(pool.now, policy.warmup))
+  is_ready = pool.workers.any(worker => worker.id == id and worker.is_ready(pool.now, policy))
+  others = pool.workers.count(worker => worker.id != id and worker.is_ready(pool.now, policy))
   is_ready and others >= policy.minimum and busy.is_clear(periods, pool.date, policy.turn_length())
 }
 
@@ -73,7 +84,7 @@ pub fn Turn.stage(self, pool: Pool, policy: Policy) -> Stage {
   claim if result is :confirmed(replacement) {
     pool.workers.has(replacement)
       and replacement.started > @began
-      and has_warmed_up(replacement, pool, policy)
+      and counts_as_ready(replacement, pool, policy)
   }
 
   // While the pool is short or another newcomer is warming up, the ready one may not be ours.
@@ -81,7 +92,7 @@ pub fn Turn.stage(self, pool: Pool, policy: Policy) -> Stage {
     (pool.workers.size >= @pool_size or (@replaced_by is some(limit) and limit <= pool.now))
       and every worker in pool.workers {
         if max(@began, @last_seen) < worker.started <= (@replaced_by else worker.started) {
-          has_warmed_up(worker, pool, policy)
+          counts_as_ready(worker, pool, policy)
         }
       }
   }
@@ -89,31 +100,39 @@ pub fn Turn.stage(self, pool: Pool, policy: Policy) -> Stage {
   // A turn does end, once the pool is full and ready again.
   claim if shows_replaced(pool, self, policy)
       and pool.workers.size >= @pool_size
-      and pool.workers.all(worker => has_warmed_up(worker, pool, policy)) {
+      and pool.workers.all(worker => counts_as_ready(worker, pool, policy)) {
     result is :confirmed(_)
   }
 
   if pool.find(@worker) is not none { return :exiting }
-  newcomer = @replacement(pool) else return :unreplaced
-  if newcomer.is_ready(pool.now, policy.warmup) { :confirmed(newcomer) } else { :warming(newcomer) }
+  last = @awaited(pool)
+      .max_by(worker => (not worker.is_ready(pool.now, policy), worker.is_stopped, worker.started))
+    else return :unreplaced
+  if last.is_ready(pool.now, policy) { :confirmed(last) } else { :warming(last) }
+}
+
+// Returns the new workers that this turn is waiting for, and that are failing.
+pub fn Turn.failing_replacements(self, pool: Pool, policy: Policy) -> List<ProcessId> {
+  if pool.find(@worker) is not none { return [] }
+  @awaited(pool).filter(worker => worker.is_failing(pool.now, policy)).map(worker => worker.id)
 }
 
 // Linux doesn't say who replaces whom. If other workers have died too, any of the newcomers could
-// be the one, so this waits for the pool to fill up, and takes the last of them to be ready.
-fn Turn.replacement(self, pool: Pool) -> Worker? {
+// be the one, so this waits for the pool to fill up, and returns all that have to be ready.
+fn Turn.awaited(self, pool: Pool) -> List<Worker> {
   is_full = pool.workers.size >= @pool_size
-  if not is_full and not (@replaced_by is some(limit) and limit <= pool.now) { return none }
+  if not is_full and not (@replaced_by is some(limit) and limit <= pool.now) { return [] }
 
   newcomers = pool.workers.filter(worker => worker.started > @began)
   after_exit = newcomers.filter(worker => worker.started > @last_seen)
 
   // Later ones are left out, or a worker that keeps crashing would hold up every turn.
   candidates = after_exit.filter(worker => worker.started <= (@replaced_by else worker.started))
-  if candidates.max_by(worker => (worker.is_stopped, worker.started)) is some(last) { return last }
-  if after_exit.min_by(worker => worker.started) is some(first) { return first }
+  if not candidates.is_empty() { return candidates }
+  if after_exit.min_by(worker => worker.started) is some(first) { return [first] }
 
   // Some supervisors start a replacement before the old worker has gone.
-  if is_full { newcomers.max_by(worker => worker.started) } else { none }
+  if is_full and newcomers.max_by(worker => worker.started) is some(last) { [last] } else { [] }
 }
 
 pub fn Turn.is_handover_overdue(self, now: Uptime, policy: Policy) -> Bool {
@@ -134,9 +153,11 @@ pub fn Turn.expected_handover(self, now: Uptime, policy: Policy) -> Uptime {
 
 // Returns when the next retirement can be expected to begin: after the current one, and with a
 // ready worker to spare. Returns none if there won't be one to spare even when all have warmed up.
+// Every worker that isn't failing is expected to pass.
 pub fn next_opening(pool: Pool, current: Turn?, policy: Policy) -> Uptime? {
   var ready_times = pool.workers
     .filter(worker => not worker.is_stopped and worker.id != current?.worker)
+    .filter(worker => not worker.is_failing(pool.now, policy))
     .map(worker => worker.started + policy.warmup)
   var opening = pool.now
   if current is some(turn) {

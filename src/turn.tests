@@ -1,4 +1,4 @@
-import ./samples { id, pool_at, usual_policy, worker }
+import ./samples { checked, checking_policy, id, pool_at, usual_policy, worker }
 
 fn three_old() -> List<Worker> { [worker(1), worker(2), worker(3)] }
 
@@ -114,4 +114,32 @@ test "the next opening waits for the current turn, and slips when that's overdue
   expect next_opening(pool_at(105s, three_old()), first_turn(), policy) == 170s
   expect next_opening(pool_at(107s, replaced), first_turn(), policy) == 166s
   expect next_opening(pool_at(500s, [worker(2), worker(3)]), first_turn(), policy) == 570s
+}
+
+fn passing(pid: Int, started: Duration = 0s) -> Worker { checked(worker(pid, started), 300s) }
+fn failing(pid: Int, started: Duration = 0s) -> Worker { checked(worker(pid, started), 300s, 290s) }
+
+test "with checks, only a current pass counts toward the minimum" {
+  third = each(worker(3), failing(3), checked(worker(3), 285s))
+  expect not may_ask(pool_at(300s, [passing(1), passing(2), third]), id(1), checking_policy(), [])
+  expect may_ask(pool_at(300s, [passing(1), passing(2), passing(3)]), id(1), checking_policy(), [])
+}
+
+test "a worker with no result isn't asked, however many are ready" {
+  pool = pool_at(300s, [worker(1), passing(2), passing(3), passing(4)])
+  expect not may_ask(pool, id(1), checking_policy(), [])
+}
+
+test "with checks, every worker that could be the replacement has to pass" {
+  earlier = each(worker(4, 110s), failing(4, 110s))
+  pool = pool_at(300s, [passing(3), earlier, passing(5, 120s)])
+  expect first_turn().stage(pool, checking_policy()) == :warming(earlier)
+  expect first_turn().failing_replacements(pool, checking_policy()).has(id(4))
+    == (earlier.result is not none)
+}
+
+test "the next opening expects an unchecked worker to pass, but not a failing one" {
+  policy = checking_policy()
+  expect next_opening(pool_at(300s, [passing(1), passing(2), worker(3)]), none, policy) == 300s
+  expect next_opening(pool_at(300s, [passing(1), passing(2), failing(3)]), none, policy) is none
 }

@@ -216,7 +216,8 @@ fn Watch.round(edit self, policy: Policy) -> Duration {
     if not unfinished.was_asked and pool.find(unfinished.worker) is not none {
       _ = @ask(unfinished, policy)
     }
-  } else if outlook.due(prospects, pool.date) is some(id) {
+  } else if outlook.due(prospects, pool.date) is some(id)
+      and turn.may_ask(pool, id, policy, periods) {
     if not @ask(Turn.begin(id, pool, @vacancies.count()), policy) { @clear_logbook() }
   }
 

@@ -60,3 +60,12 @@ pub fn History.time_left(self, ceiling: Size) -> Duration? {
   if rate <= 0.0 { return none }
   Duration.from_float_seconds(F64(ceiling - peak) / rate)
 }
+
+// Whether memory has risen in both halves of the readings. A single step, even of one page, gives a
+// slope too.
+pub fn History.keeps_growing(self) -> Bool {
+  memories = @readings.map(reading => reading.memory)
+  half = memories.size.ceil_div(2)
+  (some(early), some(late)) = (memories[..half].max(), memories[half..].max()) else return false
+  memories[0] < early < late
+}

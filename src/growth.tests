@@ -50,3 +50,14 @@ test "a stall longer than the window doesn't lose the rate" {
   history.record(500s, 500)
   expect is_about(history.time_left(1000), 500s)
 }
+
+test "a leak keeps growing, and a single step doesn't" {
+  step_at = each(0..10)
+  var leaking = History.new(1m), stepped = History.new(1m)
+  for second in 0..10 {
+    leaking.record(second * 1s, second / 2)
+    stepped.record(second * 1s, if second < step_at { 0 } else { 4096 })
+  }
+
+  expect leaking.keeps_growing() and not stepped.keeps_growing()
+}

@@ -4,6 +4,7 @@ import ./growth { History }
 import ./plan { Calendar, Need }
 import ./policy { Policy }
 import ./pool { Health, Pool, ProcessId, Worker }
+import ./rota { Failing, Rota }
 import ./turn { Turn }
 
 pub type Fate =
@@ -53,14 +54,24 @@ pub fn Meter.outlook(
   periods: [Period],
   policy: Policy,
 ) -> List<Prospect> {
-  var unplanned = List<Prospect>(), in_need = Map<ProcessId, Prospect>(), needs = List<Need>()
+  // A turn begins at the first look after its time, which may be a whole interval later.
+  margin = policy.margin + policy.interval
+  var unplanned = List<Prospect>(), in_need = Map<ProcessId, Prospect>()
+  var needs = List<Need>(), failing = List<Failing>()
   for worker in pool.workers {
     prospect = @without_a_turn(worker, pool, current, policy)
-    if prospect.fate is :cannot_be_spared
-        and prospect.health is not :failing(_)
-        and prospect.ceiling_at is some(ceiling_at) {
+    if prospect.fate is :cannot_be_spared and prospect.ceiling_at is some(ceiling_at) {
       in_need[worker.id] = prospect
-      needs.push(Need { id: worker.id, deadline: ceiling_at - policy.handover })
+      need = Need { id: worker.id, deadline: ceiling_at - policy.handover }
+      if prospect.health is :failing(_) {
+        is_leaking = @histories[worker.id].keeps_growing()
+        failing.push(Failing {
+          need,
+          earliest: if is_leaking { pool.date } else { need.deadline - margin },
+        })
+      } else {
+        needs.push(need)
+      }
     } else {
       unplanned.push(prospect)
     }
@@ -70,18 +81,24 @@ pub fn Meter.outlook(
     return in_need.values().map(prospect => Prospect { ..prospect, fate: :held_up }) + unplanned
   }
 
-  opening = turn.next_opening(pool, current, policy) else return in_need.values() + unplanned
-  calendar = Calendar { opens: pool.date_of(opening), periods, turn: policy.turn_length() }
+  opens = turn.expected_end(pool, current, policy)
+  slots = Rota {
+    needs,
+    failing,
+    calendar: Calendar { opens: pool.date_of(opens), periods, turn: policy.turn_length() },
+    shortfall: turn.shortfall(pool, current, policy),
+    spare_at: pool.date_of(turn.next_opening(pool, current, policy) else opens),
+    margin,
+  }.slots()
 
-  // A turn begins at the first look after its time, which may be a whole interval later.
-  slots = plan.schedule(needs, calendar, policy.margin + policy.interval)
   planned = slots.map(slot => {
     prospect = in_need[slot.need.id]
     will_overrun = slot.is_late() or is_imminent(prospect.ceiling_at, pool, policy)
     Prospect { ..prospect, fate: :retires(slot.start), will_overrun }
   })
 
-  planned + unplanned
+  with_turns = Set.of(slots.map(slot => slot.need.id))
+  planned + in_need.values().filter(each => not with_turns.has(each.worker.id)) + unplanned
 }
 
 // What becomes of a worker if the plan has no turn for it.

@@ -13,7 +13,9 @@ pub fn Slot.is_late(self) -> Bool { @start > @need.deadline }
 // When turns may be taken. A turn lasts from the request until the replacement is ready.
 pub data Calendar { opens: Moment, periods: List<Period>, turn: Duration } where turn > 0s
 
-fn Calendar.first_start(self, limit: Moment) -> Moment {
+pub fn Calendar.opening_at(self, opens: Moment) -> Calendar { Calendar { ..self, opens } }
+
+pub fn Calendar.first_start(self, limit: Moment) -> Moment {
   busy.earliest_clear(@periods, limit, @turn)
 }
 
@@ -122,7 +124,7 @@ pub fn schedule(needs: [Need], calendar: Calendar, margin: Wait) -> List<Slot> {
 // each in order of deadline. Turns are all the same length, so giving the soonest turn to the
 // soonest deadline that it can meet saves the most workers. One that's late anyway takes no turn,
 // so it can't make others late.
-fn triage(needs: [Need], calendar: Calendar) -> (List<Slot>, List<Need>) {
+pub fn triage(needs: [Need], calendar: Calendar) -> (List<Slot>, List<Need>) {
   claim result.0.size + result.1.size == needs.size
   claim is_permutation(result.0.map(slot => slot.need) + result.1, needs)
   claim calendar.allows(result.0) and every slot in result.0 { slot.start <= slot.need.deadline }
@@ -189,7 +191,7 @@ proof fn starts_by_nth_deadline(
 
 // Works back from the last deadline to the latest time that each turn can begin, if it's to be
 // `margin` before its deadline, and perhaps to have a spare turn.
-fn latest_starts(
+pub fn latest_starts(
   needs: [Need],
   calendar: Calendar,
   margin: Wait,

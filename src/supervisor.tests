@@ -326,3 +326,36 @@ test "workers are checked every 5 s by default" {
   supervisor.play("--min-ready 1 --check probe", 12s, _ => {})
   expect Exec.calls == List.filled(3, ["probe", "11"])
 }
+
+test "a failing worker that leaks is retired ahead of its ceiling, even below the minimum" {
+  var supervisor = supervising([40, 0, 0, 0])
+  for i in 0..2 { supervisor.children[i].fails_at = (0s, 1h) }
+  supervisor.play(checking, 20s, _ => {})
+  expect supervisor.requests == [Request { pid: 11, at: 14s }]
+    and not was_said("overrun: worker 11 ")
+
+  // Its replacement passes, and so can't be spared.
+  expect was_said("overrun: worker 101 ")
+}
+
+test "a failing worker that leaks slowly is retired in time to save the others" {
+  var supervisor = supervising([40, 40, 40, 1])
+  supervisor.children[3].fails_at = (5s, 1h)
+  supervisor.play(checking, 20s, _ => {})
+  expect supervisor.asked() == [14, 11, 12, 13] and supervisor.requests[0].at > 9s
+  expect not was_said("overrun")
+}
+
+test "a failing worker that doesn't leak isn't retired to save the others, who are said to overrun" {
+  var supervisor = supervising([40, 40, 40, 0])
+  supervisor.children[3].fails_at = (5s, 1h)
+  growth = each(0, 1)
+  supervisor.play(checking, 20s, night => {
+    if night.now == 12s { night.children[3].memory += growth }
+  })
+
+  expect supervisor.asked() == []
+  for pid in 11..=13 {
+    expect Stdout.out.utf8_lossy().count("overrun: worker {pid} ") == 1
+  }
+}

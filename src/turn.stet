@@ -40,6 +40,15 @@ pub spec fn keeps_minimum(pool: Pool, leaving: ProcessId, policy: Policy) -> Boo
     >= policy.minimum
 }
 
+pub spec fn shows_failing(pool: Pool, id: ProcessId, policy: Policy) -> Bool {
+  any worker in pool.workers {
+    worker.id == id
+      and has_warmed_up(worker, pool, policy)
+      and has_current_result(worker, pool, policy)
+      and worker.result?.failing_since is not none
+  }
+}
+
 // Whether this look shows that the worker has gone, and that one which started since is ready.
 pub spec fn shows_replaced(pool: Pool, retiring: Turn, policy: Policy) -> Bool {
   (every worker in pool.workers { worker.id != retiring.worker }) and any worker in pool.workers {
@@ -50,13 +59,18 @@ pub spec fn shows_replaced(pool: Pool, retiring: Turn, policy: Policy) -> Bool {
 // The plan only proposes. This decides whether a worker may be asked to exit right now.
 pub fn may_ask(pool: Pool, id: ProcessId, policy: Policy, periods: [Period]) -> Bool {
   claim result
-    == (keeps_minimum(pool, id, policy)
-      and busy.is_clear(periods, pool.date, policy.turn_length())
-      and pool.workers.any(worker => worker.id == id and counts_as_ready(worker, pool, policy)))
+    == (busy.is_clear(periods, pool.date, policy.turn_length())
+      and (shows_failing(pool, id, policy)
+        or (keeps_minimum(pool, id, policy)
+          and pool.workers.any(
+            worker => worker.id == id and counts_as_ready(worker, pool, policy)
+          ))))
 
+  is_failing = pool.workers.any(worker => worker.id == id and worker.is_failing(pool.now, policy))
   is_ready = pool.workers.any(worker => worker.id == id and worker.is_ready(pool.now, policy))
   others = pool.workers.count(worker => worker.id != id and worker.is_ready(pool.now, policy))
-  is_ready and others >= policy.minimum and busy.is_clear(periods, pool.date, policy.turn_length())
+  (is_failing or (is_ready and others >= policy.minimum))
+    and busy.is_clear(periods, pool.date, policy.turn_length())
 }
 
 pub fn Turn.begin(worker: ProcessId, pool: Pool, vacancies: Size = 0) -> Turn {
@@ -151,24 +165,37 @@ pub fn Turn.expected_handover(self, now: Uptime, policy: Policy) -> Uptime {
   policy.handover + if @is_handover_overdue(now, policy) { now } else { @began }
 }
 
-// Returns when the next retirement can be expected to begin: after the current one, and with a
-// ready worker to spare. Returns none if there won't be one to spare even when all have warmed up.
-// Every worker that isn't failing is expected to pass.
-pub fn next_opening(pool: Pool, current: Turn?, policy: Policy) -> Uptime? {
-  var ready_times = pool.workers
+// Returns when the current retirement can be expected to end, so that a failing worker could go.
+pub fn expected_end(pool: Pool, current: Turn?, policy: Policy) -> Uptime {
+  turn = current else return pool.now
+  if turn.stage(pool, policy) is :warming(replacement) | :confirmed(replacement) {
+    max(pool.now, replacement.started + policy.warmup)
+  } else {
+    turn.expected_handover(pool.now, policy) + policy.warmup
+  }
+}
+
+// Every worker that isn't failing is expected to pass, and so is a replacement that's yet to come.
+fn expected_ready_times(pool: Pool, current: Turn?, policy: Policy) -> List<Uptime> {
+  var times = pool.workers
     .filter(worker => not worker.is_stopped and worker.id != current?.worker)
     .filter(worker => not worker.is_failing(pool.now, policy))
     .map(worker => worker.started + policy.warmup)
-  var opening = pool.now
-  if current is some(turn) {
-    if turn.stage(pool, policy) is :warming(replacement) | :confirmed(replacement) {
-      opening = max(opening, replacement.started + policy.warmup)
-    } else {
-      opening = turn.expected_handover(pool.now, policy) + policy.warmup
-      ready_times.push(opening)
-    }
+  if current?.stage(pool, policy) is some(:exiting | :unreplaced) {
+    times.push(expected_end(pool, current, policy))
   }
 
-  ready_times.sort()
-  max(opening, try ready_times.get(policy.minimum))
+  times
+}
+
+// Returns when a ready worker's retirement can be expected to begin: after the current one, and
+// with one to spare. Returns none if there won't be one to spare even when all have warmed up.
+pub fn next_opening(pool: Pool, current: Turn?, policy: Policy) -> Uptime? {
+  spare_at = try expected_ready_times(pool, current, policy).sorted().get(policy.minimum)
+  max(expected_end(pool, current, policy), spare_at)
+}
+
+// Returns how many failing workers have to be replaced before there's a ready one to spare.
+pub fn shortfall(pool: Pool, current: Turn?, policy: Policy) -> Size {
+  max(policy.minimum + 1 - expected_ready_times(pool, current, policy).size, 0)
 }

@@ -143,3 +143,11 @@ test "the next opening expects an unchecked worker to pass, but not a failing on
   expect next_opening(pool_at(300s, [passing(1), passing(2), worker(3)]), none, policy) == 300s
   expect next_opening(pool_at(300s, [passing(1), passing(2), failing(3)]), none, policy) is none
 }
+
+test "a failing worker may be asked below the minimum, but not in a busy period" {
+  pool = pool_at(300s, [failing(1), failing(2), passing(3)])
+  periods = [Period { start: Moment.from_seconds(370), end: Moment.from_seconds(400) }]
+  expect may_ask(pool, id(1), checking_policy(), [])
+    and shortfall(pool, none, checking_policy()) == 2
+  expect not may_ask(pool, id(1), checking_policy(), periods)
+}

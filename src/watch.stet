@@ -41,11 +41,12 @@ const parting_wait = 2s
 
 // Runs until it fails with a Stop.
 pub fn run(policy: Policy, take announcements: Announcements, take logbook: Logbook) {
-  // By the very last look, the worker's going leaves the minimum ready, and there's time to finish.
+  // By the very last look, the worker is failing or its going leaves the minimum ready, and there's
+  // time to finish.
   claim before Host.ask_to_exit(id) {
     last Host.look returned :seen(pool)
       and pool.workers.any(worker => worker.id == id)
-      and turn.keeps_minimum(pool, id, policy)
+      and (turn.shows_failing(pool, id, policy) or turn.keeps_minimum(pool, id, policy))
       and last Announcements.periods returned periods
       and busy.is_clear(periods, pool.date, policy.handover + policy.warmup)
   }

@@ -1,0 +1,95 @@
+// Fits failing workers' turns in with the others'. A failing worker needs no ready one to spare,
+// and its replacement may be the spare that the others are waiting for.
+import ./plan { Calendar, Need, Slot }
+import ./policy { Wait }
+import ./pool { ProcessId }
+
+// A failing worker that has a reason to be retired.
+pub data Failing {
+  need: Need,
+  earliest: Moment,  // It isn't retired sooner for another's sake.
+}
+
+pub data Rota {
+  needs: List<Need>,  // of the workers that aren't failing
+  failing: List<Failing>,
+  calendar: Calendar,  // It opens when a failing worker could go.
+  // Any other has to wait for this many failing ones to be replaced, and then for this time.
+  shortfall: Size,
+  spare_at: Moment,
+  margin: Wait,
+}
+
+// Returns the turns in order of time. A worker that can never be spared has none.
+pub fn Rota.slots(self) -> List<Slot> {
+  usual = @by_deadline()
+  @with_urgent_first(usual) else usual
+}
+
+fn saved_count(slots: [Slot], except: ProcessId? = none) -> Int {
+  slots.count(slot => not slot.is_late() and slot.need.id != except)
+}
+
+// Gives the first turn to a failing worker whose time has come, unless that costs another its
+// deadline. The plan is made again at every look, so the next one gets its chance after that.
+fn Rota.with_urgent_first(self, usual: [Slot]) -> List<Slot>? {
+  start = @calendar.first_start(@calendar.opens)
+  urgent = try @failing
+    .filter(each => each.need.deadline - @margin <= start)
+    .min_by(each => each.need.deadline)
+  later = Rota {
+    ..self,
+    failing: @failing.filter(each => each.need.id != urgent.need.id),
+    calendar: @calendar.opening_at(start + @calendar.turn),
+    shortfall: max(@shortfall - 1, 0),
+  }.by_deadline()
+
+  if saved_count(later) < saved_count(usual, except: urgent.need.id) { return none }
+  [Slot { need: urgent.need, start }] + later
+}
+
+fn Rota.by_deadline(self) -> List<Slot> {
+  if @needs.is_empty() or @shortfall > @failing.size {
+    return plan.schedule(@failing.map(each => each.need), @calendar, @margin)
+  }
+
+  usual = @led_by(@shortfall)
+  if @shortfall > 0 or @failing.is_empty() or @spare_at <= @calendar.opens { return usual }
+
+  // A failing worker could use the time in which the spare is warming up.
+  other = @led_by(1)
+  if saved_count(other) > saved_count(usual) { other } else { usual }
+}
+
+// Returns a plan that begins with this many failing workers, each as late as the rest can afford.
+fn Rota.led_by(self, count: Size) -> List<Slot> {
+  (lead, others) = @choose_lead(count)
+  rest = @needs + others.map(each => each.need)
+  var slots = List<Slot>()
+  if lead.last() is some(last) {
+    (saved, _) = plan.triage(rest, @calendar.opening_at(last.start + @calendar.turn))
+    needs = (lead + saved).map(slot => slot.need)
+    aims = plan.latest_starts(needs, @calendar, @margin, with_spare: true)
+    for i, slot in lead { slots.push(Slot { ..slot, start: max(slot.start, aims[i]) }) }
+  }
+
+  free = slots.last().map(last => last.start + @calendar.turn) else @calendar.opens
+  slots + plan.schedule(rest, @calendar.opening_at(max(free, @spare_at)), @margin)
+}
+
+// Takes failing workers as soon as any may go, and among those the soonest deadline that can be
+// met. Returns their soonest turns, and the failing workers that are left.
+fn Rota.choose_lead(self, count: Size) -> (List<Slot>, List<Failing>) {
+  var lead = List<Slot>(), others = copy @failing, free = @calendar.opens
+  for _ in 0..count {
+    earliest = others.map(each => each.earliest).min() else panic("there are enough")
+    start = @calendar.first_start(max(free, earliest))
+    chosen = others.find_min_by(
+      each => (each.earliest > start, each.need.deadline < start, each.need.deadline)
+    ) else panic("there are enough")
+    lead.push(Slot { need: others.remove(chosen).need, start })
+    free = start + @calendar.turn
+  }
+
+  (lead, others)
+}

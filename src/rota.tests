@@ -1,0 +1,137 @@
+import ./busy { Period }
+import ./samples { id }
+
+fn at(seconds: Int) -> Moment { Moment.from_seconds(seconds) }
+
+fn leaking(pid: Int, deadline: Int) -> Failing {
+  Failing { need: Need { id: id(pid), deadline: at(deadline) }, earliest: at(0) }
+}
+
+// Turns take 10 s, and the margin is 5 s. The workers that aren't failing get the pids 1, 2 and so
+// on.
+fn rota_of(deadlines: [Int], failing: List<Failing>, shortfall: Size = 0) -> Rota {
+  Rota {
+    needs: List.filled_by(deadlines.size, i => Need { id: id(i + 1), deadline: at(deadlines[i]) }),
+    failing,
+    calendar: Calendar { opens: at(0), periods: [], turn: 10s },
+    shortfall,
+    spare_at: at(0),
+    margin: 5s,
+  }
+}
+
+// Shows each turn as PID@START, with a ! if it's late.
+fn Rota.shown(self) -> Text {
+  @slots()
+    .map(slot => "{slot.need.id.pid}@{slot.start.seconds()}{if slot.is_late() { "!" } else { "" }}")
+    .join(" ")
+}
+
+test "with a worker to spare, a failing one goes in order of deadline" {
+  expect rota_of([100, 500], [leaking(11, 300)]).shown() == "1@95 11@295 2@495"
+}
+
+test "a failing worker goes even if no other can be spared" {
+  expect rota_of([100], [leaking(11, 300)], shortfall: 2).shown() == "11@295"
+}
+
+test "a failing worker goes ahead of those that are waiting for its replacement" {
+  expect rota_of([100, 100], [leaking(11, 900), leaking(12, 800)], shortfall: 1).shown()
+    == "12@75 1@85 2@95 11@895"
+}
+
+test "a failing worker doesn't go early if it's too late to save the others" {
+  expect rota_of([9], [leaking(11, 900)], shortfall: 1).shown() == "11@895 1@905!"
+}
+
+test "a failing worker doesn't wait for a spare to warm up" {
+  expect Rota { ..rota_of([100], [leaking(11, 5)]), spare_at: at(8) }.shown() == "11@0 1@95"
+  expect Rota { ..rota_of([15], [leaking(11, 15)]), spare_at: at(8) }.shown() == "11@0 1@10"
+  expect Rota { ..rota_of([8], [leaking(11, 100)]), spare_at: at(8) }.shown() == "1@8 11@95"
+}
+
+test "a failing worker that's late doesn't wait for one that has time" {
+  expect rota_of([500], [leaking(11, -1), leaking(12, 900)], shortfall: 1).shown()
+    == "11@0! 1@495 12@895"
+}
+
+type Second = Int where -2 <= it <= 30
+type Length = Int where 1 <= it <= 8
+type Few = Int where 0 <= it <= 3
+data Sick { deadline: Second }
+
+data Drawn {
+  deadlines: List<Second>,
+  failing: List<Sick>,
+  shortfall: Few,
+  warmup: Length,
+  busy_times: List<(Second, Length)>,
+  turn: Length,
+  margin: u8,
+}
+
+fn Drawn.rota(self) -> Rota {
+  sick = @failing.first_items(3)
+  failing = List.filled_by(sick.size, i => leaking(11 + i, sick[i].deadline))
+  periods = @busy_times.first_items(3)
+    .map(((start, length)) => Period { start: at(start), end: at(start + length) })
+  Rota {
+    ..rota_of(@deadlines.first_items(3).map(second => Int(second)), failing, @shortfall),
+    calendar: Calendar { opens: at(0), periods, turn: Int(@turn) * 1s },
+    spare_at: at(if @shortfall == 0 { @warmup % @turn } else { 0 }),
+    margin: Int(@margin) * 100ms,
+  }
+}
+
+fn Rota.is_busy(self, start: Moment) -> Bool {
+  @calendar.periods.any(period => start < period.end and period.start < start + @calendar.turn)
+}
+
+// The plan that's left once this worker has gone at the first second that it can.
+fn Rota.after(self, need: Need, earliest: Moment) -> (Moment, Rota) {
+  var start = max(@calendar.opens, earliest), left = self
+  while @is_busy(start) { start += 1s }
+  left.calendar.opens = start + @calendar.turn
+  left.needs.retain(each => each != need)
+  left.failing.retain(each => each.need != need)
+  if left.failing.size < @failing.size { left.shortfall = max(@shortfall - 1, 0) }
+  (start, left)
+}
+
+// Tries every order.
+fn Rota.most_in_time(self) -> Int {
+  var choices = @failing.map(each => (each.need, each.earliest)), most = 0
+  if @shortfall == 0 { choices.extend(@needs.map(need => (need, @spare_at))) }
+  for (need, earliest) in choices {
+    (start, left) = @after(need, earliest)
+    most = max(most, left.most_in_time() + if start <= need.deadline { 1 } else { 0 })
+  }
+
+  most
+}
+
+test "no other order would save more workers" (drawn: Drawn) {
+  rota = drawn.rota()
+  expect rota.slots().count(slot => slot.start <= slot.need.deadline) == rota.most_in_time()
+}
+
+test "turns come one at a time, outside busy periods, and ready workers wait for a spare" (
+  drawn: Drawn,
+) {
+  rota = drawn.rota()
+  slots = rota.slots()
+  var free = at(0), replaced = 0
+  for slot in slots {
+    expect slot.start >= free and not rota.is_busy(slot.start)
+    free = slot.start + rota.calendar.turn
+    if rota.failing.any(each => each.need == slot.need) {
+      replaced += 1
+    } else {
+      expect replaced >= rota.shortfall and slot.start >= rota.spare_at
+    }
+  }
+
+  spared: List<Need> = if rota.shortfall <= rota.failing.size { rota.needs } else { [] }
+  expect slots.map(slot => slot.need).sorted_by(need => need.id.pid)
+    == spared + rota.failing.map(each => each.need)
+}

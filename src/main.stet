@@ -27,6 +27,7 @@ claim before watch.run(policy, _, _) {
     and policy.window == options.window
     and policy.interval == options.interval
     and policy.check_every == if options.check is none { none } else { options.check_every else 5s }
+    and policy.replace_after == options.replace_after
     and policy.kill_after == options.kill_after
 }
 
@@ -61,8 +62,11 @@ data Options {
   interval: Span = 1s,      // how often to look at the workers
   check: cli.Setting?,      // a program that's given a worker's pid, and exits with 0 if it serves
   check_every: Span?,       // how often to check each worker, if not every 5s
+  replace_after: Span?,     // retire a worker that has been failing its check for this long
   kill_after: Span?,        // kill a worker that's still there this long after it was asked
-} where check is not none or check_every is none, "--check-every needs --check"
+}
+  where check is not none or check_every is none, "--check-every needs --check",
+    check is not none or replace_after is none, "--replace-after needs --check"
 
 Options is cli.Cli {
   supervisor as "--supervisor PID"
@@ -79,6 +83,7 @@ Options is cli.Cli {
   interval as "--interval DURATION"
   check as "--check PROGRAM"
   check_every as "--check-every DURATION"
+  replace_after as "--replace-after DURATION"
   kill_after as "--kill-after DURATION"
 }
 
@@ -116,6 +121,7 @@ fn Options.policy(self) -> Policy {
     window: @window,
     interval: @interval,
     check_every: if @check is none { none } else { @check_period() },
+    replace_after: @replace_after,
     kill_after: @kill_after,
   }
 }

@@ -17,6 +17,8 @@ test "bad options are refused" with scenarios {
     expect refusal("--kill-after 0s").contains("has to be more than zero")
     expect refusal("--check probe --check-every 0s").contains("has to be more than zero")
     expect refusal("--check-every 1s").contains("--check-every needs --check")
+    expect refusal("--check probe --replace-after 0s").contains("has to be more than zero")
+    expect refusal("--replace-after 1s").contains("--replace-after needs --check")
     Exec.only_scripts = true
     expect refusal("--check ./absent").starts_with("retire: --check: no such file")
     expect refusal("--min-ready=-1").contains("--min-ready")

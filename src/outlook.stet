@@ -2,9 +2,9 @@
 import ./busy { Period }
 import ./growth { History }
 import ./plan { Calendar, Need }
-import ./policy { Policy }
+import ./policy { Policy, Wait }
 import ./pool { Health, Pool, ProcessId, Worker }
-import ./rota { Failing, Rota }
+import ./rota { Failing, Rota, end_of_time }
 import ./turn { Turn }
 
 pub type Fate =
@@ -54,24 +54,16 @@ pub fn Meter.outlook(
   periods: [Period],
   policy: Policy,
 ) -> List<Prospect> {
-  // A turn begins at the first look after its time, which may be a whole interval later.
-  margin = policy.margin + policy.interval
   var unplanned = List<Prospect>(), in_need = Map<ProcessId, Prospect>()
   var needs = List<Need>(), failing = List<Failing>()
   for worker in pool.workers {
     prospect = @without_a_turn(worker, pool, current, policy)
-    if prospect.fate is :cannot_be_spared and prospect.ceiling_at is some(ceiling_at) {
+    if @as_failing(prospect, pool, policy) is some(each) {
       in_need[worker.id] = prospect
-      need = Need { id: worker.id, deadline: ceiling_at - policy.handover }
-      if prospect.health is :failing(_) {
-        is_leaking = @histories[worker.id].keeps_growing()
-        failing.push(Failing {
-          need,
-          earliest: if is_leaking { pool.date } else { need.deadline - margin },
-        })
-      } else {
-        needs.push(need)
-      }
+      failing.push(each)
+    } else if prospect.fate is :cannot_be_spared {
+      in_need[worker.id] = prospect
+      needs.push(prospect.need(policy))
     } else {
       unplanned.push(prospect)
     }
@@ -88,7 +80,7 @@ pub fn Meter.outlook(
     calendar: Calendar { opens: pool.date_of(opens), periods, turn: policy.turn_length() },
     shortfall: turn.shortfall(pool, current, policy),
     spare_at: pool.date_of(turn.next_opening(pool, current, policy) else opens),
-    margin,
+    margin: margin_to_aim_for(policy),
   }.slots()
 
   planned = slots.map(slot => {
@@ -99,6 +91,29 @@ pub fn Meter.outlook(
 
   with_turns = Set.of(slots.map(slot => slot.need.id))
   planned + in_need.values().filter(each => not with_turns.has(each.worker.id)) + unplanned
+}
+
+// A turn begins at the first look after its time, which may be a whole interval later.
+fn margin_to_aim_for(policy: Policy) -> Wait { policy.margin + policy.interval }
+
+fn Prospect.need(self, policy: Policy) -> Need {
+  Need {
+    id: @worker.id,
+    deadline: @ceiling_at.map(time => time - policy.handover) else end_of_time,
+  }
+}
+
+// Returns none unless the worker is failing, and there's a reason to retire it.
+fn Meter.as_failing(self, prospect: Prospect, pool: Pool, policy: Policy) -> Failing? {
+  :failing(since) = prospect.health else return none
+  has_reason = prospect.ceiling_at is not none or policy.replace_after is not none
+  if prospect.fate is :leaving or not has_reason { return none }
+
+  need = prospect.need(policy)
+  replace_at = policy.replace_after.map(wait => pool.date_of(since + wait)) else end_of_time
+  is_leaking = prospect.ceiling_at is not none and @histories[need.id].keeps_growing()
+  for_growth = if is_leaking { pool.date } else { need.deadline - margin_to_aim_for(policy) }
+  Failing { need, earliest: min(for_growth, replace_at), replace_at }
 }
 
 // What becomes of a worker if the plan has no turn for it.

@@ -65,4 +65,8 @@ pub fn Worker.is_failing(self, now: Uptime, policy: Policy) -> Bool {
 
 pub fn Pool.find(self, id: ProcessId) -> Worker? { @workers.first_where(worker => worker.id == id) }
 
+pub fn Pool.health_of(self, id: ProcessId, policy: Policy) -> Health? {
+  @find(id)?.health(@now, policy)
+}
+
 pub fn Pool.date_of(self, time: Uptime) -> Moment { @date + (time - @now) }

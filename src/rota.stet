@@ -4,10 +4,14 @@ import ./plan { Calendar, Need, Slot }
 import ./policy { Wait }
 import ./pool { ProcessId }
 
+// The deadline of a worker that isn't growing, and the time of a replacement that isn't called for.
+pub const end_of_time = Moment.checked_from_micros(1 << 59) else panic("it's the last moment")
+
 // A failing worker that has a reason to be retired.
 pub data Failing {
   need: Need,
-  earliest: Moment,  // It isn't retired sooner for another's sake.
+  earliest: Moment,                  // It isn't retired sooner for another's sake.
+  replace_at: Moment = end_of_time,  // when it will have been failing for too long
 }
 
 pub data Rota {
@@ -23,7 +27,14 @@ pub data Rota {
 // Returns the turns in order of time. A worker that can never be spared has none.
 pub fn Rota.slots(self) -> List<Slot> {
   usual = @by_deadline()
-  @with_urgent_first(usual) else usual
+  @fill_pauses(@with_urgent_first(usual) else usual)
+}
+
+// Returns those that are to be replaced for failing, with the longest failing first.
+fn Rota.to_replace(self) -> List<Failing> {
+  @failing
+    .filter(each => each.replace_at < end_of_time)
+    .sorted_by(each => (each.replace_at, each.need.id.pid))
 }
 
 fn saved_count(slots: [Slot], except: ProcessId? = none) -> Int {
@@ -34,9 +45,9 @@ fn saved_count(slots: [Slot], except: ProcessId? = none) -> Int {
 // deadline. The plan is made again at every look, so the next one gets its chance after that.
 fn Rota.with_urgent_first(self, usual: [Slot]) -> List<Slot>? {
   start = @calendar.first_start(@calendar.opens)
-  urgent = try @failing
-    .filter(each => each.need.deadline - @margin <= start)
-    .min_by(each => each.need.deadline)
+  overdue = @to_replace().filter(each => each.replace_at <= start)
+  pressed = @failing.filter(each => each.need.deadline - @margin <= start)
+  urgent = try (overdue.first() else pressed.min_by(each => each.need.deadline))
   later = Rota {
     ..self,
     failing: @failing.filter(each => each.need.id != urgent.need.id),
@@ -46,6 +57,29 @@ fn Rota.with_urgent_first(self, usual: [Slot]) -> List<Slot>? {
 
   if saved_count(later) < saved_count(usual, except: urgent.need.id) { return none }
   [Slot { need: urgent.need, start }] + later
+}
+
+// Brings each that's to be replaced for failing forward to the first pause that has room for it.
+fn Rota.fill_pauses(self, slots: [Slot]) -> List<Slot> {
+  var waiting = @to_replace(), filled = List<Slot>(), placed = Set<ProcessId>()
+  var free = @calendar.opens
+  for slot in slots {
+    while not placed.has(slot.need.id) {
+      var next = slot
+      if waiting.first() is some(first) {
+        start = @calendar.first_start(max(free, first.replace_at))
+        needed_until = if first.need == slot.need { start } else { start + @calendar.turn }
+        if needed_until <= slot.start { next = Slot { need: first.need, start } }
+      }
+
+      filled.push(next)
+      placed.add(next.need.id)
+      waiting.retain(each => each.need != next.need)
+      free = next.start + @calendar.turn
+    }
+  }
+
+  filled
 }
 
 fn Rota.by_deadline(self) -> List<Slot> {
@@ -65,29 +99,32 @@ fn Rota.by_deadline(self) -> List<Slot> {
 fn Rota.led_by(self, count: Size) -> List<Slot> {
   (lead, others) = @choose_lead(count)
   rest = @needs + others.map(each => each.need)
-  var slots = List<Slot>()
-  if lead.last() is some(last) {
-    (saved, _) = plan.triage(rest, @calendar.opening_at(last.start + @calendar.turn))
-    needs = (lead + saved).map(slot => slot.need)
+  var slots = List<Slot>(), free = @calendar.opens
+  if lead.last() is some((_, last_start)) {
+    (saved, _) = plan.triage(rest, @calendar.opening_at(last_start + @calendar.turn))
+    needs = lead.map(((each, _)) => each.need) + saved.map(slot => slot.need)
     aims = plan.latest_starts(needs, @calendar, @margin, with_spare: true)
-    for i, slot in lead { slots.push(Slot { ..slot, start: max(slot.start, aims[i]) }) }
+    for i, (each, soonest) in lead {
+      start = @calendar.first_start(max(max(free, soonest), min(aims[i], each.replace_at)))
+      slots.push(Slot { need: each.need, start })
+      free = start + @calendar.turn
+    }
   }
 
-  free = slots.last().map(last => last.start + @calendar.turn) else @calendar.opens
   slots + plan.schedule(rest, @calendar.opening_at(max(free, @spare_at)), @margin)
 }
 
 // Takes failing workers as soon as any may go, and among those the soonest deadline that can be
-// met. Returns their soonest turns, and the failing workers that are left.
-fn Rota.choose_lead(self, count: Size) -> (List<Slot>, List<Failing>) {
-  var lead = List<Slot>(), others = copy @failing, free = @calendar.opens
+// met. Returns them with their soonest starts, and the failing workers that are left.
+fn Rota.choose_lead(self, count: Size) -> (List<(Failing, Moment)>, List<Failing>) {
+  var lead = List<(Failing, Moment)>(), others = copy @failing, free = @calendar.opens
   for _ in 0..count {
     earliest = others.map(each => each.earliest).min() else panic("there are enough")
     start = @calendar.first_start(max(free, earliest))
     chosen = others.find_min_by(
       each => (each.earliest > start, each.need.deadline < start, each.need.deadline)
     ) else panic("there are enough")
-    lead.push(Slot { need: others.remove(chosen).need, start })
+    lead.push((others.remove(chosen), start))
     free = start + @calendar.turn
   }
 

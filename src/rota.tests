@@ -7,6 +7,14 @@ fn leaking(pid: Int, deadline: Int) -> Failing {
   Failing { need: Need { id: id(pid), deadline: at(deadline) }, earliest: at(0) }
 }
 
+fn overdue(pid: Int, replace_at: Int, deadline: Int? = none) -> Failing {
+  Failing {
+    need: Need { id: id(pid), deadline: deadline.map(second => at(second)) else end_of_time },
+    earliest: at(if deadline is none { replace_at } else { 0 }),
+    replace_at: at(replace_at),
+  }
+}
+
 // Turns take 10 s, and the margin is 5 s. The workers that aren't failing get the pids 1, 2 and so
 // on.
 fn rota_of(deadlines: [Int], failing: List<Failing>, shortfall: Size = 0) -> Rota {
@@ -55,10 +63,26 @@ test "a failing worker that's late doesn't wait for one that has time" {
     == "11@0! 1@495 12@895"
 }
 
+test "the longest failing goes first, and then the lowest pid" {
+  failing: List<Failing> = [overdue(13, -5), overdue(11, -1), overdue(12, -5, 900), overdue(14, 55)]
+  expect rota_of([500], failing, shortfall: each(0..=4)).shown() == "12@0 13@10 11@20 14@55 1@495"
+}
+
+test "a worker that has failed for too long takes others' margins, but not their deadlines" {
+  expect rota_of([10], [overdue(11, 0)]).shown() == "11@0 1@10"
+  expect rota_of([9], [overdue(11, 0)]).shown() == "1@4 11@14"
+  expect rota_of([10], [overdue(11, 0, 10)]).shown() == "11@0 1@10"
+  expect rota_of([-1], [overdue(11, 0)]).shown() == "11@0 1@10!"
+}
+
+test "those that wait for a failing worker's replacement overrun if that's too far off" {
+  expect rota_of([100, 100], [overdue(11, 85)], shortfall: 1).shown() == "11@85 1@95 2@105!"
+}
+
 type Second = Int where -2 <= it <= 30
 type Length = Int where 1 <= it <= 8
 type Few = Int where 0 <= it <= 3
-data Sick { deadline: Second }
+type Sick = leaks(Second) | hangs(Second) | both(Second, Second)
 
 data Drawn {
   deadlines: List<Second>,
@@ -72,7 +96,12 @@ data Drawn {
 
 fn Drawn.rota(self) -> Rota {
   sick = @failing.first_items(3)
-  failing = List.filled_by(sick.size, i => leaking(11 + i, sick[i].deadline))
+  failing = List.filled_by(sick.size, i => match sick[i] {
+    :leaks(deadline) => leaking(11 + i, deadline)
+    :hangs(replace_at) => overdue(11 + i, replace_at)
+    :both(replace_at, deadline) => overdue(11 + i, replace_at, deadline)
+  })
+
   periods = @busy_times.first_items(3)
     .map(((start, length)) => Period { start: at(start), end: at(start + length) })
   Rota {
@@ -124,7 +153,8 @@ test "turns come one at a time, outside busy periods, and ready workers wait for
   for slot in slots {
     expect slot.start >= free and not rota.is_busy(slot.start)
     free = slot.start + rota.calendar.turn
-    if rota.failing.any(each => each.need == slot.need) {
+    if rota.failing.first_where(each => each.need == slot.need) is some(failing) {
+      expect slot.start >= failing.earliest
       replaced += 1
     } else {
       expect replaced >= rota.shortfall and slot.start >= rota.spare_at
@@ -134,4 +164,17 @@ test "turns come one at a time, outside busy periods, and ready workers wait for
   spared: List<Need> = if rota.shortfall <= rota.failing.size { rota.needs } else { [] }
   expect slots.map(slot => slot.need).sorted_by(need => need.id.pid)
     == spared + rota.failing.map(each => each.need)
+}
+
+test "the longest failing takes the first turn once it's due, unless fewer others would be saved" (
+  drawn: Drawn,
+) {
+  rota = drawn.rota()
+  longest = rota.failing.min_by(each => each.replace_at) else return
+  (start, left) = rota.after(longest.need, at(0))
+  slots = rota.slots()
+  saved = slots.count(slot => slot.need != longest.need and slot.start <= slot.need.deadline)
+  if longest.replace_at <= start and slots[0] != Slot { need: longest.need, start } {
+    expect left.most_in_time() < saved
+  }
 }

@@ -311,7 +311,7 @@ test "a worker that has been asked isn't checked" {
 
 test "when the check can't be started, results lapse and nobody is asked" {
   var supervisor = supervising([each(0, 100), 0, 0, 0])
-  supervisor.play("{checking} --min-ready 0 --margin 0s", 8s, night => {
+  supervisor.play("{replacing} --min-ready 0 --margin 0s", 8s, night => {
     night.can_check = night.now < 5s
     if night.now == 7s { night.children[0].memory += night.children[0].leak * 100 }
   })
@@ -358,4 +358,50 @@ test "a failing worker that doesn't leak isn't retired to save the others, who a
   for pid in 11..=13 {
     expect Stdout.out.utf8_lossy().count("overrun: worker {pid} ") == 1
   }
+}
+
+const replacing = "{checking} --replace-after 2s"
+
+// Workers 11 and 12 of four fail from 5 s.
+fn two_failing(until: Duration = 1h) -> Supervisor {
+  var supervisor = supervising([0, 0, 0, 0])
+  for i in 0..2 { supervisor.children[i].fails_at = (5s, until) }
+  supervisor
+}
+
+test "workers that keep failing are replaced in turn, though the pool is below the minimum" {
+  var supervisor = two_failing()
+  supervisor.play(replacing, 20s, _ => {})
+  expect supervisor.asked() == [11, 12] and 7s <= supervisor.requests[0].at <= 8s
+  expect 1s < supervisor.requests[1].at - supervisor.requests[0].at < 1.5s
+  expect last_plan()[0].starts_with("4 of 4")
+}
+
+test "workers that only fail for a moment are reported, and not replaced" {
+  var supervisor = two_failing(until: 6s)
+  supervisor.play(replacing, 20s, _ => {})
+  expect supervisor.asked() == []
+  for pid in [11, 12] {
+    expect Stdout.out.utf8_lossy().count("warning: worker {pid} is failing its check: it exited")
+      == 1
+    expect Stdout.out.utf8_lossy().count(" worker {pid} is passing its check again\n") == 1
+  }
+}
+
+test "a failing worker is reported in a busy period, and replaced after it" {
+  announce([(4s, 15s)])
+  var supervisor = supervising([0, 0, 0, 0])
+  supervisor.children[0].fails_at = (5s, 1h)
+  supervisor.play("{replacing} --busy busy", 20s, night => {
+    if night.now == 6s { expect was_said("warning: worker 11 is failing") }
+  })
+
+  expect supervisor.requests == [Request { pid: 11, at: 15s }]
+}
+
+test "the others aren't said to overrun if a failing worker will be replaced in time" {
+  var supervisor = supervising([40, 40, 40, 0])
+  supervisor.children[3].fails_at = (3s, 1h)
+  supervisor.play(replacing, 20s, _ => {})
+  expect supervisor.asked() == [14, 11, 12, 13] and not was_said("overrun")
 }

@@ -215,11 +215,11 @@ fn Watch.round(edit self, policy: Policy) -> Duration {
   if @current is some(unfinished) {
     // An earlier run died before it could note that it had asked.
     if not unfinished.was_asked and pool.find(unfinished.worker) is not none {
-      _ = @ask(unfinished, policy)
+      _ = @ask(unfinished, pool, policy)
     }
   } else if outlook.due(prospects, pool.date) is some(id)
       and turn.may_ask(pool, id, policy, periods) {
-    if not @ask(Turn.begin(id, pool, @vacancies.count()), policy) { @clear_logbook() }
+    if not @ask(Turn.begin(id, pool, @vacancies.count()), pool, policy) { @clear_logbook() }
   }
 
   pause = outlook.time_to_next_look(prospects, pool.date, periods, policy)
@@ -285,13 +285,14 @@ fn Watch.kill_if_due(edit self, pool: Pool, policy: Policy) {
 }
 
 // Returns whether the worker was asked to exit.
-fn Watch.ask(edit self, next: Turn, policy: Policy) -> Bool {
+fn Watch.ask(edit self, next: Turn, planned: Pool, policy: Policy) -> Bool {
   @print(0s)  // An overrun is told at once, and the save may be slow.
   if not @save(next) { return false }
 
   // Saving and printing can stall for a long time on a machine that's short of memory. So this
   // looks again, and nothing slow comes between that and the signal.
   pool = @look(policy) else return false
+  if pool.health_of(next.worker, policy) != planned.health_of(next.worker, policy) { return false }
   if not turn.may_ask(pool, next.worker, policy, @announcements.periods()) { return false }
   asked_by = match Host.ask_to_exit(next.worker) {
     :asked(time) => time

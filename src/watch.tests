@@ -7,7 +7,7 @@ import time
 import ./newsroom { Newsroom }
 import ./policy { Span }
 import ./reader { Mood, Reader }
-import ./samples { id, pool_at, usual_policy, worker }
+import ./samples { checked, checking_policy, id, pool_at, usual_policy, worker }
 
 // Unless something is done, all three reach the ceiling at 900 s.
 with Host = Newsroom.new([(100, 1), (100, 1), (100, 1)]),
@@ -279,6 +279,21 @@ test "a crash just after the plan was made stops the request" {
   Host.look.answer_next(:seen(pool_at(1h, [worker(11, 0s, 1000), worker(12), worker(13)])))
   Host.look.answer_next(:seen(pool_at(1h, [worker(11, 0s, 1000), worker(12)])))
   _ = watch.round(usual_policy())
+  expect Host.look.calls.size == 2 and requests() == "" and watch.logbook.load() is none
+}
+
+test "a failing worker that passes just after the plan was made isn't asked" {
+  var watch = Watch {
+    announcements: Announcements.open(none),
+    logbook: Logbook.new("state", "boot", id(1)),
+    current: none,
+  }
+
+  io.make_folders("state")
+  others = [12, 13].map(pid => checked(worker(pid), 1h))
+  Host.look.answer_next(:seen(pool_at(1h, [checked(worker(11), 1h, 10m)] + others)))
+  Host.look.answer_next(:seen(pool_at(1h, [checked(worker(11), 1h)] + others)))
+  _ = watch.round(Policy { ..checking_policy(), replace_after: 1m })
   expect Host.look.calls.size == 2 and requests() == "" and watch.logbook.load() is none
 }
 

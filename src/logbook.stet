@@ -16,6 +16,7 @@ data Entry {
   last_seen_ms: time.Milliseconds? = none,
   asked_by_ms: time.Milliseconds? = none,
   was_killed: Bool = false,
+  also_awaited: List<ProcessId> = [],
 }
 
 Entry is Json { is_saved = true }
@@ -47,6 +48,7 @@ pub fn Logbook.load(self) -> Turn? {
     was_asked: entry.was_asked,
     asked_by: entry.asked_by_ms,
     was_killed: entry.was_killed,
+    also_awaited: entry.also_awaited,
   }
 }
 
@@ -61,6 +63,7 @@ pub fn Logbook.save(self, current: Turn) {
     // The file drops any part of a millisecond, which mustn't bring a kill forward.
     asked_by_ms: current.asked_by.map(time => Duration.from_ms(time.micros().ceil_div(1000))),
     was_killed: current.was_killed,
+    also_awaited: current.also_awaited,
   }
 
   io.save(@file, json.encode(entry), durable: false)

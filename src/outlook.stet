@@ -56,11 +56,12 @@ pub fn Meter.outlook(
 ) -> List<Prospect> {
   var unplanned = List<Prospect>(), in_need = Map<ProcessId, Prospect>()
   var needs = List<Need>(), failing = List<Failing>()
+  awaited = current?.failing_replacements(pool, policy) else []
   for worker in pool.workers {
     prospect = @without_a_turn(worker, pool, current, policy)
     if @as_failing(prospect, pool, policy) is some(each) {
       in_need[worker.id] = prospect
-      failing.push(each)
+      failing.push(Failing { ..each, is_awaited: awaited.has(worker.id) })
     } else if prospect.fate is :cannot_be_spared {
       in_need[worker.id] = prospect
       needs.push(prospect.need(policy))
@@ -69,8 +70,13 @@ pub fn Meter.outlook(
     }
   }
 
-  if current is some(unfinished) and not unfinished.failing_replacements(pool, policy).is_empty() {
-    return in_need.values().map(prospect => Prospect { ..prospect, fate: :held_up }) + unplanned
+  // The current turn will never end if it's waiting for a failing worker that won't be retired.
+  if failing.count(each => each.is_awaited) < awaited.size {
+    needs.clear()
+    failing.retain(each => each.is_awaited)
+    for _, edit prospect in in_need {
+      if prospect.fate is :cannot_be_spared { prospect.fate = :held_up }
+    }
   }
 
   opens = turn.expected_end(pool, current, policy)

@@ -10,8 +10,9 @@ pub const end_of_time = Moment.checked_from_micros(1 << 59) else panic("it's the
 // A failing worker that has a reason to be retired.
 pub data Failing {
   need: Need,
-  earliest: Moment,                  // It isn't retired sooner for another's sake.
+  earliest: Moment,  // It isn't retired sooner for another's sake.
   replace_at: Moment = end_of_time,  // when it will have been failing for too long
+  is_awaited: Bool = false,  // The current turn is waiting for it, so it goes before any other.
 }
 
 pub data Rota {
@@ -31,11 +32,19 @@ pub fn Rota.slots(self) -> List<Slot> {
 }
 
 // Returns those that are to be replaced for failing, with the longest failing first.
-fn Rota.to_replace(self) -> List<Failing> {
-  @failing
+fn to_replace(failing: [Failing]) -> List<Failing> {
+  failing
     .filter(each => each.replace_at < end_of_time)
     .sorted_by(each => (each.replace_at, each.need.id.pid))
 }
+
+// Returns those that may go next.
+fn next_in_line(failing: [Failing]) -> List<Failing> {
+  awaited = failing.filter(each => each.is_awaited)
+  if awaited.is_empty() { copy failing } else { awaited }
+}
+
+fn Rota.awaited_count(self) -> Size { @failing.count(each => each.is_awaited) }
 
 fn saved_count(slots: [Slot], except: ProcessId? = none) -> Int {
   slots.count(slot => not slot.is_late() and slot.need.id != except)
@@ -45,8 +54,9 @@ fn saved_count(slots: [Slot], except: ProcessId? = none) -> Int {
 // deadline. The plan is made again at every look, so the next one gets its chance after that.
 fn Rota.with_urgent_first(self, usual: [Slot]) -> List<Slot>? {
   start = @calendar.first_start(@calendar.opens)
-  overdue = @to_replace().filter(each => each.replace_at <= start)
-  pressed = @failing.filter(each => each.need.deadline - @margin <= start)
+  allowed = next_in_line(@failing)
+  overdue = to_replace(allowed).filter(each => each.replace_at <= start)
+  pressed = allowed.filter(each => each.need.deadline - @margin <= start)
   urgent = try (overdue.first() else pressed.min_by(each => each.need.deadline))
   later = Rota {
     ..self,
@@ -61,12 +71,13 @@ fn Rota.with_urgent_first(self, usual: [Slot]) -> List<Slot>? {
 
 // Brings each that's to be replaced for failing forward to the first pause that has room for it.
 fn Rota.fill_pauses(self, slots: [Slot]) -> List<Slot> {
-  var waiting = @to_replace(), filled = List<Slot>(), placed = Set<ProcessId>()
+  var waiting = to_replace(@failing), filled = List<Slot>(), placed = Set<ProcessId>()
   var free = @calendar.opens
+  awaited = @awaited_count()
   for slot in slots {
     while not placed.has(slot.need.id) {
       var next = slot
-      if waiting.first() is some(first) {
+      if filled.size >= awaited and waiting.first() is some(first) {
         start = @calendar.first_start(max(free, first.replace_at))
         needed_until = if first.need == slot.need { start } else { start + @calendar.turn }
         if needed_until <= slot.start { next = Slot { need: first.need, start } }
@@ -84,11 +95,12 @@ fn Rota.fill_pauses(self, slots: [Slot]) -> List<Slot> {
 
 fn Rota.by_deadline(self) -> List<Slot> {
   if @needs.is_empty() or @shortfall > @failing.size {
-    return plan.schedule(@failing.map(each => each.need), @calendar, @margin)
+    return Rota { ..self, needs: [], spare_at: @calendar.opens }.led_by(@awaited_count())
   }
 
-  usual = @led_by(@shortfall)
-  if @shortfall > 0 or @failing.is_empty() or @spare_at <= @calendar.opens { return usual }
+  count = max(@shortfall, @awaited_count())
+  usual = @led_by(count)
+  if count > 0 or @failing.is_empty() or @spare_at <= @calendar.opens { return usual }
 
   // A failing worker could use the time in which the spare is warming up.
   other = @led_by(1)
@@ -102,7 +114,12 @@ fn Rota.led_by(self, count: Size) -> List<Slot> {
   var slots = List<Slot>(), free = @calendar.opens
   if lead.last() is some((_, last_start)) {
     (saved, _) = plan.triage(rest, @calendar.opening_at(last_start + @calendar.turn))
-    needs = lead.map(((each, _)) => each.need) + saved.map(slot => slot.need)
+
+    // A failing replacement may just be slow to start, so the rest wait while they have a turn in
+    // hand.
+    given_up = if @awaited_count() > 0 { max(@margin - @calendar.turn, 0s) } else { 0s }
+    needs = lead.map(((each, _)) => each.need)
+      + saved.map(slot => Need { ..slot.need, deadline: slot.need.deadline + given_up })
     aims = plan.latest_starts(needs, @calendar, @margin, with_spare: true)
     for i, (each, soonest) in lead {
       start = @calendar.first_start(max(max(free, soonest), min(aims[i], each.replace_at)))
@@ -119,12 +136,14 @@ fn Rota.led_by(self, count: Size) -> List<Slot> {
 fn Rota.choose_lead(self, count: Size) -> (List<(Failing, Moment)>, List<Failing>) {
   var lead = List<(Failing, Moment)>(), others = copy @failing, free = @calendar.opens
   for _ in 0..count {
-    earliest = others.map(each => each.earliest).min() else panic("there are enough")
+    allowed = next_in_line(others)
+    earliest = allowed.map(each => each.earliest).min() else panic("there are enough")
     start = @calendar.first_start(max(free, earliest))
-    chosen = others.find_min_by(
+    chosen = allowed.min_by(
       each => (each.earliest > start, each.need.deadline < start, each.need.deadline)
     ) else panic("there are enough")
-    lead.push((others.remove(chosen), start))
+    lead.push((chosen, start))
+    others.retain(each => each.need != chosen.need)
     free = start + @calendar.turn
   }
 

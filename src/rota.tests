@@ -79,6 +79,18 @@ test "those that wait for a failing worker's replacement overrun if that's too f
   expect rota_of([100, 100], [overdue(11, 85)], shortfall: 1).shown() == "11@85 1@95 2@105!"
 }
 
+fn awaited(failing: Failing) -> Failing { Failing { ..failing, is_awaited: true } }
+
+test "nobody goes before the replacement that a turn is waiting for" {
+  expect rota_of([500, 45], [overdue(11, -9), awaited(overdue(12, 30))]).shown()
+    == "12@30 2@40 11@50 1@495"
+}
+
+test "the others spend their margins before a failing replacement is retired for them" {
+  rota = Rota { ..rota_of([100], [awaited(leaking(11, 900))]), margin: 95s }
+  expect rota.shown() == "11@80 1@90"
+}
+
 type Second = Int where -2 <= it <= 30
 type Length = Int where 1 <= it <= 8
 type Few = Int where 0 <= it <= 3
@@ -86,7 +98,7 @@ type Sick = leaks(Second) | hangs(Second) | both(Second, Second)
 
 data Drawn {
   deadlines: List<Second>,
-  failing: List<Sick>,
+  failing: List<(Sick, Bool)>,  // and whether the current turn is waiting for it
   shortfall: Few,
   warmup: Length,
   busy_times: List<(Second, Length)>,
@@ -96,12 +108,13 @@ data Drawn {
 
 fn Drawn.rota(self) -> Rota {
   sick = @failing.first_items(3)
-  failing = List.filled_by(sick.size, i => match sick[i] {
+  var failing = List.filled_by(sick.size, i => match sick[i].0 {
     :leaks(deadline) => leaking(11 + i, deadline)
     :hangs(replace_at) => overdue(11 + i, replace_at)
     :both(replace_at, deadline) => overdue(11 + i, replace_at, deadline)
   })
 
+  for i, edit each in failing { each.is_awaited = sick[i].1 }
   periods = @busy_times.first_items(3)
     .map(((start, length)) => Period { start: at(start), end: at(start + length) })
   Rota {
@@ -114,6 +127,11 @@ fn Drawn.rota(self) -> Rota {
 
 fn Rota.is_busy(self, start: Moment) -> Bool {
   @calendar.periods.any(period => start < period.end and period.start < start + @calendar.turn)
+}
+
+fn Rota.is_held_up(self, need: Need) -> Bool {
+  @failing.any(each => each.is_awaited)
+    and not @failing.any(each => each.is_awaited and each.need == need)
 }
 
 // The plan that's left once this worker has gone at the first second that it can.
@@ -132,6 +150,7 @@ fn Rota.most_in_time(self) -> Int {
   var choices = @failing.map(each => (each.need, each.earliest)), most = 0
   if @shortfall == 0 { choices.extend(@needs.map(need => (need, @spare_at))) }
   for (need, earliest) in choices {
+    if @is_held_up(need) { continue }
     (start, left) = @after(need, earliest)
     most = max(most, left.most_in_time() + if start <= need.deadline { 1 } else { 0 })
   }
@@ -150,6 +169,10 @@ test "turns come one at a time, outside busy periods, and ready workers wait for
   rota = drawn.rota()
   slots = rota.slots()
   var free = at(0), replaced = 0
+  for slot in slots[..rota.failing.count(each => each.is_awaited)] {
+    expect not rota.is_held_up(slot.need)
+  }
+
   for slot in slots {
     expect slot.start >= free and not rota.is_busy(slot.start)
     free = slot.start + rota.calendar.turn
@@ -170,7 +193,10 @@ test "the longest failing takes the first turn once it's due, unless fewer other
   drawn: Drawn,
 ) {
   rota = drawn.rota()
-  longest = rota.failing.min_by(each => each.replace_at) else return
+  longest = rota.failing
+      .filter(each => not rota.is_held_up(each.need))
+      .min_by(each => each.replace_at)
+    else return
   (start, left) = rota.after(longest.need, at(0))
   slots = rota.slots()
   saved = slots.count(slot => slot.need != longest.need and slot.start <= slot.need.deadline)

@@ -405,3 +405,22 @@ test "the others aren't said to overrun if a failing worker will be replaced in 
   supervisor.play(replacing, 20s, _ => {})
   expect supervisor.asked() == [14, 11, 12, 13] and not was_said("overrun")
 }
+
+test "a replacement that keeps failing is replaced, and the next worker waits for a good one" {
+  var supervisor = Supervisor { ..two_failing(), replacements: [failing_until(1h)] }
+  supervisor.downtime = each(none, (10.12s, 10.13s), (10.12s, 10.3s))
+  supervisor.play(replacing, 20s, _ => {})
+  expect supervisor.asked() == [11, 101, 12] and supervisor.requests[1].at == 10.1s
+  expect supervisor.requests[2].at > 11.1s
+  expect was_said("worker 102 is ready in place of 101") and not was_said("in place of 11")
+}
+
+test "bad replacements are retired for their leaks, and can't take the pool with them" {
+  var supervisor = supervising([20, 20, 20, 20])
+  supervisor.replacements = List.filled(9, failing_until(1h, leak: 60))
+  supervisor.play(checking, 60s, _ => {})
+  expect supervisor.asked().first_items(3) == [11, 101, 102]
+  expect supervisor.asked()[1..].all(pid => pid > 100)
+    and supervisor.overran == Set.of([12, 13, 14])
+  for pid in 12..=14 { expect was_said("overrun: worker {pid} will") }
+}

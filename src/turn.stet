@@ -13,6 +13,8 @@ pub data Turn {
   was_killed: Bool = false,
   // Once the worker has gone, the time by which its replacement is taken to have started.
   replaced_by: Uptime? = none,
+  // If the worker is a failing replacement, the others that the turn was then waiting for.
+  also_awaited: List<ProcessId> = [],
 }
 
 pub type Stage = exiting | unreplaced | warming(Worker) | confirmed(Worker)
@@ -56,6 +58,19 @@ pub spec fn shows_replaced(pool: Pool, retiring: Turn, policy: Policy) -> Bool {
   }
 }
 
+// Whether this look shows that the worker has gone, and that `id` came in its turn and is failing.
+pub spec fn shows_bad_replacement(
+  pool: Pool,
+  retiring: Turn,
+  id: ProcessId,
+  policy: Policy,
+) -> Bool {
+  (every worker in pool.workers { worker.id != retiring.worker })
+    and shows_failing(pool, id, policy)
+    and (retiring.also_awaited.has(id)
+      or any worker in pool.workers { worker.id == id and worker.started > retiring.began })
+}
+
 // The plan only proposes. This decides whether a worker may be asked to exit right now.
 pub fn may_ask(pool: Pool, id: ProcessId, policy: Policy, periods: [Period]) -> Bool {
   claim result
@@ -75,6 +90,18 @@ pub fn may_ask(pool: Pool, id: ProcessId, policy: Policy, periods: [Period]) -> 
 
 pub fn Turn.begin(worker: ProcessId, pool: Pool, vacancies: Size = 0) -> Turn {
   Turn { worker, began: pool.now, pool_size: pool.workers.size + vacancies, last_seen: pool.now }
+}
+
+// Returns the turn that retires a failing replacement, or none if this turn isn't waiting for it.
+pub fn Turn.pass_on(self, id: ProcessId, pool: Pool, vacancies: Size, policy: Policy) -> Turn? {
+  claim if result is some(next) {
+    next.worker == id and next.began == pool.now and shows_bad_replacement(pool, self, id, policy)
+  }
+
+  if not @failing_replacements(pool, policy).has(id) { return none }
+  awaited = @also_awaited + @awaited(pool, policy).map(worker => worker.id)
+  others = pool.workers.map(worker => worker.id).filter(other => other != id and awaited.has(other))
+  Turn { ..Turn.begin(id, pool, vacancies), also_awaited: others }
 }
 
 // Returns the turn with what this look shows of it.
@@ -111,6 +138,12 @@ pub fn Turn.stage(self, pool: Pool, policy: Policy) -> Stage {
       }
   }
 
+  claim if result is :confirmed(_) {
+    every worker in pool.workers {
+      if @also_awaited.has(worker.id) { counts_as_ready(worker, pool, policy) }
+    }
+  }
+
   // A turn does end, once the pool is full and ready again.
   claim if shows_replaced(pool, self, policy)
       and pool.workers.size >= @pool_size
@@ -119,21 +152,31 @@ pub fn Turn.stage(self, pool: Pool, policy: Policy) -> Stage {
   }
 
   if pool.find(@worker) is not none { return :exiting }
-  last = @awaited(pool)
-      .max_by(worker => (not worker.is_ready(pool.now, policy), worker.is_stopped, worker.started))
-    else return :unreplaced
-  if last.is_ready(pool.now, policy) { :confirmed(last) } else { :warming(last) }
+  last = @candidates(pool).max_by(worker => worker.started) else return :unreplaced
+  slowest = @awaited(pool, policy).max_by(worker => (worker.is_stopped, worker.started))
+  if slowest is some(worker) { :warming(worker) } else { :confirmed(last) }
 }
 
-// Returns the new workers that this turn is waiting for, and that are failing.
+// Returns the workers that this turn is waiting for, and that are failing.
 pub fn Turn.failing_replacements(self, pool: Pool, policy: Policy) -> List<ProcessId> {
-  if pool.find(@worker) is not none { return [] }
-  @awaited(pool).filter(worker => worker.is_failing(pool.now, policy)).map(worker => worker.id)
+  if @stage(pool, policy) is not :warming(_) { return [] }
+  @awaited(pool, policy)
+    .filter(worker => worker.is_failing(pool.now, policy))
+    .map(worker => worker.id)
+}
+
+// Returns those that have yet to be ready. The last worker's own replacement comes first.
+fn Turn.awaited(self, pool: Pool, policy: Policy) -> List<Worker> {
+  own = @candidates(pool).filter(worker => not worker.is_ready(pool.now, policy))
+  if not own.is_empty() { return own }
+  pool.workers.filter(
+    worker => @also_awaited.has(worker.id) and not worker.is_ready(pool.now, policy)
+  )
 }
 
 // Linux doesn't say who replaces whom. If other workers have died too, any of the newcomers could
 // be the one, so this waits for the pool to fill up, and returns all that have to be ready.
-fn Turn.awaited(self, pool: Pool) -> List<Worker> {
+fn Turn.candidates(self, pool: Pool) -> List<Worker> {
   is_full = pool.workers.size >= @pool_size
   if not is_full and not (@replaced_by is some(limit) and limit <= pool.now) { return [] }
 

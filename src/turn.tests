@@ -151,3 +151,23 @@ test "a failing worker may be asked below the minimum, but not in a busy period"
     and shortfall(pool, none, checking_policy()) == 2
   expect not may_ask(pool, id(1), checking_policy(), periods)
 }
+
+test "a turn only passes on to a failing worker that it's waiting for, once its own has gone" {
+  policy = checking_policy()
+  workers: List<Worker> = [failing(2), passing(3), failing(4, 110s)]
+  expect first_turn().pass_on(id(2), pool_at(300s, workers), 0, policy) is none
+  expect first_turn().pass_on(id(4), pool_at(300s, workers + [worker(1)]), 0, policy) is none
+  expect first_turn().pass_on(id(4), pool_at(300s, workers), 0, policy)?.worker == id(4)
+}
+
+test "a turn that was waiting for two workers still waits for one after the other is retired" {
+  policy = checking_policy()
+  before = pool_at(300s, [passing(3), failing(4, 110s), failing(5, 120s)])
+  next = first_turn().pass_on(id(4), before, 0, policy) else panic("it's failing")
+  other = checked(worker(5, 120s), 400s, 290s)
+  unchecked = pool_at(400s, [worker(3), other, worker(6, 310s)])
+  passed = pool_at(400s, [worker(3), other, checked(worker(6, 310s), 400s)])
+  expect next.failing_replacements(unchecked, policy) == []
+  expect next.stage(passed, policy) == :warming(other)
+  expect next.failing_replacements(passed, policy) == [id(5)]
+}

@@ -7,7 +7,7 @@ import ./logbook { Logbook }
 import ./outlook { Meter }
 import ./output { Output }
 import ./policy { Policy }
-import ./pool { Host, Pid, Pool }
+import ./pool { Host, Pid, Pool, ProcessId }
 import ./report { Reporter }
 import ./turn { Turn }
 import ./vacancies { Vacancies }
@@ -109,6 +109,15 @@ spec fn was_seen_replaced(earlier: Turn, policy: Policy) -> Bool {
   any Host.look returned :seen(pool) { turn.shows_replaced(pool, earlier, policy) }
 }
 
+// Whether a real look has shown that this turn may give way to that of another worker.
+spec fn may_give_way(earlier: Turn, id: ProcessId, policy: Policy) -> Bool {
+  was_seen_replaced(earlier, policy) or was_seen_as_bad_replacement(earlier, id, policy)
+}
+
+spec fn was_seen_as_bad_replacement(earlier: Turn, id: ProcessId, policy: Policy) -> Bool {
+  any Host.look returned :seen(pool) { turn.shows_bad_replacement(pool, earlier, id, policy) }
+}
+
 spec fn is_same_turn(a: Turn, b: Turn) -> Bool { a.worker == b.worker and a.began == b.began }
 
 // Whether the turn has a time for its request only if that's what the request returned, or what an
@@ -128,7 +137,7 @@ spec fn dates_request_truly(later: Turn, before: Turn?) -> Bool {
 // Returns how long after its start the next round is due.
 fn Watch.round(edit self, policy: Policy) -> Duration {
   // One at a time: a request makes its worker the current one, and that only changes once a
-  // replacement is confirmed.
+  // replacement is confirmed, or to a replacement that's failing.
   claim Host.ask_to_exit.calls.size <= 1
   claim if succeeds {
     every Host.ask_to_exit(id) returned answer {
@@ -137,22 +146,27 @@ fn Watch.round(edit self, policy: Policy) -> Duration {
   }
 
   claim if old @current is some(earlier) and not (Turn.stage returned :confirmed(_)) {
-    @current?.worker == earlier.worker
+    @current is some(later)
+      and (later.worker == earlier.worker
+        or was_seen_as_bad_replacement(earlier, later.worker, policy))
   }
 
   claim before Host.ask_to_exit(id) {
     if old @current is some(earlier) and earlier.worker != id {
-      last Turn.stage(judged, _, _) returned :confirmed(_) and is_same_turn(judged, earlier)
+      was_seen_as_bad_replacement(earlier, id, policy)
+        or last Turn.stage(judged, _, _) returned :confirmed(_) and is_same_turn(judged, earlier)
     }
   }
 
   // That confirmation is by a look of this round, and by the operator's warmup.
   claim if old @current is some(earlier) and not was_seen_replaced(earlier, policy) {
-    @current is some(later) and is_same_turn(earlier, later)
+    @current is some(later)
+      and (is_same_turn(earlier, later)
+        or was_seen_as_bad_replacement(earlier, later.worker, policy))
   }
 
   claim before Host.ask_to_exit(id) {
-    if old @current is some(earlier) { earlier.worker == id or was_seen_replaced(earlier, policy) }
+    if old @current is some(earlier) { earlier.worker == id or may_give_way(earlier, id, policy) }
   }
 
   // A new turn dates from this round, so no older worker can pass for its replacement.
@@ -161,7 +175,8 @@ fn Watch.round(edit self, policy: Policy) -> Duration {
       or any Host.look returned :seen(pool) { later.began == pool.now }
   }
 
-  // The record of an unfinished turn is never removed, or replaced by that of another.
+  // The record of an unfinished turn is never removed, and only replaced by its failing
+  // replacement's.
   claim never uses files except [files.read, Logbook.save, Logbook.clear]
   claim before Logbook.clear(_) {
     not (Host.ask_to_exit returned :asked(_))
@@ -170,7 +185,7 @@ fn Watch.round(edit self, policy: Policy) -> Duration {
 
   claim before Logbook.save(_, saved) {
     if old @current is some(earlier) {
-      is_same_turn(earlier, saved) or was_seen_replaced(earlier, policy)
+      is_same_turn(earlier, saved) or may_give_way(earlier, saved.worker, policy)
     }
   }
 
@@ -212,14 +227,14 @@ fn Watch.round(edit self, policy: Policy) -> Duration {
   prospects = @meter.outlook(pool, @current, periods, policy)
   for message in @reporter.note_plan(prospects, pool, policy) { @output.say(message) }
 
-  if @current is some(unfinished) {
+  if @current is some(unfinished)
+      and not unfinished.was_asked
+      and pool.find(unfinished.worker) is not none {
     // An earlier run died before it could note that it had asked.
-    if not unfinished.was_asked and pool.find(unfinished.worker) is not none {
-      _ = @ask(unfinished, pool, policy)
-    }
+    _ = @ask(unfinished, pool, policy)
   } else if outlook.due(prospects, pool.date) is some(id)
       and turn.may_ask(pool, id, policy, periods) {
-    if not @ask(Turn.begin(id, pool, @vacancies.count()), pool, policy) { @clear_logbook() }
+    @begin_turn(id, pool, policy)
   }
 
   pause = outlook.time_to_next_look(prospects, pool.date, periods, policy)
@@ -282,6 +297,16 @@ fn Watch.kill_if_due(edit self, pool: Pool, policy: Policy) {
   killed = Turn { ..current, was_killed: true }
   @current = killed
   _ = @save(killed)
+}
+
+// If the worker isn't asked after all, the record goes back to what it was.
+fn Watch.begin_turn(edit self, id: ProcessId, pool: Pool, policy: Policy) {
+  if copy @current is some(unfinished) {
+    next = unfinished.pass_on(id, pool, @vacancies.count(), policy) else return
+    if not @ask(next, pool, policy) { _ = @save(unfinished) }
+  } else if not @ask(Turn.begin(id, pool, @vacancies.count()), pool, policy) {
+    @clear_logbook()
+  }
 }
 
 // Returns whether the worker was asked to exit.

@@ -297,6 +297,18 @@ test "a failing worker that passes just after the plan was made isn't asked" {
   expect Host.look.calls.size == 2 and requests() == "" and watch.logbook.load() is none
 }
 
+test "a failing replacement that isn't asked after all leaves the turn's record as it was" {
+  io.make_folders("state")
+  logbook = Logbook.new("state", "boot", id(1))
+  begun = Turn.begin(id(11), pool_at(0s, [worker(11)]))
+  current = Turn { ..begun, was_asked: true, also_awaited: [id(7)] }
+  var watch = Watch { announcements: Announcements.open(none), logbook, current }
+  Host.look.answer_next(:seen(pool_at(1h, [checked(worker(12, 1s), 1h, 10m)])))
+  Host.look.answer_next(:failed("too many open files"))
+  _ = watch.round(Policy { ..checking_policy(), replace_after: 1m })
+  expect Host.look.calls.size == 2 and requests() == "" and logbook.load() == current
+}
+
 test "a later run takes up the retirement that was under way" {
   Host.exit_seconds = 150
   run_until(630)

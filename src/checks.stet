@@ -36,6 +36,17 @@ pub fn Board.new() -> Board { Board {} }
 fn Board.latest(self, worker: ProcessId) -> Result? { @records.get(worker)?.result }
 
 fn Board.follow(edit self, pool: Pool, policy: Policy) {
+  // A worker only ever has its own result, and only until it goes or is suspended.
+  claim every id, record in @records {
+    if record.result is not none { (old self).latest(id) == record.result }
+  }
+
+  claim if policy.check_every is not none {
+    every id, _ in @records {
+      any worker in pool.workers { worker.id == id and not worker.is_stopped }
+    }
+  }
+
   if policy.check_every is none { return }
   running = pool.workers.filter(worker => not worker.is_stopped)
   ids = Set.of(running.map(worker => worker.id))
@@ -85,6 +96,14 @@ fn Board.begin(edit self, check: Check) {
 }
 
 fn Board.finish(edit self, check: Check, outcome: Outcome, now: Uptime, period: Span) {
+  claim every id: ProcessId {
+    @latest(id) == (old self).latest(id)
+      or (id == check.worker
+        and @latest(id) is some(latest)
+        and latest.began == check.began
+        and (latest.failing_since is none) == (outcome is :passed))
+  }
+
   edit record = @records.get(check.worker) else return
   if record.progress != :running(check.began) { return }
   record.progress = :due(check.began + period)
@@ -131,6 +150,9 @@ pub fn find(program: system.Setting) { exec.check_exists(command(program, 1)) }
 
 // Runs until it's canceled.
 pub fn run(program: system.Setting, period: Span) {
+  claim never uses Stdout
+  claim never uses Log
+
   tasks.workers(max_tasks: tasks.unlimited, next_check, check => {
     outcome = perform(program, check, period)
     Checks.finish(check, outcome, uptime(), period)
@@ -156,6 +178,8 @@ fn next_check() -> tasks.Next<Check> {
 }
 
 fn perform(program: system.Setting, check: Check, period: Span) -> Outcome {
+  claim (result is :passed) == (exec.wait_for_end returned :exited(0))
+
   // Dropping the child kills it if it's still running, along with its group.
   child = match exec.start(command(program, check.worker.pid), exec.Start { group: :new_group }) {
     :started(started) => started

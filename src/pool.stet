@@ -17,7 +17,7 @@ pub data ProcessId { pid: Pid, start_ticks: Size }
 pub data Result { began: Uptime, failing_since: Uptime? }
 
 pub fn Result.is_current(self, now: Uptime, period: Duration) -> Bool {
-  (now - @began).micros() < period.micros() * 3
+  now.micros() - @began.micros() < period.micros() * 3
 }
 
 pub data Worker {

@@ -193,6 +193,10 @@ fn Linux.read_worker(edit self, pid: Pid, leaving: ProcessId?) -> Worker? {
     was_read_as_child(worker, @supervisor.pid) and not (old @outsiders).has(worker.id)
   }
 
+  claim if succeeds and result is some(worker) {
+    last Checks.latest(id) returned latest and id == worker.id and latest == worker.result
+  }
+
   claim every id in old @outsiders { @outsiders.has(id) }
   claim every read_stat(_) returned found {
     if found is some(stat) and stat.parent != @supervisor.pid {

@@ -159,6 +159,8 @@ pub fn Turn.stage(self, pool: Pool, policy: Policy) -> Stage {
 
 // Returns the workers that this turn is waiting for, and that are failing.
 pub fn Turn.failing_replacements(self, pool: Pool, policy: Policy) -> List<ProcessId> {
+  claim every id in result { shows_bad_replacement(pool, self, id, policy) }
+
   if @stage(pool, policy) is not :warming(_) { return [] }
   @awaited(pool, policy)
     .filter(worker => worker.is_failing(pool.now, policy))
@@ -167,6 +169,10 @@ pub fn Turn.failing_replacements(self, pool: Pool, policy: Policy) -> List<Proce
 
 // Returns those that have yet to be ready. The last worker's own replacement comes first.
 fn Turn.awaited(self, pool: Pool, policy: Policy) -> List<Worker> {
+  claim every worker in result {
+    pool.workers.has(worker) and (worker.started > @began or @also_awaited.has(worker.id))
+  }
+
   own = @candidates(pool).filter(worker => not worker.is_ready(pool.now, policy))
   if not own.is_empty() { return own }
   pool.workers.filter(
@@ -177,6 +183,8 @@ fn Turn.awaited(self, pool: Pool, policy: Policy) -> List<Worker> {
 // Linux doesn't say who replaces whom. If other workers have died too, any of the newcomers could
 // be the one, so this waits for the pool to fill up, and returns all that have to be ready.
 fn Turn.candidates(self, pool: Pool) -> List<Worker> {
+  claim every worker in result { pool.workers.has(worker) and worker.started > @began }
+
   is_full = pool.workers.size >= @pool_size
   if not is_full and not (@replaced_by is some(limit) and limit <= pool.now) { return [] }
 

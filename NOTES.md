@@ -16,7 +16,8 @@
 4. No retirement is begun that would run into a busy period that I've announced.
 5. If every worker can be retired before its ceiling, the plan does that. If not, I'm told which
    will overrun.
-6. Only my supervisor's workers are ever signaled, and never a process that has inherited one's pid.
+6. Apart from its own checks, only my supervisor's workers are ever signaled, and never a process that
+   has inherited one's pid.
 7. A process that this run has seen under another parent never counts toward my minimum, and is never
    signaled.
 8. Nothing that the output's reader does stops retirements, or makes one more than five seconds late.
@@ -36,6 +37,8 @@
   asked or suspended. A slow check delays no look, and no other worker's check.
 - A result lapses three periods after its check began. A new run, or a look that finds the worker
   suspended, forgets it. A check that can't be started gives a warning, and leaves the last result.
+- What a check leaves running when it exits by itself is left alone. If this program is stalled past the
+  end of a check's period, and finds that it has exited, it goes by the exit code.
 - A worker is failing from the end of its first failed check, until a pass or until it has no result.
   The next look tells of each such failure and pass, unless the worker has gone or is suspended.
 - A worker with no result is never asked. If its turn has come, those behind it wait for its result.
@@ -69,11 +72,13 @@
 - A failing worker needs no ready one to spare, but goes in turn and outside busy periods. Once it has
   been failing for `--replace-after`, it takes the first turn that costs no other worker its deadline,
   ahead of any that will overrun anyway. The longest failing goes first, and then the lowest pid.
-  Failing that, one that's within the margin of its own deadline takes such a turn.
+  Failing that, one that's within the margin of its own deadline takes such a turn. Only the next turn
+  is planned that way, so a later one may come sooner than the plan showed.
+- A failing worker isn't retired early for others that can't be saved anyway.
 - A failing replacement that a turn is waiting for may just be slow to start. So the others use up their
   margins, all but one turn, before it's retired for their sake.
 - If a turn was waiting for several new workers when one of them was retired, it still waits for the
-  rest.
+  rest. The line that ends the turn names the last worker that was asked.
 - A worker is asked once. It may be asked again if a run couldn't record that it had sent the signal,
   and `--kill-after` then counts from the second request. For a request that an older version recorded,
   it counts from the first look that finds the record.

@@ -346,7 +346,7 @@ test "a failing worker that leaks slowly is retired in time to save the others" 
   expect not was_said("overrun")
 }
 
-test "a failing worker that doesn't leak isn't retired to save the others, who are said to overrun" {
+test "a failing worker that doesn't leak isn't retired for the others, who are said to overrun" {
   var supervisor = supervising([40, 40, 40, 0])
   supervisor.children[3].fails_at = (5s, 1h)
   growth = each(0, 1)

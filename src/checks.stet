@@ -154,6 +154,10 @@ pub fn run(program: system.Setting, period: Span) {
   claim never uses Log
 
   tasks.workers(max_tasks: tasks.unlimited, next_check, check => {
+    claim before Checks.finish(finished, filed, _, _) {
+      last perform(_, performed, _) returned found and performed == finished and found == filed
+    }
+
     outcome = perform(program, check, period)
     Checks.finish(check, outcome, uptime(), period)
   })

@@ -284,6 +284,7 @@ test "a replacement that never passes stops the retirements, and the overruns ar
 }
 
 test "a replacement that's slow to pass is waited for" {
+  run_as_written()
   var supervisor = supervising([20, 20])
   supervisor.replacements = List.filled(2, failing_until(3s, leak: each(0, 20)))
   supervisor.play("{checking} --min-ready 1 --margin 20s", 44s, _ => {})
@@ -292,6 +293,7 @@ test "a replacement that's slow to pass is waited for" {
 }
 
 test "a worker whose check hangs is failing, and the others are checked and retired as usual" {
+  run_as_written()
   var supervisor = supervising([0, 40, 0, 0])
   supervisor.children[0].check_hangs = true
   supervisor.play("{checking} --min-ready 2", 25s, _ => {})
@@ -370,6 +372,7 @@ fn two_failing(until: Duration = 1h) -> Supervisor {
 }
 
 test "workers that keep failing are replaced in turn, though the pool is below the minimum" {
+  run_as_written()
   var supervisor = two_failing()
   supervisor.play(replacing, 20s, _ => {})
   expect supervisor.asked() == [11, 12] and 7s <= supervisor.requests[0].at <= 8s
@@ -378,6 +381,7 @@ test "workers that keep failing are replaced in turn, though the pool is below t
 }
 
 test "workers that only fail for a moment are reported, and not replaced" {
+  run_as_written()
   var supervisor = two_failing(until: 6s)
   supervisor.play(replacing, 20s, _ => {})
   expect supervisor.asked() == []
@@ -389,6 +393,7 @@ test "workers that only fail for a moment are reported, and not replaced" {
 }
 
 test "a failing worker is reported in a busy period, and replaced after it" {
+  run_as_written()
   announce([(4s, 15s)])
   var supervisor = supervising([0, 0, 0, 0])
   supervisor.children[0].fails_at = (5s, 1h)
@@ -407,6 +412,7 @@ test "the others aren't said to overrun if a failing worker will be replaced in 
 }
 
 test "a replacement that keeps failing is replaced, and the next worker waits for a good one" {
+  run_as_written()
   var supervisor = Supervisor { ..two_failing(), replacements: [failing_until(1h)] }
   supervisor.downtime = each(none, (10.12s, 10.13s), (10.12s, 10.3s))
   supervisor.play(replacing, 20s, _ => {})

@@ -1,10 +1,9 @@
 # Notes
 
 ## Open questions
-- **May a failing worker that leaks be retired long before its own ceiling, to save others?** It is,
-  since rule 5 asks for that, even before `--replace-after` or without it. That's only done if ready
-  workers can't go until it has, and if its memory has risen in both halves of what's been measured.
-  Otherwise one new page would retire a failing worker that doesn't leak.
+- **Should two supervisors' pools still be able to share a state folder?** They can't if marks are used.
+  Each copy of the program takes the other's marks for pids that aren't workers, and removes them with a
+  warning, as the rule for marks says.
 
 ## Rules that must always hold
 1. Retiring a ready worker never takes the ready count below my minimum, even to save it from its
@@ -24,6 +23,8 @@
 9. With `--check`, a worker without a current pass of its own never counts toward my minimum or ends a
    turn.
 10. No worker is killed unless it was asked at least `--kill-after` earlier.
+11. A mark retires only the worker that I marked, once.
+12. Stopping and starting the program loses no mark.
 
 ## Other rules
 - This program isn't a worker, and nor is any process that it was started through.
@@ -51,8 +52,8 @@
   worker spends suspended is left out. A new run measures afresh.
 - Only the window's rate counts, and not the latest, so that a garbage collector's ups and downs don't
   retire healthy workers.
-- A worker that isn't growing is never retired, unless it's at the ceiling, or has been failing for
-  `--replace-after`.
+- A worker that isn't growing is never retired, unless it's at the ceiling, is marked, or has been
+  failing for `--replace-after`.
 - A worker's deadline is one handover before its ceiling. A turn is a handover, a warmup and an
   interval. Turns are as late as the margin allows, with one turn to spare before a busy period. The
   margin and the spare turn are given up before any deadline is.
@@ -74,9 +75,26 @@
   ahead of any that will overrun anyway. The longest failing goes first, and then the lowest pid.
   Failing that, one that's within the margin of its own deadline takes such a turn. Only the next turn
   is planned that way, so a later one may come sooner than the plan showed.
+- A failing worker that leaks may be retired long before its own ceiling, even before `--replace-after`
+  or without it. That's only done if ready workers can't be saved until it has gone, and if its memory
+  has risen in both halves of what's been measured.
 - A failing worker isn't retired early for others that can't be saved anyway.
 - A failing replacement that a turn is waiting for may just be slow to start. So the others use up their
   margins, all but one turn, before it's retired for their sake.
+- A marked worker takes the first turn that costs no other worker its deadline, even if that uses up
+  their margins. It goes ahead of unmarked workers that are failing or will overrun anyway. One that has
+  to go before it goes at once, which is less than a turn early.
+- Of the marked workers that could take a turn, the lowest pid does. One that's warming up, suspended,
+  unchecked or waiting for a spare is planned as usual meanwhile, and holds up no other mark. No failing
+  worker is retired to make a spare for a mark.
+- A mark is for the process that had the pid when the file was made or last touched. That's taken to be
+  the file's modification time, give or take 30 ms, or the run's last look that lacked the file if
+  that's later. A worker that started after that isn't retired, and the file is removed with a warning.
+- A waiting mark whose file is dated before its worker's start, as after `cp -p` or a change of the clock,
+  is given the current date, so that the next run takes it too.
+- Anything with a mark's name is a mark, even a link or a folder. One that can't be removed is warned of
+  once, and tried again at every look. Nobody is asked for a mark while the marks can't be read.
+- Once a retirement is on record, a later run finishes it, even if its mark has been withdrawn.
 - If a turn was waiting for several new workers when one of them was retired, it still waits for the
   rest. The line that ends the turn names the last worker that was asked.
 - A worker is asked once. It may be asked again if a run couldn't record that it had sent the signal,

@@ -8,6 +8,7 @@ import unix
 import ./announcements { Announcements }
 import ./checks
 import ./logbook { Logbook }
+import ./marks { Marks }
 import ./policy { Policy, Span, Wait }
 import ./pool { Host, Pid }
 import ./proc
@@ -17,7 +18,7 @@ import ./watch
 claim never uses programs except [watch.run, checks.find, checks.run]
 
 // The policy in those claims is the one that the operator stated.
-claim before watch.run(policy, _, _) {
+claim before watch.run(policy, _, _, _) {
   last cli.read<Options>(_, _, _, _, _) returned options
     and policy.minimum == options.minimum
     and policy.ceiling == options.ceiling.bytes
@@ -53,7 +54,7 @@ data Options {
   ceiling: Ceiling,         // the resident memory that a worker mustn't reach, such as 2G
   minimum: Size,            // how many workers have to stay ready
   warmup: Wait,             // how long after it starts a worker is ready
-  state: cli.File,          // a folder for the lock, and for the retirement that's under way
+  state: cli.File,          // a folder for the lock, the retirement that's under way, and marks
   busy: cli.File?,          // busy periods, with a start and an end on each line
   signal: Request = :term,  // the signal that asks a worker to exit
   handover: Span = 10s,     // how long from asking a worker to exit until its replacement starts
@@ -162,7 +163,7 @@ fn run(options: Options) -> u8 {
   logbook = Logbook.new(folder, proc.boot_id(), supervisor)
   with Host = take linux {
     tasks.cancel_when(
-      () => watch.run(options.policy(), announcements, logbook),
+      () => watch.run(options.policy(), announcements, logbook, Marks.new(folder)),
       () => match options.check {
         some(program) => checks.run(program.setting(), options.check_period())
         none => _ = tasks.sleep(forever)

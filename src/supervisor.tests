@@ -1,5 +1,6 @@
 // Runs the real main beside a pretend supervisor that adopts orphans, on a pretend /proc.
 import exec { FakeExec, FakeStreams, Script, Scripts }
+import io
 import sim
 import system { FakeDisk, FakeEnv, FakeLog }
 import tasks
@@ -429,6 +430,20 @@ test "bad replacements are retired for their leaks, and can't take the pool with
   expect supervisor.asked()[1..].all(pid => pid > 100)
     and supervisor.overran == Set.of([12, 13, 14])
   for pid in 12..=14 { expect was_said("overrun: worker {pid} will") }
+}
+
+fn times_said(words: Str) -> Int { Stdout.out.utf8_lossy().count(words) }
+
+test "a mark for a pid that isn't a worker is removed, and other names are left alone" {
+  var supervisor = supervising([0, 0, 0, 0])
+  supervisor.play("--min-ready 2", 10s, night => {
+    if night.now != 3s { return }
+    for ending in ["999", "abc", "12.bak"] { Fs.write_file("s/retire-{ending}", []) }
+  })
+
+  expect times_said(" warning: 999 isn't a worker\n") == 1 and times_said("warning") == 1
+  expect io.list_names("s") == ["10.lock", "retire-12.bak", "retire-abc"]
+  expect supervisor.asked() == []
 }
 
 type Tenths = Int where 0 <= it <= 120

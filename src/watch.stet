@@ -4,6 +4,7 @@ import ./announcements { Announcements }
 import ./busy
 import ./checks { Checks }
 import ./logbook { Logbook }
+import ./marks { Marks, Reading }
 import ./outlook { Meter }
 import ./output { Output }
 import ./policy { Policy }
@@ -27,6 +28,7 @@ Stop is Shown {
 type Watch {
   announcements: Announcements,
   logbook: Logbook,
+  marks: Marks,
   current: Turn?,
   meter: Meter = Meter.new(),
   vacancies: Vacancies = Vacancies.new(),
@@ -40,7 +42,12 @@ type Watch {
 const parting_wait = 2s
 
 // Runs until it fails with a Stop.
-pub fn run(policy: Policy, take announcements: Announcements, take logbook: Logbook) {
+pub fn run(
+  policy: Policy,
+  take announcements: Announcements,
+  take logbook: Logbook,
+  take marks: Marks,
+) {
   // By the very last look, the worker is failing or its going leaves the minimum ready, and there's
   // time to finish.
   claim before Host.ask_to_exit(id) {
@@ -76,7 +83,7 @@ pub fn run(policy: Policy, take announcements: Announcements, take logbook: Logb
   claim never uses Log
 
   current = logbook.load()
-  var watch = Watch { announcements, logbook, current }
+  var watch = Watch { announcements, logbook, marks, current }
   if current is some(resumed) {
     watch.output.say("resuming the retirement of worker {resumed.worker.pid}")
   }
@@ -177,7 +184,7 @@ fn Watch.round(edit self, policy: Policy) -> Duration {
 
   // The record of an unfinished turn is never removed, and only replaced by its failing
   // replacement's.
-  claim never uses files except [files.read, Logbook.save, Logbook.clear]
+  claim never uses files except [files.read, Logbook.save, Logbook.clear, Marks.tidy]
   claim before Logbook.clear(_) {
     not (Host.ask_to_exit returned :asked(_))
       and if old @current is some(earlier) { was_seen_replaced(earlier, policy) }
@@ -217,7 +224,11 @@ fn Watch.round(edit self, policy: Policy) -> Duration {
   claim before Logbook.save(_, saved) { dates_request_truly(saved, old @current) }
 
   @announcements.reload() catch e { @troubles.push("keeping the last good busy periods: {e}") }
+
+  // The marks are read first, so that the look has any worker that one was made for.
+  reading = @read_marks()
   pool = @look(policy) else return policy.interval
+  @follow_marks(reading, pool)
   @tell_of_checks()
   @vacancies.record(pool, @current?.worker, policy)
   @follow_turn(pool, policy)
@@ -237,9 +248,21 @@ fn Watch.round(edit self, policy: Policy) -> Duration {
     @begin_turn(id, pool, policy)
   }
 
+  if reading is not none { @troubles.extend(@marks.tidy(pool, @leaving())) }
   pause = outlook.time_to_next_look(prospects, pool.date, periods, policy)
   time_left = @current?.time_until_kill(pool, policy) else return pause
   if time_left > 0s { min(pause, time_left) } else { pause }
+}
+
+fn Watch.read_marks(edit self) -> Reading? {
+  @marks.read() catch e {
+    @troubles.push("can't read the marks: {e}")
+    none
+  }
+}
+
+fn Watch.follow_marks(edit self, reading: Reading?, pool: Pool) {
+  for message in @marks.follow(reading else return, pool) { @output.say(message) }
 }
 
 fn Watch.tell_of_checks(edit self) {
@@ -348,8 +371,12 @@ fn Watch.clear_logbook(edit self) {
   }
 }
 
+fn Watch.leaving(self) -> ProcessId? {
+  if @current is some(exit) and exit.was_asked { exit.worker } else { none }
+}
+
 fn Watch.look(edit self, policy: Policy) -> Pool? {
-  leaving = if @current is some(exit) and exit.was_asked { exit.worker } else { none }
+  leaving = @leaving()
   match Host.look(leaving) {
     :seen(pool) => {
       Checks.follow(pool, policy)

@@ -23,6 +23,7 @@ fn run_until(second: Int, policy: Policy = usual_policy()) {
     policy,
     Announcements.open(file),
     Logbook.new("state", "boot", id(1)),
+    Marks.new("state"),
   ) fails Stop.supervisor_gone
 }
 
@@ -198,6 +199,7 @@ test "a kill that's refused stops the program" {
     killing_after(1s),
     Announcements.open(none),
     Logbook.new("state", "boot", id(1)),
+    Marks.new("state"),
   ) fails Stop.cannot_signal(11, "denied")
 }
 
@@ -272,6 +274,7 @@ test "a crash just after the plan was made stops the request" {
   var watch = Watch {
     announcements: Announcements.open(none),
     logbook: Logbook.new("state", "boot", id(1)),
+    marks: Marks.new("state"),
     current: none,
   }
 
@@ -286,6 +289,7 @@ test "a failing worker that passes just after the plan was made isn't asked" {
   var watch = Watch {
     announcements: Announcements.open(none),
     logbook: Logbook.new("state", "boot", id(1)),
+    marks: Marks.new("state"),
     current: none,
   }
 
@@ -302,7 +306,13 @@ test "a failing replacement that isn't asked after all leaves the turn's record 
   logbook = Logbook.new("state", "boot", id(1))
   begun = Turn.begin(id(11), pool_at(0s, [worker(11)]))
   current = Turn { ..begun, was_asked: true, also_awaited: [id(7)] }
-  var watch = Watch { announcements: Announcements.open(none), logbook, current }
+  var watch = Watch {
+    announcements: Announcements.open(none),
+    logbook,
+    marks: Marks.new("state"),
+    current,
+  }
+
   Host.look.answer_next(:seen(pool_at(1h, [checked(worker(12, 1s), 1h, 10m)])))
   Host.look.answer_next(:failed("too many open files"))
   _ = watch.round(Policy { ..checking_policy(), replace_after: 1m })
@@ -362,6 +372,7 @@ test "a signal that's refused stops the program" {
     usual_policy(),
     Announcements.open(none),
     Logbook.new("state", "boot", id(1)),
+    Marks.new("state"),
   ) fails Stop.cannot_signal(11, "denied")
 }
 
@@ -660,7 +671,12 @@ test "the rules hold wherever the program is killed or its disk fails" {
   io.make_folders("state")
   policy = Policy { ..usual_policy(), window: 1m, interval: 20s }
   simulate(() => sim.with_crashes(() => {
-    run(policy, Announcements.open(none), Logbook.new("state", "boot", id(1))) catch _ {}
+    run(
+      policy,
+      Announcements.open(none),
+      Logbook.new("state", "boot", id(1)),
+      Marks.new("state"),
+    ) catch _ {}
   }))
 
   check_requests()
@@ -673,7 +689,12 @@ test "no worker is killed early, wherever the program is killed or its disk fail
   io.make_folders("state")
   policy = Policy { ..killing_after(50s), window: 1m, interval: 20s }
   simulate(() => sim.with_crashes(() => {
-    run(policy, Announcements.open(none), Logbook.new("state", "boot", id(1))) catch _ {}
+    run(
+      policy,
+      Announcements.open(none),
+      Logbook.new("state", "boot", id(1)),
+      Marks.new("state"),
+    ) catch _ {}
   }))
 
   for kill in Host.kills {

@@ -1,0 +1,95 @@
+// The operator's marks, which are files named retire-PID. A file only names a pid, so this keeps
+// track of which worker each is for.
+import file_details
+import io
+import ./pool { Pid, Pool, ProcessId, Worker }
+
+// The marks that were in the folder, and when each was last modified.
+pub data Reading { began: Moment, files: Map<Pid, Moment> }
+
+data Mark { modified: Moment, worker: ProcessId? }
+
+pub type Marks { folder: Path, known: Map<Pid, Mark> = Map(), read_at: Moment? = none }
+
+pub fn Marks.new(folder: Path) -> Marks { Marks { folder } }
+
+fn Marks.file(self, pid: Pid) -> Path { "{@folder}/retire-{pid}" }
+
+fn marked_pid(name: Str) -> Pid? {
+  digits = try name.strip_prefix("retire-")
+  pid = try Pid.of(try digits.to_int())
+  if digits == "{pid}" { pid } else { none }
+}
+
+pub fn Marks.read(self) -> Reading {
+  var reading = Reading { began: Clock.now(), files: Map() }
+  names = io.list_names(@folder) catch io.Error { reason: :missing | :not_folder, .. } { [] }
+  for pid in names.filter_map(name => marked_pid(name)) {
+    if @modified(pid) is some(date) { reading.files[pid] = date }
+  }
+
+  reading
+}
+
+fn Marks.modified(self, pid: Pid) -> Moment? {
+  file_details.metadata(@file(pid), follow: false)?.modified.moment()
+}
+
+// Linux dates both a file and a process by the tick, so a mark can seem a little older than its
+// worker.
+const dating_error = 30ms
+
+fn had_started(worker: Worker, date: Moment, pool: Pool) -> Bool {
+  pool.date_of(worker.started) <= date + dating_error
+}
+
+// Takes a reading and the look that came after it. Returns a message for each new mark.
+pub fn Marks.follow(edit self, reading: Reading, pool: Pool) -> List<Text> {
+  var messages = List<Text>()
+  before = replace(edit @known, Map())
+  for pid, modified in reading.files {
+    earlier = before.get(pid)
+    if earlier is some(mark) and mark.modified == modified {
+      @known[pid] = mark
+      continue
+    }
+
+    // A file that's moved or copied in may bring an old date with it.
+    made = max(modified, @read_at else modified)
+    var mark = Mark { modified, worker: none }
+    match pool.workers.first_where(worker => worker.id.pid == pid) {
+      some(worker) if worker.id == earlier?.worker => mark.worker = worker.id
+      some(worker) if had_started(worker, made, pool) => {
+        mark.worker = worker.id
+        messages.push("worker {pid} is marked for retirement")
+      }
+      some(_) => messages.push("warning: {pid} isn't a worker that was running when it was marked")
+      none => messages.push("warning: {pid} isn't a worker")
+    }
+
+    @known[pid] = mark
+  }
+
+  @read_at = reading.began
+  messages
+}
+
+// Returns the workers that marks are for, though they may have been asked or have gone.
+pub fn Marks.workers(self) -> Set<ProcessId> { Set.of(@known.filter_map((_, mark) => mark.worker)) }
+
+// Removes each mark unless its worker is in the pool and hasn't been asked. Returns any troubles.
+pub fn Marks.tidy(edit self, pool: Pool, asked: ProcessId?) -> List<Text> {
+  var troubles = List<Text>()
+  for pid, mark in copy @known {
+    if mark.worker is some(id) and id != asked and pool.find(id) is not none { continue }
+    @remove(pid) catch e { troubles.push("can't remove the mark for {pid}: {e}") }
+  }
+
+  troubles
+}
+
+// One that stays is still known, so it's never taken for a new mark.
+fn Marks.remove(edit self, pid: Pid) {
+  io.remove(@file(pid), durable: false)
+  _ = @known.swap_remove(pid)
+}

@@ -22,6 +22,8 @@ pub fn Calendar.first_start(self, limit: Moment) -> Moment {
 // It takes a moment to look and to save, so a turn can't be begun in a gap that it fills exactly.
 const time_to_begin = 100ms
 
+fn Calendar.turn_to_count_on(self) -> Duration { @turn + min(time_to_begin, @turn) }
+
 // Returns when to aim for a turn that has to begin by `limit`. With a spare turn before a busy
 // period, one slow replacement doesn't shut a worker out. That's worth going back one gap, but no
 // further. Failing that, the turn is first in its gap, to spare what it can.
@@ -29,7 +31,7 @@ fn Calendar.aim(self, limit: Moment) -> Moment {
   claim result <= limit and (result <= @opens or busy.is_clear(@periods, result, @turn))
 
   if busy.is_clear(@periods, limit, @turn * 2) { return limit }
-  latest = busy.latest_clear(@periods, limit, @turn + min(time_to_begin, @turn), @opens)
+  latest = busy.latest_clear(@periods, limit, @turn_to_count_on(), @opens)
   if latest <= @opens { return latest }
 
   earliest = @first_start(latest - @turn)
@@ -118,6 +120,55 @@ pub fn schedule(needs: [Need], calendar: Calendar, margin: Wait) -> List<Slot> {
   }
 
   slots
+}
+
+// Returns a slot for each need, as `schedule` does, but with the marked workers first and the
+// lowest pid first among them. A worker that would miss its deadline for that goes ahead of them,
+// at once.
+pub fn schedule_with_marks(
+  needs: [Need],
+  marked: Set<ProcessId>,
+  calendar: Calendar,
+  margin: Wait,
+) -> List<Slot> {
+  if not needs.any(need => marked.has(need.id)) { return schedule(needs, calendar, margin) }
+
+  (in_time, late) = triage(needs, calendar)
+  starts = calendar.sure_starts(needs.size + 1)
+  var left = in_time.map(slot => slot.need) + late, saved = in_time.size
+  var slots = List<Slot>(), free = calendar.opens
+  while left.any(need => marked.has(need.id)) {
+    // Whoever goes next puts those that it passes back by a turn.
+    reach = count_that_can_wait(left[..saved], starts[slots.size + 1..])
+    allowed = if reach < saved { left[..reach + 1] } else { left[..] }
+    at = allowed.find_min_by(need => if marked.has(need.id) { (0, need.id.pid) } else { (1, 1) })
+      else panic("some are left")
+    if at < saved { saved -= 1 }
+    start = calendar.first_start(free)
+    slots.push(Slot { need: left.remove(at), start })
+    free = start + calendar.turn
+  }
+
+  slots + schedule(left, calendar.opening_at(free), margin)
+}
+
+// Returns the soonest starts of this many turns. Only the first may fill a gap exactly.
+fn Calendar.sure_starts(self, count: Int) -> List<Moment> {
+  var starts: List<Moment> = [@first_start(@opens)]
+  while starts.size < count {
+    starts.push(busy.earliest_clear(@periods, starts[starts.size - 1] + @turn, @turn_to_count_on()))
+  }
+
+  starts
+}
+
+// Returns how many of the first needs are met by these starts.
+fn count_that_can_wait(needs: [Need], starts: [Moment]) -> Size {
+  for i, need in needs {
+    if starts[i] > need.deadline { return i }
+  }
+
+  needs.size
 }
 
 // Splits the needs into those that can be met, with their soonest starts, and those that can't,

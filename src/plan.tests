@@ -13,8 +13,9 @@ fn calendar_of(spans: [(Int, Int)], turn: Int) -> Calendar {
 }
 
 // Plans turns of 10 s with a margin of 5 s, and shows each as PID@START, with a ! if it's late.
-fn planned(deadlines: [Int], spans: [(Int, Int)] = []) -> Text {
-  schedule(needs_at(deadlines), calendar_of(spans, 10), 5s)
+fn planned(deadlines: [Int], spans: [(Int, Int)] = [], marked: [Int] = []) -> Text {
+  ids = Set.of(marked.map(pid => ProcessId { pid, start_ticks: 0 }))
+  schedule_with_marks(needs_at(deadlines), ids, calendar_of(spans, 10), 5s)
     .map(slot => "{slot.need.id.pid}@{slot.start.seconds()}{if slot.is_late() { "!" } else { "" }}")
     .join(" ")
 }
@@ -56,6 +57,22 @@ test "a worker that's shut out by a busy period goes straight after it" {
 test "a worker that's already late goes first, unless that would make another late" {
   expect planned([100, -1]) == "2@0! 1@95"
   expect planned([9, -1]) == "1@0 2@10!"
+}
+
+test "marked workers go at once, with the lowest pid first, and the rest as usual" {
+  expect planned([900, 100, 500, -1], marked: [3, 1]) == "1@0 3@10 4@20! 2@95"
+  expect planned([900, 900], [(5, 50), (65, 70)], marked: [1, 2]) == "1@50 2@70"
+}
+
+test "a marked worker takes others' margins, but not their deadlines" {
+  expect planned([900, 10], marked: [1]) == "1@0 2@10"
+  expect planned([900, 9], marked: [1]) == "2@0 1@10"
+  expect planned([900, 150], [(19, 200)], marked: [1]) == "2@0 1@200"
+  expect planned([900, 19, 15], marked: [1, 2, 3]) == "2@0 3@10 1@20"
+}
+
+test "a mark doesn't leave another worker to a gap that its turn fills exactly" {
+  expect planned([900, 150], [(15, 50), (60, 200)], marked: [1]) == "2@0 1@50"
 }
 
 test "5,000 workers with one deadline all get a turn" {
@@ -151,5 +168,50 @@ test "a spare turn is kept if that moves the retirement back by one gap at most,
 
     // It's only later if that time has passed, or is taken.
     expect if opens is none { start == expected } else { start >= expected }
+  }
+}
+
+// A gap that a turn fills exactly can't be counted on.
+fn Calendar.surely_after(self, start: Moment) -> Moment {
+  busy.earliest_clear(@periods, start + @turn, @turn + 100ms)
+}
+
+test "marks cost no deadline, and each turn goes to the lowest marked pid that it can" (
+  drawn: List<(Second, Bool)>,
+  busy_times: List<(Second, Length)>,
+  turn: Length,
+  margin: u8,
+) {
+  deadlines = drawn.first_items(6).map(((second, _)) => Int(second))
+  spans = busy_times.first_items(3).map(((start, length)) => (Int(start), start + length))
+  needs = needs_at(deadlines)
+  marked = Set.of(needs.filter(need => drawn[need.id.pid - 1].1).map(need => need.id))
+  calendar = calendar_of(spans, turn)
+  slots = schedule_with_marks(needs, marked, calendar, Int(margin) * 100ms)
+  expect slots.map(slot => slot.need).sorted_by(need => need.id.pid) == needs
+  expect slots.count(slot => not slot.is_late()) == most_in_time(deadlines, spans, turn, 0)
+
+  var free = at(0), sure_start = calendar.first_start(at(0))
+  for i, slot in slots {
+    expect slot.start >= free and busy.is_clear(calendar.periods, slot.start, calendar.turn)
+    waiting = slots[i..].map(each => each.need).filter(need => marked.has(need.id))
+    if not waiting.is_empty() { expect slot.start == calendar.first_start(free) }
+    free = slot.start + calendar.turn
+
+    // A mark is only passed over for a deadline.
+    for need in waiting {
+      if marked.has(slot.need.id) and slot.need.id.pid <= need.id.pid { continue }
+      var start = sure_start, is_costly = false
+      for other in slots[i..]
+          .filter(each => each.need != need and not each.is_late())
+          .sorted_by(each => each.need.deadline) {
+        start = calendar.surely_after(start)
+        if start > other.need.deadline { is_costly = true }
+      }
+
+      expect is_costly
+    }
+
+    sure_start = calendar.surely_after(sure_start)
   }
 }

@@ -35,6 +35,11 @@ fn Marks.modified(self, pid: Pid) -> Moment? {
   file_details.metadata(@file(pid), follow: false)?.modified.moment()
 }
 
+// If that can't be told, the last reading stands.
+pub fn Marks.is_withdrawn(self, pid: Pid) -> Bool {
+  (@modified(pid) is none) catch _ { false }
+}
+
 // Linux dates both a file and a process by the tick, so a mark can seem a little older than its
 // worker.
 const dating_error = 30ms

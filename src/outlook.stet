@@ -24,6 +24,7 @@ pub data Prospect {
   rate: F64?,  // bytes per second
   ceiling_at: Moment?,
   will_overrun: Bool,
+  is_marked: Bool = false,  // and hasn't been asked
 }
 
 // The history of each worker that has warmed up.
@@ -53,16 +54,21 @@ pub fn Meter.outlook(
   current: Turn?,
   periods: [Period],
   policy: Policy,
+  marked: Set<ProcessId> = Set(),
 ) -> List<Prospect> {
   var unplanned = List<Prospect>(), in_need = Map<ProcessId, Prospect>()
-  var needs = List<Need>(), failing = List<Failing>()
+  var needs = List<Need>(), failing = List<Failing>(), hurried = Set<ProcessId>()
+  has_spare = has_spare_for_a_mark(pool, current, policy)
   awaited = current?.failing_replacements(pool, policy) else []
   for worker in pool.workers {
-    prospect = @without_a_turn(worker, pool, current, policy)
+    prospect = @without_a_turn(worker, pool, current, policy, marked.has(worker.id))
+    is_hurried = prospect.is_marked and has_spare and worker.is_ready(pool.now, policy)
+    if is_hurried { hurried.add(worker.id) }
     if @as_failing(prospect, pool, policy) is some(each) {
       in_need[worker.id] = prospect
       failing.push(Failing { ..each, is_awaited: awaited.has(worker.id) })
-    } else if prospect.fate is :cannot_be_spared {
+    } else if prospect.fate is :cannot_be_spared
+        and (is_hurried or prospect.ceiling_at is not none) {
       in_need[worker.id] = prospect
       needs.push(prospect.need(policy))
     } else {
@@ -87,6 +93,7 @@ pub fn Meter.outlook(
     shortfall: turn.shortfall(pool, current, policy),
     spare_at: pool.date_of(turn.next_opening(pool, current, policy) else opens),
     margin: margin_to_aim_for(policy),
+    marked: hurried,
   }.slots()
 
   planned = slots.map(slot => {
@@ -97,6 +104,13 @@ pub fn Meter.outlook(
 
   with_turns = Set.of(slots.map(slot => slot.need.id))
   planned + in_need.values().filter(each => not with_turns.has(each.worker.id)) + unplanned
+}
+
+// Until there's a spare, a ready worker's mark has no effect on the plan. If the plan counted on an
+// unchecked worker for one, the mark would hold up failing workers, which need none.
+fn has_spare_for_a_mark(pool: Pool, current: Turn?, policy: Policy) -> Bool {
+  if current is not none { return turn.shortfall(pool, current, policy) == 0 }
+  pool.workers.count(worker => worker.is_ready(pool.now, policy)) > policy.minimum
 }
 
 // A turn begins at the first look after its time, which may be a whole interval later.
@@ -129,6 +143,7 @@ fn Meter.without_a_turn(
   pool: Pool,
   current: Turn?,
   policy: Policy,
+  has_mark: Bool,
 ) -> Prospect {
   history = if worker.is_stopped { none } else { @histories.get(worker.id) }
   rate = history?.rate()
@@ -144,14 +159,15 @@ fn Meter.without_a_turn(
     gone_at = pool.date_of(exit.expected_handover(pool.now, policy))
     will_overrun =
       is_imminent(ceiling_at, pool, policy) or (ceiling_at is some(reached) and reached <= gone_at)
-    return Prospect { worker, health, fate: :leaving, rate, ceiling_at, will_overrun }
+    is_marked = has_mark and not exit.was_asked
+    return Prospect { worker, health, fate: :leaving, rate, ceiling_at, will_overrun, is_marked }
   }
 
   fate: Fate = if worker.is_stopped {
     :stopped
   } else if health is :warming {
     :warming
-  } else if ceiling_at is not none {
+  } else if ceiling_at is not none or (has_mark and health is not :unchecked) {
     :cannot_be_spared
   } else if rate is none {
     :measuring
@@ -159,7 +175,8 @@ fn Meter.without_a_turn(
     :steady
   }
 
-  Prospect { worker, health, fate, rate, ceiling_at, will_overrun: ceiling_at is not none }
+  will_overrun = ceiling_at is not none
+  Prospect { worker, health, fate, rate, ceiling_at, will_overrun, is_marked: has_mark }
 }
 
 // Whether this is the last look before the ceiling. An exit can be slower than the handover, so

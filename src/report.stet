@@ -53,6 +53,7 @@ fn Reporter.has_news(self, prospects: [Prospect], pool: Pool, policy: Policy) ->
     before = @shown.get(prospect.worker.id) else return true
     prospect.will_overrun != @warned.has(prospect.worker.id)
       or prospect.will_overrun != before.will_overrun
+      or prospect.is_marked != before.is_marked
       or health_mark(prospect.health) != health_mark(before.health)
       or has_changed(before.fate, prospect.fate, pool.date, policy)
   })
@@ -112,6 +113,7 @@ fn table_text(prospects: [Prospect]) -> Text {
       prospect.ceiling_at.map(date => date_text(date)) else "-",
       fate_text(prospect.fate)
         + health_mark(prospect.health)
+        + (if prospect.is_marked { ", MARKED" } else { "" })
         + if prospect.will_overrun { ", OVERRUNS" } else { "" },
     ])
   }

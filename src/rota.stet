@@ -23,6 +23,7 @@ pub data Rota {
   shortfall: Size,
   spare_at: Moment,
   margin: Wait,
+  marked: Set<ProcessId> = Set(),  // Of both kinds, those that are to go as soon as they can.
 }
 
 // Returns the turns in order of time. A worker that can never be spared has none.
@@ -51,13 +52,20 @@ fn saved_count(slots: [Slot], except: ProcessId? = none) -> Int {
 }
 
 // Gives the first turn to a failing worker whose time has come, unless that costs another its
-// deadline. The plan is made again at every look, so the next one gets its chance after that.
+// deadline, or a mark outranks it. The plan is made again at every look, so the next one gets its
+// chance after that.
 fn Rota.with_urgent_first(self, usual: [Slot]) -> List<Slot>? {
   start = @calendar.first_start(@calendar.opens)
   allowed = next_in_line(@failing)
   overdue = to_replace(allowed).filter(each => each.replace_at <= start)
   pressed = allowed.filter(each => each.need.deadline - @margin <= start)
   urgent = try (overdue.first() else pressed.min_by(each => each.need.deadline))
+  if usual.first() is some(first)
+      and first.start == start
+      and @goes_before(first.need, urgent.need) {
+    return none
+  }
+
   later = Rota {
     ..self,
     failing: @failing.filter(each => each.need.id != urgent.need.id),
@@ -67,6 +75,10 @@ fn Rota.with_urgent_first(self, usual: [Slot]) -> List<Slot>? {
 
   if saved_count(later) < saved_count(usual, except: urgent.need.id) { return none }
   [Slot { need: urgent.need, start }] + later
+}
+
+fn Rota.goes_before(self, a: Need, b: Need) -> Bool {
+  @marked.has(a.id) and (a.id.pid < b.id.pid or not @marked.has(b.id))
 }
 
 // Brings each that's to be replaced for failing forward to the first pause that has room for it.
@@ -128,7 +140,8 @@ fn Rota.led_by(self, count: Size) -> List<Slot> {
     }
   }
 
-  slots + plan.schedule(rest, @calendar.opening_at(max(free, @spare_at)), @margin)
+  slots
+    + plan.schedule_with_marks(rest, @marked, @calendar.opening_at(max(free, @spare_at)), @margin)
 }
 
 // Takes failing workers as soon as any may go, and among those the soonest deadline that can be

@@ -30,6 +30,7 @@ data Child {
   // Its check fails from the first of these ages until the second.
   fails_at: (Duration, Duration) = (forever, forever),
   check_hangs: Bool = false,
+  is_stopped: Bool = false,
   memory: Int = 1000,  // in hundredths of a megabyte
 }
 
@@ -116,8 +117,9 @@ fn Supervisor.write_proc(edit self, first_tick: Int) {
     pages = child.memory * 256 / 100
     if pages >= 100 * 256 { @overran.add(child.pid) }
     start_ticks = first_tick + child.started.ms() / 10
+    state = if child.is_stopped { "T" } else { "S" }
     Fs.files["/proc/{child.pid}/stat"] =
-      stat_line(child.pid, child.parent, start_ticks: start_ticks, pages: pages).bytes
+      stat_line(child.pid, child.parent, state, start_ticks: start_ticks, pages: pages).bytes
   }
 }
 
@@ -433,6 +435,102 @@ test "bad replacements are retired for their leaks, and can't take the pool with
 }
 
 fn times_said(words: Str) -> Int { Stdout.out.utf8_lossy().count(words) }
+
+fn mark(pid: Int) { Fs.write_file("s/retire-{pid}", []) }
+fn is_marked(pid: Int) -> Bool { Fs.files.has("s/retire-{pid}") }
+
+test "a marked worker is retired at once, whether or not it's growing" {
+  var supervisor = supervising([0, each(0, 20), 0, 0])
+  supervisor.play("--min-ready 2", 10s, night => {
+    if night.now == 3s { mark(12) }
+    if night.now == 3.1s { expect not is_marked(12) }
+  })
+
+  expect supervisor.requests == [Request { pid: 12, at: 3.1s }] and not was_said("warning")
+  expect times_said(" worker 12 is marked for retirement\n") == 1
+  expect was_said("worker 101 is ready in place of 12")
+}
+
+test "marks that were made before the start are carried out in order of pid" {
+  var supervisor = Supervisor { ..supervising([0, 0, 0, 0]), downtime: (20ms, 3s) }
+  supervisor.children[3].pid = 9
+  supervisor.play("--min-ready 2", 8s, night => {
+    if night.now == 2s {
+      for pid in [11, 9] { mark(pid) }
+    }
+  })
+
+  expect supervisor.asked() == [9, 11] and supervisor.requests[0].at == 3s
+  expect was_said("102 is ready in place of 11") and io.list_names("s") == ["10.lock"]
+}
+
+// Worker 11 is suspended from 2 s to 8 s, and is marked at 3 s.
+fn Supervisor.suspend_and_mark(edit self) {
+  @children[0].is_stopped = 2s <= @now + 100ms < 8s
+  if @now == 3s { mark(11) }
+  if @now == 5s { expect plan_for(11).ends_with("suspended, MARKED") }
+}
+
+test "a suspended worker keeps its mark, even across a restart, and holds up no other" {
+  var supervisor = Supervisor { ..supervising([0, 0, 0, 0]), downtime: each(none, (5s, 6s)) }
+  has_other = each(false, true)
+  supervisor.play("--min-ready 2", 12s, night => {
+    night.suspend_and_mark()
+    if has_other and night.now == 3s { mark(12) }
+  })
+
+  expect supervisor.requests.last() == Request { pid: 11, at: 8s }
+  expect supervisor.asked() == if has_other { [12, 11] } else { [11] }
+}
+
+test "a mark that's removed is withdrawn" {
+  var supervisor = supervising([0, 0, 0, 0])
+  supervisor.play("--min-ready 2", 12s, night => {
+    night.suspend_and_mark()
+    if night.now == 6s { io.remove("s/retire-11") }
+  })
+
+  expect supervisor.asked() == [] and not last_plan().any(line => line.contains("MARKED"))
+}
+
+test "a mark waits for its worker's warmup, and for a busy period" {
+  is_busy = each(false, true)
+  announce(if is_busy { [(2s, 5s)] } else { [] })
+  var supervisor = supervising([0, 0, 0, 0])
+  supervisor.play("--min-ready 2 --busy busy", 7s, night => if night.now == 0s { mark(11) })
+  expect supervisor.requests == [Request { pid: 11, at: if is_busy { 5s } else { 1s } }]
+}
+
+test "a marked worker that can't be spared waits, and no failing worker is retired for it" {
+  var supervisor = supervising([0, 1, 0, 0])
+  supervisor.children[1].fails_at = (0s, 6s)
+  supervisor.play(checking, 8s, night => {
+    if night.now == 3s { mark(11) }
+    if night.now == 5s {
+      expect plan_for(11).ends_with("can't be spared from the minimum, MARKED")
+    }
+  })
+
+  expect supervisor.asked() == [11] and supervisor.requests[0].at > 6s and not was_said("overrun")
+}
+
+test "a marked worker waits for one that would overrun" {
+  // Worker 12 has to be asked by 9.4 s.
+  var supervisor = supervising([0, 90, 0, 0])
+  supervisor.play("--min-ready 2 --margin 0s", 11s, night => if night.now == 8s { mark(11) })
+  expect supervisor.asked() == [12, 11] and supervisor.requests[0].at == 8.1s
+}
+
+test "a mark that can't be removed gets one warning, and its worker is asked once" {
+  var supervisor = Supervisor { ..supervising([0, 0, 0, 0]), exit_time: 2s, next_pid: 11 }
+  supervisor.play("--min-ready 2", 10s, night => {
+    if night.now == 3s { Fs.write_file("s/retire-11/inside", []) }
+    if night.now == 5s { expect plan_for(11).ends_with("asked to exit") }
+  })
+
+  expect supervisor.asked() == [11] and was_said("worker 11 is ready in place of 11")
+  expect times_said("warning: can't remove the mark for 11") == 1 and times_said("is marked") == 1
+}
 
 test "a mark for a pid that isn't a worker is removed, and other names are left alone" {
   var supervisor = supervising([0, 0, 0, 0])

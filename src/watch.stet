@@ -30,6 +30,7 @@ type Watch {
   logbook: Logbook,
   marks: Marks,
   current: Turn?,
+  marked: Set<ProcessId> = Set(),  // by the marks that this round has read
   meter: Meter = Meter.new(),
   vacancies: Vacancies = Vacancies.new(),
   reporter: Reporter = Reporter.new(),
@@ -235,7 +236,7 @@ fn Watch.round(edit self, policy: Policy) -> Duration {
   @kill_if_due(pool, policy)
   @meter.record(pool, policy)
   periods = @announcements.periods()
-  prospects = @meter.outlook(pool, @current, periods, policy)
+  prospects = @meter.outlook(pool, @current, periods, policy, @marked)
   for message in @reporter.note_plan(prospects, pool, policy) { @output.say(message) }
 
   if @current is some(unfinished)
@@ -262,7 +263,9 @@ fn Watch.read_marks(edit self) -> Reading? {
 }
 
 fn Watch.follow_marks(edit self, reading: Reading?, pool: Pool) {
+  @marked.clear()
   for message in @marks.follow(reading else return, pool) { @output.say(message) }
+  @marked = @marks.workers()
 }
 
 fn Watch.tell_of_checks(edit self) {
@@ -336,6 +339,7 @@ fn Watch.begin_turn(edit self, id: ProcessId, pool: Pool, policy: Policy) {
 fn Watch.ask(edit self, next: Turn, planned: Pool, policy: Policy) -> Bool {
   @print(0s)  // An overrun is told at once, and the save may be slow.
   if not @save(next) { return false }
+  if @marked.has(next.worker) and @marks.is_withdrawn(next.worker.pid) { return false }
 
   // Saving and printing can stall for a long time on a machine that's short of memory. So this
   // looks again, and nothing slow comes between that and the signal.

@@ -319,6 +319,29 @@ test "a failing replacement that isn't asked after all leaves the turn's record 
   expect Host.look.calls.size == 2 and requests() == "" and logbook.load() == current
 }
 
+test "a mark that's removed just after the plan was made isn't carried out" {
+  Fs.write_file("state/retire-11", [])
+  var watch = Watch {
+    announcements: Announcements.open(none),
+    logbook: Logbook.new("state", "boot", id(1)),
+    marks: Marks.new("state"),
+    current: none,
+  }
+
+  pool = pool_at(1h, [worker(11), worker(12), worker(13)])
+  watch.follow_marks(watch.read_marks(), pool)
+  io.remove("state/retire-11")
+  watch.begin_turn(id(11), pool, usual_policy())
+  expect requests() == "" and io.list_names("state").is_empty()
+}
+
+test "while the marks can't be read, the other retirements go on" {
+  Fs.write_file("state/retire-13", [])
+  Fs.denied = ["state/retire-13"]
+  run_until(899)
+  expect requests() == "11@627 12@698 13@769" and times_said("warning: can't read the marks") == 1
+}
+
 test "a later run takes up the retirement that was under way" {
   Host.exit_seconds = 150
   run_until(630)

@@ -4,7 +4,7 @@ import ./growth { History }
 import ./plan { Calendar, Need }
 import ./policy { Policy, Wait }
 import ./pool { Health, Pool, ProcessId, Worker }
-import ./rota { Failing, Rota, end_of_time }
+import ./rota { Failing, Rota, end_of_time, start_of_time }
 import ./turn { Turn }
 
 pub type Fate =
@@ -62,7 +62,9 @@ pub fn Meter.outlook(
   awaited = current?.failing_replacements(pool, policy) else []
   for worker in pool.workers {
     prospect = @without_a_turn(worker, pool, current, policy, marked.has(worker.id))
-    is_hurried = prospect.is_marked and has_spare and worker.is_ready(pool.now, policy)
+    can_go =
+      worker.is_failing(pool.now, policy) or (has_spare and worker.is_ready(pool.now, policy))
+    is_hurried = prospect.is_marked and can_go
     if is_hurried { hurried.add(worker.id) }
     if @as_failing(prospect, pool, policy) is some(each) {
       in_need[worker.id] = prospect
@@ -126,11 +128,17 @@ fn Prospect.need(self, policy: Policy) -> Need {
 // Returns none unless the worker is failing, and there's a reason to retire it.
 fn Meter.as_failing(self, prospect: Prospect, pool: Pool, policy: Policy) -> Failing? {
   :failing(since) = prospect.health else return none
-  has_reason = prospect.ceiling_at is not none or policy.replace_after is not none
+  has_reason =
+    prospect.ceiling_at is not none or policy.replace_after is not none or prospect.is_marked
   if prospect.fate is :leaving or not has_reason { return none }
 
   need = prospect.need(policy)
-  replace_at = policy.replace_after.map(wait => pool.date_of(since + wait)) else end_of_time
+  replace_at = if prospect.is_marked {
+    start_of_time
+  } else {
+    policy.replace_after.map(wait => pool.date_of(since + wait)) else end_of_time
+  }
+
   is_leaking = prospect.ceiling_at is not none and @histories[need.id].keeps_growing()
   for_growth = if is_leaking { pool.date } else { need.deadline - margin_to_aim_for(policy) }
   Failing { need, earliest: min(for_growth, replace_at), replace_at }

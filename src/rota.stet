@@ -7,6 +7,9 @@ import ./pool { ProcessId }
 // The deadline of a worker that isn't growing, and the time of a replacement that isn't called for.
 pub const end_of_time = Moment.checked_from_micros(1 << 59) else panic("it's the last moment")
 
+// A failing worker that's marked is to be replaced as if it had been failing since then.
+pub const start_of_time = Moment.checked_from_micros(-(1 << 59)) else panic("it's the first moment")
+
 // A failing worker that has a reason to be retired.
 pub data Failing {
   need: Need,

@@ -91,6 +91,32 @@ test "the others spend their margins before a failing replacement is retired for
   expect rota.shown() == "11@80 1@90"
 }
 
+fn Rota.marking(self, pids: [Int]) -> Rota {
+  var rota = Rota { ..self, marked: Set.of(pids.map(pid => id(pid))) }
+  for edit each in rota.failing {
+    if rota.marked.has(each.need.id) {
+      each = Failing { ..each, earliest: start_of_time, replace_at: start_of_time }
+    }
+  }
+
+  rota
+}
+
+test "marked workers go in order of pid, ahead of those that have failed for too long" {
+  rota = rota_of([900], [overdue(11, -9), overdue(12, 500), overdue(13, -20)])
+  expect rota.marking([1]).shown() == "1@0 13@10 11@20 12@500"
+  expect rota.marking([1, 12]).shown() == "1@0 12@10 13@20 11@30"
+  expect rota.marking([12, 13]).shown() == "12@0 13@10 11@20 1@895"
+
+  // While ready workers are waiting for a spare, only the next turn is planned that way.
+  expect Rota { ..rota, shortfall: 2 }.marking([12, 13]).shown() == "12@0 11@10 13@20 1@895"
+}
+
+test "a marked failing worker makes a spare, so no other has to go early" {
+  expect rota_of([100], [leaking(11, 900), overdue(12, 500)], shortfall: 1).marking([12]).shown()
+    == "12@0 1@95 11@895"
+}
+
 type Second = Int where -2 <= it <= 30
 type Length = Int where 1 <= it <= 8
 type Few = Int where 0 <= it <= 3
@@ -163,10 +189,55 @@ test "no other order would save more workers" (drawn: Drawn) {
   expect rota.slots().count(slot => slot.start <= slot.need.deadline) == rota.most_in_time()
 }
 
+// A ready worker's mark only counts when there's a spare.
+fn Drawn.rota_with(self, marks: [(Few, Bool)]) -> Rota {
+  rota = @rota()
+  pids = marks.map(((i, is_failing)) => if is_failing { 11 + i } else { 1 + i })
+  rota.marking(pids.filter(pid => pid > 10 or rota.shortfall == 0))
+}
+
+test "no other order would save more workers, whoever is marked" (
+  drawn: Drawn,
+  marks: List<(Few, Bool)>,
+) {
+  rota = drawn.rota_with(marks)
+  expect rota.slots().count(slot => slot.start <= slot.need.deadline) == rota.most_in_time()
+  check_turns(rota)
+}
+
+test "the lowest marked pid that can go takes the first turn, unless that costs another its deadline" (
+  drawn: Drawn,
+  marks: List<(Few, Bool)>,
+) {
+  rota = Drawn { ..drawn, busy_times: [] }.rota_with(marks)
+  var able = rota.failing.map(each => each.need)
+  if rota.spare_at == at(0) { able.extend(rota.needs) }
+  lowest = able
+      .filter(need => rota.marked.has(need.id) and not rota.is_held_up(need))
+      .min_by(need => need.id.pid)
+    else return
+  if rota.slots()[0] == Slot { need: lowest, start: at(0) } { return }
+
+  // Saving a late worker in place of another would still cost that one its deadline.
+  saved = rota.by_deadline()
+    .filter(slot => slot.need != lowest and not slot.is_late())
+    .map(slot => slot.need)
+  var left = rota.after(lowest, at(0)).1
+  left.needs.retain(need => saved.has(need))
+  for edit each in left.failing {
+    if not saved.has(each.need) { each.need.deadline = at(-1) }
+  }
+
+  expect left.most_in_time() < saved.size
+}
+
 test "turns come one at a time, outside busy periods, and ready workers wait for a spare" (
   drawn: Drawn,
 ) {
-  rota = drawn.rota()
+  check_turns(drawn.rota())
+}
+
+fn check_turns(rota: Rota) {
   slots = rota.slots()
   var free = at(0), replaced = 0
   for slot in slots[..rota.failing.count(each => each.is_awaited)] {

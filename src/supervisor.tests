@@ -514,6 +514,48 @@ test "a marked worker that can't be spared waits, and no failing worker is retir
   expect supervisor.asked() == [11] and supervisor.requests[0].at > 6s and not was_said("overrun")
 }
 
+test "a marked worker that's failing needs no spare, and goes ahead of a mark that does" {
+  var supervisor = supervising([0, 0, 0, 0])
+  supervisor.children[1].fails_at = (0s, 1h)
+  supervisor.play(checking, 6s, night => if night.now == 3s {
+    for pid in [11, 12] { mark(pid) }
+  })
+
+  expect supervisor.asked() == [12, 11] and supervisor.requests[0].at == 3.1s
+}
+
+test "a failing replacement that a turn is waiting for can be marked" {
+  var supervisor = Supervisor { ..supervising([0, 0]), replacements: [failing_until(1h)] }
+  supervisor.play("{checking} --min-ready 0", 7s, night => {
+    if night.now == 2s {
+      for pid in [11, 12] { mark(pid) }
+    }
+
+    if night.now == 5s {
+      expect plan_for(12).ends_with("held up by a failing replacement, MARKED")
+      mark(101)
+    }
+  })
+
+  expect supervisor.asked() == [11, 101, 12] and supervisor.requests[1].at == 5.1s
+}
+
+test "a marked worker that's unchecked holds up no other mark, and nor does one that needs it" {
+  var supervisor = supervising([0, 0, 0])
+  supervisor.children[0].check_hangs = true
+  supervisor.children[2].fails_at = (0s, 1h)
+  supervisor.play("--min-ready 1 --check probe --check-every 4s", 7s, night => {
+    if night.now == 2s {
+      for pid in 11..=13 { mark(pid) }
+    }
+
+    if night.now == 4s { expect plan_for(11).ends_with("UNCHECKED, MARKED") }
+  })
+
+  expect supervisor.asked() == [13, 12, 11] and supervisor.requests[0].at == 2.1s
+  expect supervisor.requests[2].at >= 5s
+}
+
 test "a marked worker waits for one that would overrun" {
   // Worker 12 has to be asked by 9.4 s.
   var supervisor = supervising([0, 90, 0, 0])

@@ -2,6 +2,7 @@
 // track of which worker each is for.
 import file_details
 import io
+import system { FileTime }
 import ./pool { Pid, Pool, ProcessId, Worker }
 
 // The marks that were in the folder, and when each was last modified.
@@ -86,11 +87,23 @@ pub fn Marks.workers(self) -> Set<ProcessId> { Set.of(@known.filter_map((_, mark
 pub fn Marks.tidy(edit self, pool: Pool, asked: ProcessId?) -> List<Text> {
   var troubles = List<Text>()
   for pid, mark in copy @known {
-    if mark.worker is some(id) and id != asked and pool.find(id) is not none { continue }
-    @remove(pid) catch e { troubles.push("can't remove the mark for {pid}: {e}") }
+    if mark.worker is some(id) and id != asked and pool.find(id) is some(worker) {
+      if had_started(worker, mark.modified, pool) { continue }
+      @redate(pid, pool.date) catch e {
+        troubles.push("a restart would lose the mark for {pid}: {e}")
+      }
+    } else {
+      @remove(pid) catch e { troubles.push("can't remove the mark for {pid}: {e}") }
+    }
   }
 
   troubles
+}
+
+// A later run has only the file's date to tell it who was marked.
+fn Marks.redate(self, pid: Pid, date: Moment) {
+  time = FileTime.of(date)
+  file_details.set_times(@file(pid), time, time) catch io.Error { reason: :missing, .. } {}
 }
 
 // One that stays is still known, so it's never taken for a new mark.

@@ -1,4 +1,4 @@
-import system { FakeDisk, FileTime }
+import system { FakeDisk }
 import tasks
 import ./samples { id, worker }
 
@@ -98,4 +98,25 @@ test "touching a mark again marks the worker that has the pid by then" {
   touch("retire-11")
   expect marks.round([heir(11, age: 1.5s)]) == ["worker 11 is marked for retirement"]
   expect marks.workers() == Set.of([heir(11, 0s).id])
+}
+
+test "a file with an old date is a mark if a run saw it come, and the next run takes it too" {
+  var marks = Marks.new("s")
+  _ = marks.round([worker(11)])
+  touch("retire-11", age: 24h)
+  for _ in 0..2 {
+    expect marks.round([worker(11)]) == ["worker 11 is marked for retirement"]
+    expect marks.round([worker(11)]).is_empty()
+    marks = Marks.new("s")
+  }
+}
+
+test "a mark survives a restart after the clock has been set forward" {
+  touch("retire-11")
+  var marks = Marks.new("s")
+  _ = marks.round([worker(11)])
+  _ = tasks.sleep(24h)  // The looks' time since boot stands still.
+  expect marks.round([worker(11)]).is_empty()
+  marks = Marks.new("s")
+  expect marks.round([worker(11)]) == ["worker 11 is marked for retirement"]
 }

@@ -588,6 +588,7 @@ test "a mark for a pid that isn't a worker is removed, and other names are left 
 
 type Tenths = Int where 0 <= it <= 120
 type Leak = Int where 0 <= it <= 2
+type Place = Int where 0 <= it <= 2  // among the supervisor's children
 type Minimum = Int where 0 <= it <= 3
 
 // Its check may fail from one age to another.
@@ -617,6 +618,26 @@ test "the rules hold whoever fails, leaks or won't exit" (
   minimum: Minimum,
   stopped_at: Tenths,
 ) {
+  check_night(workers, replacements, minimum, stopped_at, marks: [])
+}
+
+test "the rules hold whoever is marked too" (
+  workers: (Drawn, Drawn, Drawn),
+  replacements: List<Drawn>,
+  minimum: Minimum,
+  stopped_at: Tenths,
+  marks: List<(Tenths, Place)>,
+) {
+  check_night(workers, replacements, minimum, stopped_at, marks)
+}
+
+fn check_night(
+  workers: (Drawn, Drawn, Drawn),
+  replacements: [Drawn],
+  minimum: Minimum,
+  stopped_at: Tenths,
+  marks: [(Tenths, Place)],
+) {
   var supervisor = Supervisor {
     children: [workers.0.child(11), workers.1.child(12), workers.2.child(13)],
     replacements: replacements.map(each => each.child(0)),
@@ -625,6 +646,10 @@ test "the rules hold whoever fails, leaks or won't exit" (
 
   var judged = 0
   supervisor.play("{replacing} --min-ready {minimum} --kill-after 1s", 14s, night => {
+    for (tenths, place) in marks {
+      if night.now == Int(tenths) * 100ms { mark(night.children[place].pid) }
+    }
+
     if night.requests.size == judged { return }
     judged += 1
     expect night.requests.size == judged
@@ -647,4 +672,42 @@ test "the rules hold whoever fails, leaks or won't exit" (
       request => request.pid == kill.pid and request.at + 1s <= kill.at
     )
   }
+}
+
+// Each worker is known by its pid and its start, since a replacement may inherit the pid.
+test "just the marked workers are asked, once each, whoever crashes and whenever it restarts" (
+  marks: List<(Tenths, Place)>,
+  crashes: List<(Tenths, Place)>,
+  stopped_at: Tenths,
+  stopped_for: Tenths,
+) {
+  from = Int(stopped_at) * 100ms + 20ms
+  var supervisor = supervising([0, 0, 0])
+  supervisor.downtime = (from, from + Int(stopped_for) * 30ms + 1ms)
+  var waiting = Set<(Int, Duration)>(), judged = 0
+  supervisor.play("--min-ready 1", 21s, night => {
+    for request in night.requests[judged..] {
+      asked = night.children.first_where(child => child.pid == request.pid) else panic("it's alive")
+      expect waiting.swap_remove((asked.pid, asked.started))
+    }
+
+    judged = night.requests.size
+    for place, edit child in night.children {
+      if child.exits_at <= night.now { continue }
+      if marks.any(((tenths, at)) => at == place and night.now == Int(tenths) * 100ms) {
+        mark(child.pid)
+        waiting.add((child.pid, child.started))
+      }
+    }
+
+    if crashes.first_where(((tenths, _)) => night.now == Int(tenths) * 100ms) is some((_, place)) {
+      edit child = night.children[place]
+      if child.exits_at > night.now {
+        _ = waiting.swap_remove((child.pid, child.started))
+        child.started = night.now + 100ms
+      }
+    }
+  })
+
+  expect waiting.is_empty() and io.list_names("s") == ["10.lock"]
 }

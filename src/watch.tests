@@ -705,6 +705,27 @@ test "the rules hold wherever the program is killed or its disk fails" {
   check_requests()
 }
 
+test "no mark is lost, wherever the program is killed or its disk fails" {
+  Host.processes = Newsroom.new([(100, 0), (100, 0), (100, 0)]).processes
+  Host.ends_at = 120
+  for pid in [11, 13] { Fs.write_file("state/retire-{pid}", []) }
+  io.sync_tree("state")
+  policy = Policy { ..usual_policy(), interval: 20s }
+  simulate(() => sim.with_crashes(() => {
+    run(
+      policy,
+      Announcements.open(none),
+      Logbook.new("state", "boot", id(1)),
+      Marks.new("state"),
+    ) catch _ {}
+  }))
+
+  asked = Set.of(Host.requests.map(request => request.pid))
+  for pid in [11, 13] { expect asked.has(pid) or Fs.files.has("state/retire-{pid}") }
+  expect Set.of([11, 13]).has_all(asked)
+  check_requests()
+}
+
 test "no worker is killed early, wherever the program is killed or its disk fails" {
   Host.processes = Newsroom.new([(700, 1), (700, 1), (700, 1)]).processes
   Host.exit_seconds = 9999

@@ -49,8 +49,35 @@ fn had_started(worker: Worker, date: Moment, pool: Pool) -> Bool {
   pool.date_of(worker.started) <= date + dating_error
 }
 
+spec fn was_running(id: ProcessId, date: Moment, pool: Pool) -> Bool {
+  any worker in pool.workers {
+    worker.id == id and pool.date + (worker.started - pool.now) <= date + 30ms
+  }
+}
+
 // Takes a reading and the look that came after it. Returns a message for each new mark.
 pub fn Marks.follow(edit self, reading: Reading, pool: Pool) -> List<Text> {
+  // A mark keeps its worker, unless its file has changed. It's then for one that had started by
+  // then.
+  claim every pid, mark in @known {
+    reading.files.get(pid) == mark.modified
+      and if mark.worker is some(id) {
+        (old @known).get(pid)?.worker == id
+          or ((old @known).get(pid)?.modified != mark.modified
+            and id.pid == pid
+            and (was_running(id, mark.modified, pool)
+              or (old @read_at is some(date) and was_running(id, date, pool))))
+      }
+  }
+
+  // No file is overlooked, and one that hasn't changed means what it did.
+  claim every pid, modified in reading.files {
+    @known.has(pid)
+      and if (old @known).get(pid) is some(mark) and mark.modified == modified {
+        @known.get(pid) == mark
+      }
+  }
+
   var messages = List<Text>()
   before = replace(edit @known, Map())
   for pid, modified in reading.files {
@@ -85,6 +112,13 @@ pub fn Marks.workers(self) -> Set<ProcessId> { Set.of(@known.filter_map((_, mark
 
 // Removes each mark unless its worker is in the pool and hasn't been asked. Returns any troubles.
 pub fn Marks.tidy(edit self, pool: Pool, asked: ProcessId?) -> List<Text> {
+  claim never uses io.remove except [Marks.remove]
+  claim before Marks.remove(_, pid) {
+    (old @known).get(pid) is some(mark) and every worker in pool.workers {
+      if worker.id == mark.worker { worker.id == asked }
+    }
+  }
+
   var troubles = List<Text>()
   for pid, mark in copy @known {
     if mark.worker is some(id) and id != asked and pool.find(id) is some(worker) {

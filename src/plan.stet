@@ -49,6 +49,12 @@ spec fn Calendar.allows(self, slots: [Slot]) -> Bool {
   }) and every i in 1..slots.size { slots[i].start >= slots[i - 1].start + @turn }
 }
 
+spec fn is_in_order(slots: [Slot]) -> Bool {
+  every j in 0..slots.size {
+    every i in 0..j { slots[i].start <= slots[j].start }
+  }
+}
+
 // Whether these slots are a way to retire every one of the workers in time.
 spec fn Calendar.saves_all(self, slots: [Slot], needs: [Need]) -> Bool {
   @allows(slots)
@@ -131,31 +137,111 @@ pub fn schedule_with_marks(
   calendar: Calendar,
   margin: Wait,
 ) -> List<Slot> {
+  claim calendar.allows(result)
+  claim is_permutation(result.map(slot => slot.need), needs)
+
+  // No mark costs a deadline, if any plan at all would save every worker.
+  claim every other: List<Slot> {
+    if calendar.saves_all(other, needs) { calendar.saves_all(result, needs) }
+  }
+
   if not needs.any(need => marked.has(need.id)) { return schedule(needs, calendar, margin) }
 
   (in_time, late) = triage(needs, calendar)
+  spec can_save_all = late.is_empty()
   starts = calendar.sure_starts(needs.size + 1)
   var left = in_time.map(slot => slot.need) + late, saved = in_time.size
   var slots = List<Slot>(), free = calendar.opens
   while left.any(need => marked.has(need.id)) {
-    // Whoever goes next puts those that it passes back by a turn.
+    invariant calendar.allows(slots) and free >= calendar.opens
+    invariant if slots.last() is some(last) { free == last.start + calendar.turn }
+    invariant slots.size + left.size == needs.size and 0 <= saved <= left.size
+    invariant every need: Need {
+      slots.map(slot => slot.need).count_of(need) + left.count_of(need) == needs.count_of(need)
+    }
+
+    invariant if can_save_all {
+      saved == left.size
+        and (every slot in slots { slot.start <= slot.need.deadline })
+        and (if saved > 0 { free <= nth_start(in_time, starts, slots.size) })
+        and every i in 0..left.size {
+          nth_start(in_time, starts, slots.size + i) <= left[i].deadline
+        }
+    }
+
+    // Whoever goes next puts those that it passes back by a turn. If no mark can, the first goes.
     reach = count_that_can_wait(left[..saved], starts[slots.size + 1..])
     allowed = if reach < saved { left[..reach + 1] } else { left[..] }
     at = allowed.find_min_by(need => if marked.has(need.id) { (0, need.id.pid) } else { (1, 1) })
       else panic("some are left")
-    if at < saved { saved -= 1 }
     start = calendar.first_start(free)
+    prove if can_save_all { start <= nth_start(in_time, starts, slots.size) }
+    prove if can_save_all { start <= left[at].deadline }
+    prove every i in 0..min(at, saved) { starts[slots.size + 1 + i] <= left[i].deadline }
+    if at < saved { saved -= 1 }
     slots.push(Slot { need: left.remove(at), start })
     free = start + calendar.turn
+  }
+
+  // There's still a way to save the rest, so `schedule` finds one.
+  prove if can_save_all {
+    calendar.opening_at(free).saves_all(packed(left, in_time, starts, slots.size), left)
+  } by {
+    packed_saves_all(calendar, free, left, in_time, starts, slots.size)
   }
 
   slots + schedule(left, calendar.opening_at(free), margin)
 }
 
+// A time by which the nth turn can begin, going by either of two series of turns.
+spec fn nth_start(slots: [Slot], starts: [Moment], n: Int) -> Moment {
+  min(slots[n].start, starts[n])
+}
+
+spec fn packed(needs: [Need], slots: [Slot], starts: [Moment], done: Int) -> [Slot] {
+  require done >= 0, done + needs.size <= slots.size, slots.size <= starts.size
+  claim result.size == needs.size
+  claim every i in 0..needs.size {
+    result[i].need == needs[i] and result[i].start == nth_start(slots, starts, done + i)
+  }
+
+  range_list(0, needs.size)
+    .map(i => Slot { need: needs[i], start: nth_start(slots, starts, done + i) })
+}
+
+spec fn Calendar.allows_starts(self, starts: [Moment]) -> Bool {
+  (every start in starts { start >= @opens and busy.is_clear(@periods, start, @turn) })
+    and every j in 0..starts.size {
+      every i in 0..j { starts[i] + @turn <= starts[j] }
+    }
+}
+
+proof fn packed_saves_all(
+  calendar: Calendar,
+  free: Moment,
+  needs: [Need],
+  slots: [Slot],
+  starts: [Moment],
+  done: Int,
+) {
+  require done >= 0, done + needs.size == slots.size, slots.size <= starts.size
+  require calendar.allows(slots), calendar.allows_starts(starts)
+  require is_in_order(slots)
+  require if needs.size > 0 { free <= nth_start(slots, starts, done) }
+  require every i in 0..needs.size { nth_start(slots, starts, done + i) <= needs[i].deadline }
+  claim calendar.opening_at(free).saves_all(packed(needs, slots, starts, done), needs)
+
+  prove packed(needs, slots, starts, done).map(slot => slot.need) == needs
+}
+
 // Returns the soonest starts of this many turns. Only the first may fill a gap exactly.
 fn Calendar.sure_starts(self, count: Int) -> List<Moment> {
+  claim result.size >= count and @allows_starts(result)
+
   var starts: List<Moment> = [@first_start(@opens)]
   while starts.size < count {
+    invariant starts.size > 0 and @allows_starts(starts)
+
     starts.push(busy.earliest_clear(@periods, starts[starts.size - 1] + @turn, @turn_to_count_on()))
   }
 
@@ -164,6 +250,8 @@ fn Calendar.sure_starts(self, count: Int) -> List<Moment> {
 
 // Returns how many of the first needs are met by these starts.
 fn count_that_can_wait(needs: [Need], starts: [Moment]) -> Size {
+  claim result <= needs.size and every i in 0..result { starts[i] <= needs[i].deadline }
+
   for i, need in needs {
     if starts[i] > need.deadline { return i }
   }
@@ -178,6 +266,7 @@ fn count_that_can_wait(needs: [Need], starts: [Moment]) -> Size {
 pub fn triage(needs: [Need], calendar: Calendar) -> (List<Slot>, List<Need>) {
   claim result.0.size + result.1.size == needs.size
   claim is_permutation(result.0.map(slot => slot.need) + result.1, needs)
+  claim is_in_order(result.0)
   claim calendar.allows(result.0) and every slot in result.0 { slot.start <= slot.need.deadline }
   claim every other: List<Slot> {
     if calendar.saves_all(other, needs) { result.1.is_empty() }
@@ -193,6 +282,7 @@ pub fn triage(needs: [Need], calendar: Calendar) -> (List<Slot>, List<Need>) {
 
     invariant start >= calendar.opens and busy.is_clear(calendar.periods, start, calendar.turn)
     invariant if in_time.last() is some(last) { start >= last.start + calendar.turn }
+    invariant is_in_order(in_time)
 
     // No plan that saves everyone is ever ahead of this one.
     invariant every other: List<Slot> {

@@ -224,6 +224,22 @@ fn Watch.round(edit self, policy: Policy) -> Duration {
   claim if @current is some(later) { dates_request_truly(later, old @current) }
   claim before Logbook.save(_, saved) { dates_request_truly(saved, old @current) }
 
+  // Marks are matched with a look that came after their reading. They're only removed by what a
+  // look has shown, or for the worker that's known to have been asked.
+  claim before Marks.follow(_, reading, pool) {
+    last Host.look returned :seen(seen)
+      and seen == pool
+      and after Marks.read(_) returned found { found == reading and Host.look called }
+  }
+
+  claim before Marks.tidy(_, pool, asked) {
+    (last Marks.follow(_, _, followed) returned _ and followed == pool)
+      and if asked is some(id) {
+        (old @current is some(earlier) and earlier.worker == id and earlier.was_asked)
+          or any Host.ask_to_exit(sent) returned :asked(_) { sent == id }
+      }
+  }
+
   @announcements.reload() catch e { @troubles.push("keeping the last good busy periods: {e}") }
 
   // The marks are read first, so that the look has any worker that one was made for.

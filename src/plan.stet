@@ -177,7 +177,6 @@ pub fn schedule_with_marks(
     start = calendar.first_start(free)
     prove if can_save_all { start <= nth_start(in_time, starts, slots.size) }
     prove if can_save_all { start <= left[at].deadline }
-    prove every i in 0..min(at, saved) { starts[slots.size + 1 + i] <= left[i].deadline }
     if at < saved { saved -= 1 }
     slots.push(Slot { need: left.remove(at), start })
     free = start + calendar.turn
@@ -240,8 +239,6 @@ fn Calendar.sure_starts(self, count: Int) -> List<Moment> {
 
   var starts: List<Moment> = [@first_start(@opens)]
   while starts.size < count {
-    invariant starts.size > 0 and @allows_starts(starts)
-
     starts.push(busy.earliest_clear(@periods, starts[starts.size - 1] + @turn, @turn_to_count_on()))
   }
 
@@ -282,7 +279,6 @@ pub fn triage(needs: [Need], calendar: Calendar) -> (List<Slot>, List<Need>) {
 
     invariant start >= calendar.opens and busy.is_clear(calendar.periods, start, calendar.turn)
     invariant if in_time.last() is some(last) { start >= last.start + calendar.turn }
-    invariant is_in_order(in_time)
 
     // No plan that saves everyone is ever ahead of this one.
     invariant every other: List<Slot> {

@@ -112,6 +112,7 @@ pub fn Marks.workers(self) -> Set<ProcessId> { Set.of(@known.filter_map((_, mark
 
 // Removes each mark unless its worker is in the pool and hasn't been asked. Returns any troubles.
 pub fn Marks.tidy(edit self, pool: Pool, asked: ProcessId?) -> List<Text> {
+  claim never uses files except [Marks.remove, Marks.redate]
   claim never uses io.remove except [Marks.remove]
   claim before Marks.remove(_, pid) {
     (old @known).get(pid) is some(mark) and every worker in pool.workers {

@@ -86,7 +86,7 @@
   to go before it goes at once, which is less than a turn early.
 - Of the marked workers that could take a turn, the lowest pid does. One that's warming up, suspended,
   unchecked or waiting for a spare is planned as usual meanwhile, and holds up no other mark. No failing
-  worker is retired to make a spare for a mark.
+  worker is retired to make a spare for a mark. So a marked worker may go sooner than the plan showed.
 - A mark is for the process that had the pid when the file was made or last touched. That's taken to be
   the file's modification time, give or take 30 ms, or the run's last look that lacked the file if
   that's later. A worker that started after that isn't retired, and the file is removed with a warning.

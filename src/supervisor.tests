@@ -502,6 +502,7 @@ test "a mark waits for its worker's warmup, and for a busy period" {
 }
 
 test "a marked worker that can't be spared waits, and no failing worker is retired for it" {
+  run_as_written()
   var supervisor = supervising([0, 1, 0, 0])
   supervisor.children[1].fails_at = (0s, 6s)
   supervisor.play(checking, 8s, night => {

@@ -32,6 +32,8 @@ data Child {
   check_hangs: Bool = false,
   is_stopped: Bool = false,
   memory: Int = 1000,  // in hundredths of a megabyte
+  predecessor: Int? = none,
+  is_replaced: Bool = false,
 }
 
 fn helper(pid: Int, parent: Int, leak: Int = 0, started: Duration = 0s) -> Child {
@@ -44,6 +46,7 @@ data Request { pid: Int, at: Duration }
 data Supervisor {
   children: List<Child>,
   replaces: Bool = true,
+  replaces_early: Bool = false,  // as soon as a worker begins to shut down
   can_check: Bool = true,
   // What the next replacements are like. Later ones leak as the last worker did, and pass.
   replacements: List<Child> = [],
@@ -70,9 +73,38 @@ fn Supervisor.take_signals(edit self) {
       child.exits_at = @now
     } else {
       @requests.push(Request { pid: signal.pid, at: @now })
-      if not child.ignores_requests { child.exits_at = @now + @exit_time }
+      if not child.ignores_requests { @shut_down(signal.pid) }
     }
   }
+}
+
+fn Supervisor.shut_down(edit self, pid: Int) {
+  edit child = @children.first_where(each => each.pid == pid) else panic("it's alive")
+  child.exits_at = min(child.exits_at, @now + @exit_time)
+  if @replaces_early and not child.is_replaced {
+    child.is_replaced = true
+    @start_successor(copy child, @now + 100ms)
+  }
+}
+
+// Starts a new worker for each old one, and ends the old ones a second later.
+fn Supervisor.reload(edit self) {
+  for i, child in copy @children {
+    if child.is_replaced { continue }
+    @children[i] = Child { ..child, exits_at: min(child.exits_at, @now + 1s), is_replaced: true }
+    @start_successor(child, @now + 100ms)
+  }
+}
+
+fn Supervisor.start_successor(edit self, child: Child, started: Duration) {
+  like = if @replacements.is_empty() {
+    Child { pid: 0, leak: child.leak }
+  } else {
+    @replacements.remove(0)
+  }
+
+  @children.push(Child { ..like, pid: @next_pid, started, predecessor: child.pid })
+  @next_pid += 1
 }
 
 fn Supervisor.reap(edit self) {
@@ -84,16 +116,7 @@ fn Supervisor.reap(edit self) {
       if child.parent == gone.pid { child.parent = 10 }
     }
 
-    if @replaces and not gone.is_helper {
-      like = if @replacements.is_empty() {
-        Child { pid: 0, leak: gone.leak }
-      } else {
-        @replacements.remove(0)
-      }
-
-      @children.push(Child { ..like, pid: @next_pid, started: now })
-      @next_pid += 1
-    }
+    if @replaces and not gone.is_helper and not gone.is_replaced { @start_successor(gone, now) }
   }
 }
 
@@ -711,4 +734,43 @@ test "just the marked workers are asked, once each, whoever crashes and whenever
   })
 
   expect waiting.is_empty() and io.list_names("s") == ["10.lock"]
+}
+
+// Its replacements don't leak.
+fn mending(leaks: [Int]) -> Supervisor {
+  Supervisor { ..supervising(leaks), replacements: List.filled(40, Child { pid: 0 }) }
+}
+
+const slow_exits = "--min-ready 2 --handover 1.5s"
+
+fn replacing_early(leaks: [Int]) -> Supervisor {
+  Supervisor { ..mending(leaks), replaces_early: true, exit_time: 1s }
+}
+
+fn Supervisor.request_times(self) -> List<Duration> { @requests.map(request => request.at) }
+
+test "with early replacements, a restart during an exit delays no later turn" {
+  var supervisor = Supervisor { ..replacing_early([50, 50, 50, 50]), downtime: (6.92s, 7s) }
+  supervisor.play(slow_exits, 19s, _ => {})
+  expect supervisor.request_times() == [6.6s, 9.2s, 11.8s, 14.4s] and times_said("resuming") == 1
+  expect supervisor.overran.is_empty() and not was_said("warning")
+}
+
+test "with early replacements, a worker that's signaled by hand delays no turn" {
+  var supervisor = replacing_early([50, 50, 50, 0])
+  supervisor.play(slow_exits, 19s, night => if night.now == 7s { night.shut_down(14) })
+  expect supervisor.request_times() == [9.2s, 11.8s, 14.4s]
+  expect supervisor.overran.is_empty() and not was_said("warning")
+}
+
+test "a graceful reload delays no turn" {
+  var supervisor = mending([0, 0, 0, 0])
+  supervisor.replacements[3].leak = 120
+  supervisor.play("--min-ready 2 --margin 6s", 11s, night => {
+    if night.now == 2s { night.reload() }
+    if night.now == 3.5s { mark(101) }
+  })
+
+  expect supervisor.requests == [Request { pid: 101, at: 3.6s }, Request { pid: 104, at: 4.7s }]
+  expect supervisor.overran.is_empty() and not was_said("warning")
 }

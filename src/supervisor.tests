@@ -774,3 +774,52 @@ test "a graceful reload delays no turn" {
   expect supervisor.requests == [Request { pid: 101, at: 3.6s }, Request { pid: 104, at: 4.7s }]
   expect supervisor.overran.is_empty() and not was_said("warning")
 }
+
+fn is_turn_open() -> Bool { Fs.files.any((name, _) => name.starts_with("s/turn-")) }
+
+// Whether every worker has warmed up, and none is on its way out.
+fn Supervisor.is_settled(self) -> Bool {
+  @children.all(child => child.exits_at == forever and child.started + 1s <= @now)
+}
+
+type Upset = signal(Place) | reload
+
+// A worker is marked every second, so there's nearly always a turn under way.
+fn check_turns_end(take supervisor: Supervisor, upsets: [(Tenths, Upset)], marked: Place) {
+  var was_replaced_first = false
+  supervisor.play(slow_exits, 14s, night => {
+    if night.requests.last() is some(last) and last.at == night.now {
+      was_replaced_first = was_replaced_first
+        or night.children.any(child => child.predecessor == last.pid and child.started <= last.at)
+    }
+
+    if night.is_settled() and not was_replaced_first { expect not is_turn_open() }
+    if night.now.ms() % 1000 == 0 { mark(night.children[night.children.size - 2 - marked].pid) }
+    for (tenths, upset) in upsets.first_items(4) {
+      if night.now != Int(tenths) * 100ms { continue }
+      match upset {
+        :signal(place) => night.shut_down(night.children[place].pid)
+        :reload => night.reload()
+      }
+    }
+  })
+
+  expect not supervisor.requests.is_empty()
+}
+
+test "no turn outlasts a full and ready pool, whatever is signaled by hand or reloaded" (
+  replaces_early: Bool,
+  upsets: List<(Tenths, Upset)>,
+  marked: Place,
+) {
+  check_turns_end(Supervisor { ..replacing_early([0, 0, 0, 0]), replaces_early }, upsets, marked)
+}
+
+test "no turn outlasts a full and ready pool, whenever the program restarts" (
+  replaces_early: Bool,
+  stopped_at: Tenths,
+) {
+  time = Int(stopped_at) * 100ms
+  downtime = (time + 20ms, time + 100ms)
+  check_turns_end(Supervisor { ..replacing_early([0, 0, 0, 0]), replaces_early, downtime }, [], 2)
+}

@@ -107,22 +107,26 @@
   during the exit will do. Workers that start once the pool has filled up don't hold the turn up.
 - The pool's size includes workers that a run has seen go and that haven't been replaced yet. If it's
   still short a margin later (or a handover, if that's longer), it's taken to have shrunk. A turn
-  then goes by the workers that have started since the exit. If other workers keep dying meanwhile,
-  it takes twice as long, and if this run has ever seen the supervisor take more than a handover, it
-  takes until they stop.
+  then goes by the workers that have started since the exit, or else by one that started during it. If
+  other workers keep dying meanwhile, it takes twice as long, and if this run has ever seen the
+  supervisor take more than a handover, it takes until they stop.
+- A worker that goes has been replaced already if an extra one joined the pool within that same wait, or
+  during the exit that a turn is still waiting for. Each extra worker makes up for just one, the oldest
+  first. A new run only knows of those that the turn on record shows to be extra.
 - That wait is limited, or a scale-down or a crashing worker would stop all retirements. So another
   worker's replacement can pass for the right one in rule 3, though the minimum holds. That takes
   another worker's death, and one of:
   - the supervisor takes longer than both `--margin` and `--handover` to replace a worker;
   - this run has never seen the pool at its full size, apart from during an exit;
+  - the pool has an extra worker that's taken to make up for that death;
   - the true replacement dies during its warmup;
   - deaths keep the pool short for twice that wait, and every replacement that this run has seen
     happened to start within a handover of one, so that it looks like a scale-down.
 
   An extra worker that's added during a turn can pass for the replacement too.
-- After a scale-down, that wait can cause overruns. If the supervisor starts replacements before the
-  exit, a turn can last until some other worker dies. If it has ever been slower than `--handover`,
-  every turn takes a margin for as long as workers keep dying. Both get a warning.
+- After a scale-down, that wait can cause overruns. If the supervisor has ever been slower than
+  `--handover`, or starts replacements before the exit, every turn can take a margin for as long as
+  workers keep dying. That gets a warning.
 - A turn that takes longer than planned gets a warning, which says what the others are waiting for.
 - If no replacement comes, nobody else is retired. To give up on it, stop the program and remove the
   `turn-` file from the state folder.

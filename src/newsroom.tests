@@ -5,6 +5,7 @@ import ./pool { Host, Pool, ProcessId, Worker }
 // Times are in seconds since the night began, and memory is in megabytes.
 pub const warmup_seconds = 60
 pub const ceiling = 1000
+const margin_seconds = 120
 
 pub data Process {
   pid: Int,
@@ -21,7 +22,8 @@ pub data Request {
   pid: Int,
   others_ready: Int,
   others_exiting: Int,
-  // Whether the run that made it had ever seen the pool with no vacancy and nobody exiting.
+  // Whether the run that made it had ever seen the pool with no vacancy and nobody exiting. If
+  // it began with a vacancy, the pool seems to have an extra worker until that has lasted a margin.
   knew_the_size: Bool,
   // Other workers that had been asked, and had no ready replacement yet.
   unfinished: Int,
@@ -48,6 +50,8 @@ pub shared type Newsroom {
   pub overran: List<Overrun> = [],
   pub now: Int = 0,
   was_seen_full: Bool = false,  // by this run of the program
+  began_short: Bool? = none,    // whether this run's first look found a vacancy
+  last_upset: Int = 0,          // the last look that found a vacancy or an exit
   began: MonotonicTime? = none,
   vacancies: List<Vacancy> = [],
   replacements: List<Int> = [],  // when each asked worker's replacement started
@@ -105,7 +109,11 @@ pub Newsroom is Host {
 
     // During an exit, one more worker looks like an early replacement, and not like a larger pool.
     is_full = @vacancies.is_empty() and not @processes.any(process => process.was_asked)
-    @was_seen_full = @now < @ends_at and (@was_seen_full or is_full)
+    began_short = @began_short else (not @vacancies.is_empty())
+    if not is_full { @last_upset = @now }
+    shows_size = is_full and (not began_short or @now - @last_upset > margin_seconds)
+    @was_seen_full = @now < @ends_at and (@was_seen_full or shows_size)
+    @began_short = if @now < @ends_at { began_short } else { none }
     if @now >= @ends_at { return :supervisor_gone }
     workers = @processes.map(process => {
       id = ProcessId { pid: process.pid, start_ticks: 0 }

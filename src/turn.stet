@@ -6,13 +6,14 @@ import ./pool { Pool, ProcessId, Uptime, Worker }
 pub data Turn {
   worker: ProcessId,
   began: Uptime,
-  pool_size: Size,           // when it began, with any vacancies
+  pool_size: Size,           // with any vacancies, and without any extra workers
   last_seen: Uptime,         // the last look that found the worker alive
   was_asked: Bool = false,   // whether the request is known to have been sent
   asked_by: Uptime? = none,  // a time by which it had been
   was_killed: Bool = false,
   // Once the worker has gone, the time by which its replacement is taken to have started.
   replaced_by: Uptime? = none,
+  was_full: Bool = false,  // whether the pool has been seen full without the worker
   // If the worker is a failing replacement, the others that the turn was then waiting for.
   also_awaited: List<ProcessId> = [],
 }
@@ -88,12 +89,12 @@ pub fn may_ask(pool: Pool, id: ProcessId, policy: Policy, periods: [Period]) -> 
     and busy.is_clear(periods, pool.date, policy.turn_length())
 }
 
-pub fn Turn.begin(worker: ProcessId, pool: Pool, vacancies: Size = 0) -> Turn {
-  Turn { worker, began: pool.now, pool_size: pool.workers.size + vacancies, last_seen: pool.now }
+pub fn Turn.begin(worker: ProcessId, pool: Pool, pool_size: Size? = none) -> Turn {
+  Turn { worker, began: pool.now, pool_size: pool_size else pool.workers.size, last_seen: pool.now }
 }
 
 // Returns the turn that retires a failing replacement, or none if this turn isn't waiting for it.
-pub fn Turn.pass_on(self, id: ProcessId, pool: Pool, vacancies: Size, policy: Policy) -> Turn? {
+pub fn Turn.pass_on(self, id: ProcessId, pool: Pool, pool_size: Size, policy: Policy) -> Turn? {
   claim if result is some(next) {
     next.worker == id and next.began == pool.now and shows_bad_replacement(pool, self, id, policy)
   }
@@ -101,7 +102,12 @@ pub fn Turn.pass_on(self, id: ProcessId, pool: Pool, vacancies: Size, policy: Po
   if not @failing_replacements(pool, policy).has(id) { return none }
   awaited = @also_awaited + @awaited(pool, policy).map(worker => worker.id)
   others = pool.workers.map(worker => worker.id).filter(other => other != id and awaited.has(other))
-  Turn { ..Turn.begin(id, pool, vacancies), also_awaited: others }
+  Turn { ..Turn.begin(id, pool, pool_size), also_awaited: others }
+}
+
+// An extra worker that makes up for nobody in time has made the pool larger.
+pub fn Turn.grown_to(self, pool_size: Size) -> Turn {
+  Turn { ..self, pool_size: max(@pool_size, pool_size) }
 }
 
 // Returns the turn with what this look shows of it.
@@ -113,11 +119,12 @@ pub fn Turn.after_look(self, pool: Pool, policy: Policy) -> Turn {
   }
 
   var limit = @replaced_by else (pool.now + policy.longest_vacancy())
-  if pool.workers.size >= @pool_size {
+  is_full = pool.workers.size >= @pool_size
+  if is_full {
     limit = min(limit, pool.workers.map(worker => worker.started).max() else limit)
   }
 
-  Turn { ..self, replaced_by: limit }
+  Turn { ..self, replaced_by: limit, was_full: @was_full or is_full }
 }
 
 pub fn Turn.stage(self, pool: Pool, policy: Policy) -> Stage {
@@ -196,8 +203,11 @@ fn Turn.candidates(self, pool: Pool) -> List<Worker> {
   if not candidates.is_empty() { return candidates }
   if after_exit.min_by(worker => worker.started) is some(first) { return [first] }
 
+  // The replacement has died, and another is due.
+  if @was_full and not is_full { return [] }
+
   // Some supervisors start a replacement before the old worker has gone.
-  if is_full and newcomers.max_by(worker => worker.started) is some(last) { [last] } else { [] }
+  if newcomers.max_by(worker => worker.started) is some(last) { [last] } else { [] }
 }
 
 pub fn Turn.is_handover_overdue(self, now: Uptime, policy: Policy) -> Bool {

@@ -71,9 +71,18 @@ test "a pool that has shrunk for good holds a turn up for no more than the margi
   expect stage_after([(106s, workers), (226s, workers)]) == :confirmed(fresh)
 }
 
-test "no wait makes a replacement of a worker that started before the exit" {
-  workers: List<Worker> = [worker(3), worker(4, started: 102s)]
-  expect stage_after([(106s, workers), (1h, workers)]) is :unreplaced
+test "when the wait for a short pool runs out, a worker that started during the exit will do" {
+  early = worker(4, started: 102s)
+  workers: List<Worker> = [worker(3), early]
+  expect stage_after([(106s, workers), (225s, workers)]) is :unreplaced
+  expect stage_after([(106s, workers), (226s, workers)]) == :confirmed(early)
+}
+
+test "it won't do if another has started since, even one that has died" {
+  (early, late) = (worker(4, started: 102s), worker(5, started: 200s))
+  short: List<Worker> = [worker(3), early]
+  expect stage_after([(106s, short), (226s, [early, late])]) == :warming(late)
+  expect stage_after([(106s, short), (200s, short + [late]), (1h, short)]) is :unreplaced
 }
 
 test "a worker that keeps crashing doesn't hold a turn up" {
@@ -155,15 +164,15 @@ test "a failing worker may be asked below the minimum, but not in a busy period"
 test "a turn only passes on to a failing worker that it's waiting for, once its own has gone" {
   policy = checking_policy()
   workers: List<Worker> = [failing(2), passing(3), failing(4, 110s)]
-  expect first_turn().pass_on(id(2), pool_at(300s, workers), 0, policy) is none
-  expect first_turn().pass_on(id(4), pool_at(300s, workers + [worker(1)]), 0, policy) is none
-  expect first_turn().pass_on(id(4), pool_at(300s, workers), 0, policy)?.worker == id(4)
+  expect first_turn().pass_on(id(2), pool_at(300s, workers), 3, policy) is none
+  expect first_turn().pass_on(id(4), pool_at(300s, workers + [worker(1)]), 3, policy) is none
+  expect first_turn().pass_on(id(4), pool_at(300s, workers), 3, policy)?.worker == id(4)
 }
 
 test "a turn that was waiting for two workers still waits for one after the other is retired" {
   policy = checking_policy()
   before = pool_at(300s, [passing(3), failing(4, 110s), failing(5, 120s)])
-  next = first_turn().pass_on(id(4), before, 0, policy) else panic("it's failing")
+  next = first_turn().pass_on(id(4), before, 3, policy) else panic("it's failing")
   other = checked(worker(5, 120s), 400s, 290s)
   unchecked = pool_at(400s, [worker(3), other, worker(6, 310s)])
   passed = pool_at(400s, [worker(3), other, checked(worker(6, 310s), 400s)])

@@ -1,7 +1,8 @@
 // Counts the workers that have gone and that the supervisor has yet to replace, so that a turn can
-// tell their replacements from its own.
+// tell their replacements from its own. A replacement may also come first, as an extra worker.
 import ./policy { Policy }
 import ./pool { Pool, ProcessId, Uptime }
+import ./turn { Turn }
 
 // A new worker is taken to fill the oldest vacancy. But one that comes just after a death may
 // really be that worker's replacement, and then it's the old vacancy that's still open.
@@ -12,30 +13,40 @@ data Vacancy {
 
 pub type Vacancies {
   last_seen: Set<ProcessId>? = none,
-  open: List<Vacancy> = [],  // oldest first
-  // New workers that came before the one that's leaving had made room for them.
-  early: Size = 0,
+  open: List<Vacancy> = [],     // oldest first
+  extras: List<Uptime> = [],    // when each joined that has yet to make up for one, oldest first
   has_been_slow: Bool = false,  // whether the supervisor has ever taken more than a handover
 }
 
 pub fn Vacancies.new() -> Vacancies { Vacancies {} }
 
-pub fn Vacancies.record(edit self, pool: Pool, leaving: ProcessId?, policy: Policy) {
+pub fn Vacancies.record(edit self, pool: Pool, current: Turn?, policy: Policy) {
   ids = Set.of(pool.workers.map(worker => worker.id))
-  before = replace(edit @last_seen, ids) else return
+  before = replace(edit @last_seen, ids) else {
+    if current is some(resumed) { @take_up(resumed, pool) }
+    return
+  }
+
+  // However slow an exit is, a worker that came during it makes up for it.
+  limit = policy.longest_vacancy()
+  exit_began = if current is some(exit) and before.has(exit.worker) { exit.began } else { pool.now }
+  @extras.retain(joined => pool.now - joined <= limit or joined > exit_began)
+
   for _ in before.difference(ids) {
     @open.push(Vacancy { opened: pool.now, short_since: pool.now })
   }
 
-  var arrivals = @early + ids.difference(before).size
-  while arrivals > 0 and not @open.is_empty() {
+  for _ in ids.difference(before) { @extras.push(pool.now) }
+  while not @extras.is_empty() and not @open.is_empty() {
     @fill_oldest(pool.now, policy)
-    arrivals -= 1
+    _ = @extras.remove(0)
   }
 
-  @early = if leaving is some(id) and ids.has(id) { arrivals } else { 0 }
+  // One that a turn is still short of isn't an extra, however late it comes.
+  if current is some(unfinished) {
+    @extras = copy @extras.last_items(max(ids.size - unfinished.pool_size, 0))
+  }
 
-  limit = policy.longest_vacancy()
   @open.retain(each => pool.now - each.opened <= limit)
 
   // A slow supervisor's workers may come just after a death by chance. So that only counts if they
@@ -43,6 +54,15 @@ pub fn Vacancies.record(edit self, pool: Pool, leaving: ProcessId?, policy: Poli
   if not @has_been_slow {
     @open.retain(each => pool.now - each.short_since <= limit * 2)
   }
+}
+
+// A new run only knows the pool's size from the turn that it resumes.
+fn Vacancies.take_up(edit self, resumed: Turn, pool: Pool) {
+  surplus = pool.workers.size - resumed.pool_size
+  starts = pool.workers.map(worker => worker.started).sorted()
+  @extras = copy starts.last_items(max(surplus, 0))
+  vacancy = Vacancy { opened: resumed.last_seen, short_since: resumed.last_seen }
+  @open = List.filled(max(-surplus, 0), vacancy)
 }
 
 fn Vacancies.fill_oldest(edit self, now: Uptime, policy: Policy) {
@@ -57,4 +77,7 @@ fn Vacancies.fill_oldest(edit self, now: Uptime, policy: Policy) {
   _ = @open.remove(0)
 }
 
-pub fn Vacancies.count(self) -> Size { @open.size }
+// Returns how many workers the pool that was last recorded is meant to have.
+pub fn Vacancies.pool_size(self, pool: Pool) -> Size {
+  pool.workers.size + @open.size - @extras.size
+}

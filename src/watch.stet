@@ -247,7 +247,7 @@ fn Watch.round(edit self, policy: Policy) -> Duration {
   pool = @look(policy) else return policy.interval
   @follow_marks(reading, pool)
   @tell_of_checks()
-  @vacancies.record(pool, @current?.worker, policy)
+  @vacancies.record(pool, @current, policy)
   @follow_turn(pool, policy)
   @kill_if_due(pool, policy)
   @meter.record(pool, policy)
@@ -299,7 +299,7 @@ fn Watch.follow_turn(edit self, pool: Pool, policy: Policy) {
   }
 
   earlier = @current else return
-  current = earlier.after_look(pool, policy)
+  current = earlier.grown_to(@vacancies.pool_size(pool)).after_look(pool, policy)
   @current = current
 
   // A later run has to know who started before the worker went, and when it was asked.
@@ -344,9 +344,9 @@ fn Watch.kill_if_due(edit self, pool: Pool, policy: Policy) {
 // If the worker isn't asked after all, the record goes back to what it was.
 fn Watch.begin_turn(edit self, id: ProcessId, pool: Pool, policy: Policy) {
   if copy @current is some(unfinished) {
-    next = unfinished.pass_on(id, pool, @vacancies.count(), policy) else return
+    next = unfinished.pass_on(id, pool, @vacancies.pool_size(pool), policy) else return
     if not @ask(next, pool, policy) { _ = @save(unfinished) }
-  } else if not @ask(Turn.begin(id, pool, @vacancies.count()), pool, policy) {
+  } else if not @ask(Turn.begin(id, pool, @vacancies.pool_size(pool)), pool, policy) {
     @clear_logbook()
   }
 }

@@ -243,6 +243,22 @@ test "a supervisor that starts replacements early keeps to the plan" {
   check_requests()
 }
 
+test "with early replacements, a scale-down holds one turn up for the margin, and no longer" {
+  // Worker 11 exits at 706 s. As on a real clock, its wait doesn't end at the very time of a look.
+  Host.replaces_early = true
+  Host.exit_seconds = 8
+  _ = tasks.all(
+    () => run_until(899, Policy { ..usual_policy(), minimum: 1, margin: 120.5s }),
+    () => {
+      _ = tasks.sleep(600s)
+      _ = Host.processes.pop()
+    },
+  )
+  expect requests() == "11@698 12@827" and Host.overran.is_empty()
+  expect times_said("in place of") == 2 and times_said("hasn't been replaced") == 1
+  check_requests(1)
+}
+
 test "a pool that's made smaller during a turn is waited for, but only for the margin" {
   _ = tasks.all(
     () => run_until(899, Policy { ..usual_policy(), minimum: 1 }),
@@ -350,7 +366,7 @@ test "a later run takes up the retirement that was under way" {
   check_requests()
 }
 
-test "a later run doesn't take a worker that started during the exit for the replacement" {
+test "a later run waits out the margin before it takes a worker that started during the exit" {
   // Worker 13's replacement starts at 642 s. Worker 11 exits at 657 s, and is never replaced.
   Host.exit_seconds = 30
   Host.processes[2].exits_at = 640
@@ -358,8 +374,10 @@ test "a later run doesn't take a worker that started during the exit for the rep
   run_until(650, policy)
   Host.restart_seconds = 9999
   run_until(660, policy)
-  run_until(899, policy)
+  run_until(777, policy)
   expect requests() == "11@627" and times_said("is ready in place of") == 0
+  run_until(899, policy)
+  expect times_said("worker 101 is ready in place of 11") == 1
 }
 
 test "a request that was recorded but may not have been sent is sent" {
@@ -440,7 +458,7 @@ fn Night.check_rules(self) {
     expect request.others_exiting == 0
 
     // To a run that has only ever seen the pool short, the filling of that vacancy looks just like
-    // a replacement.
+    // a replacement, or like an extra worker.
     if i == 0 or Host.requests[i - 1].knew_the_size { expect request.unfinished == 0 }
   }
 }

@@ -5,7 +5,7 @@ import ./pool { Host, Pool, ProcessId, Worker }
 // Times are in seconds since the night began, and memory is in megabytes.
 pub const warmup_seconds = 60
 pub const ceiling = 1000
-const margin_seconds = 120
+const calm_seconds = 125  // a margin, and the longest wait for a look
 
 pub data Process {
   pid: Int,
@@ -22,8 +22,8 @@ pub data Request {
   pid: Int,
   others_ready: Int,
   others_exiting: Int,
-  // Whether the run that made it had ever seen the pool with no vacancy and nobody exiting. If
-  // it began with a vacancy, the pool seems to have an extra worker until that has lasted a margin.
+  // Whether the run that made it had ever seen the pool with no vacancy and nobody exiting. Once a
+  // run has begun with a vacancy, the pool seems to have an extra worker until it has been calm.
   knew_the_size: Bool,
   // Other workers that had been asked, and had no ready replacement yet.
   unfinished: Int,
@@ -50,8 +50,9 @@ pub shared type Newsroom {
   pub overran: List<Overrun> = [],
   pub now: Int = 0,
   was_seen_full: Bool = false,  // by this run of the program
-  began_short: Bool? = none,    // whether this run's first look found a vacancy
-  last_upset: Int = 0,          // the last look that found a vacancy or an exit
+  has_looked: Bool = false,  // in this run
+  seems_larger: Bool = false,
+  last_upset: Int = 0,          // when the pool was last seen short or with an exit, or a worker started
   began: MonotonicTime? = none,
   vacancies: List<Vacancy> = [],
   replacements: List<Int> = [],  // when each asked worker's replacement started
@@ -97,6 +98,7 @@ fn Newsroom.pass_a_second(edit self) {
   for vacancy in @vacancies.filter(each => each.filled_at <= now) {
     @processes.push(Process { pid: @next_pid, started: now, memory: 100, leak: vacancy.leak })
     @next_pid += 1
+    @last_upset = now
     if vacancy.was_asked { @replacements.push(now) }
   }
 
@@ -109,11 +111,11 @@ pub Newsroom is Host {
 
     // During an exit, one more worker looks like an early replacement, and not like a larger pool.
     is_full = @vacancies.is_empty() and not @processes.any(process => process.was_asked)
-    began_short = @began_short else (not @vacancies.is_empty())
     if not is_full { @last_upset = @now }
-    shows_size = is_full and (not began_short or @now - @last_upset > margin_seconds)
-    @was_seen_full = @now < @ends_at and (@was_seen_full or shows_size)
-    @began_short = if @now < @ends_at { began_short } else { none }
+    @seems_larger = (@seems_larger and @now - @last_upset <= calm_seconds)
+      or not (@has_looked or @vacancies.is_empty())
+    @has_looked = @now < @ends_at
+    @was_seen_full = @now < @ends_at and (@was_seen_full or (is_full and not @seems_larger))
     if @now >= @ends_at { return :supervisor_gone }
     workers = @processes.map(process => {
       id = ProcessId { pid: process.pid, start_ticks: 0 }

@@ -481,11 +481,20 @@ fn named_since(pid: Int) -> Int? {
   since
 }
 
+// A look for a gap's turn shifts all later ones, so they needn't be at multiples of the interval.
+fn first_look_from(second: Int) -> Int {
+  for call in Host.look.calls {
+    if call.result is :seen(pool) and pool.now.seconds() >= second { return pool.now.seconds() }
+  }
+
+  second
+}
+
 fn Night.check_overruns_were_told(self) {
   for overrun in Host.overran {
     // A prediction takes a minute's readings of a ready worker, all in one run.
     run_began = @restarts.filter(second => second < overrun.at).max() else 0
-    measured_by = max(run_began, overrun.process.started + 60).round_up(5) + 60
+    measured_by = first_look_from(max(run_began, overrun.process.started + 60)) + 60
     if measured_by >= overrun.at { continue }
 
     // It's told as soon as it's certain that the worker can't be asked in time.
@@ -510,6 +519,24 @@ test "the rules hold on any night" (night: Night) {
 }
 
 test "on any night, a worker that overruns was named beforehand" (night: Night) {
+  night.play()
+  night.check_overruns_were_told()
+}
+
+test "a worker that overruns at a new run's first prediction needn't have been named" {
+  // The second run's first look is at 551 s, and worker 103 reaches the ceiling at 611 s.
+  night = Night {
+    workers: [
+      Drawn { memory: 100, leak: 3, crashes_at: none },
+      Drawn { memory: 100, leak: 4, crashes_at: 0 },
+    ],
+    minimum: 0,
+    exit_seconds: 1,
+    restart_seconds: 80,
+    busy_from: 16,
+    restarts: [547],
+  }
+
   night.play()
   night.check_overruns_were_told()
 }

@@ -775,6 +775,18 @@ test "a graceful reload delays no turn" {
   expect supervisor.overran.is_empty() and not was_said("warning")
 }
 
+test "a worker that a reload has already replaced holds the others up for no more than the margin" {
+  var supervisor = Supervisor { ..mending([0, 0, 0, 0]), downtime: each(none, (3.22s, 3.3s)) }
+  supervisor.play("--min-ready 2", 9s, night => {
+    if night.now == 2s { night.reload() }
+    if night.now == 2.5s { mark(11) }
+    if night.now == 3.5s { mark(101) }
+  })
+
+  expect supervisor.asked() == [11, 101] and 4.7s <= supervisor.requests[1].at <= 5.3s
+  expect was_said("worker 104 is ready in place of 11")
+}
+
 fn is_turn_open() -> Bool { Fs.files.any((name, _) => name.starts_with("s/turn-")) }
 
 // Whether every worker has warmed up, and none is on its way out.

@@ -798,14 +798,16 @@ type Upset = signal(Place) | reload
 
 // A worker is marked every second, so there's nearly always a turn under way.
 fn check_turns_end(take supervisor: Supervisor, upsets: [(Tenths, Upset)], marked: Place) {
-  var was_replaced_first = false
+  var excused_until = 0s
   supervisor.play(slow_exits, 14s, night => {
+    // If the worker had been replaced already, the turn gives another a margin from the exit.
     if night.requests.last() is some(last) and last.at == night.now {
-      was_replaced_first = was_replaced_first
-        or night.children.any(child => child.predecessor == last.pid and child.started <= last.at)
+      was_replaced =
+        night.children.any(child => child.predecessor == last.pid and child.started <= last.at)
+      excused_until = if was_replaced { last.at + 3s } else { 0s }
     }
 
-    if night.is_settled() and not was_replaced_first { expect not is_turn_open() }
+    if night.is_settled() and night.now >= excused_until { expect not is_turn_open() }
     if night.now.ms() % 1000 == 0 { mark(night.children[night.children.size - 2 - marked].pid) }
     for (tenths, upset) in upsets.first_items(4) {
       if night.now != Int(tenths) * 100ms { continue }

@@ -113,6 +113,8 @@
 - A worker that goes has been replaced already if an extra one joined the pool within that same wait, or
   during the exit that a turn is still waiting for. Each extra worker makes up for just one, the oldest
   first. A new run only knows of those that the turn on record shows to be extra.
+- If the worker that's asked is made up for by one that joined before the request, the turn still gives
+  the supervisor that wait to start another. If none comes, the newest worker is the replacement.
 - That wait is limited, or a scale-down or a crashing worker would stop all retirements. So another
   worker's replacement can pass for the right one in rule 3, though the minimum holds. That takes
   another worker's death, and one of:

@@ -17,6 +17,7 @@ data Entry {
   asked_by_ms: time.Milliseconds? = none,
   was_killed: Bool = false,
   also_awaited: List<ProcessId> = [],
+  stand_in: ProcessId? = none,
 }
 
 Entry is Json { is_saved = true }
@@ -49,6 +50,7 @@ pub fn Logbook.load(self) -> Turn? {
     asked_by: entry.asked_by_ms,
     was_killed: entry.was_killed,
     also_awaited: entry.also_awaited,
+    stand_in: entry.stand_in,
   }
 }
 
@@ -64,6 +66,7 @@ pub fn Logbook.save(self, current: Turn) {
     asked_by_ms: current.asked_by.map(time => Duration.from_ms(time.micros().ceil_div(1000))),
     was_killed: current.was_killed,
     also_awaited: current.also_awaited,
+    stand_in: current.stand_in,
   }
 
   io.save(@file, json.encode(entry), durable: false)

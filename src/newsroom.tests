@@ -50,9 +50,9 @@ pub shared type Newsroom {
   pub overran: List<Overrun> = [],
   pub now: Int = 0,
   was_seen_full: Bool = false,  // by this run of the program
-  has_looked: Bool = false,  // in this run
+  has_looked: Bool = false,     // in this run
   seems_larger: Bool = false,
-  last_upset: Int = 0,          // when the pool was last seen short or with an exit, or a worker started
+  last_upset: Int = 0,  // when the pool was last seen short or with an exit, or a worker started
   began: MonotonicTime? = none,
   vacancies: List<Vacancy> = [],
   replacements: List<Int> = [],  // when each asked worker's replacement started

@@ -787,6 +787,20 @@ test "a worker that a reload has already replaced holds the others up for no mor
   expect was_said("worker 104 is ready in place of 11")
 }
 
+test "after a scale-up, a turn still waits for a replacement of its own" {
+  var supervisor = Supervisor { ..mending([0, 0, 0, 0]), replaces: false }
+  supervisor.play("--min-ready 2", 7s, night => {
+    if night.now == 2s { night.children.push(Child { pid: 15, started: 2.1s }) }
+    if night.now == 3s {
+      for pid in [11, 12] { mark(pid) }
+    }
+
+    if night.now == 4.5s { night.children.push(Child { pid: 16, started: 4.6s }) }
+  })
+
+  expect supervisor.request_times() == [3.1s, 5.6s] and was_said("16 is ready in place of 11")
+}
+
 fn is_turn_open() -> Bool { Fs.files.any((name, _) => name.starts_with("s/turn-")) }
 
 // Whether every worker has warmed up, and none is on its way out.

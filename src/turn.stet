@@ -13,7 +13,9 @@ pub data Turn {
   was_killed: Bool = false,
   // Once the worker has gone, the time by which its replacement is taken to have started.
   replaced_by: Uptime? = none,
-  was_full: Bool = false,  // whether the pool has been seen full without the worker
+  was_full: Bool = false,  // whether a look has found that new workers had filled the pool
+  // If the pool had extra workers, the newest. A reload may have replaced the worker with it.
+  stand_in: ProcessId? = none,
   // If the worker is a failing replacement, the others that the turn was then waiting for.
   also_awaited: List<ProcessId> = [],
 }
@@ -52,10 +54,14 @@ pub spec fn shows_failing(pool: Pool, id: ProcessId, policy: Policy) -> Bool {
   }
 }
 
-// Whether this look shows that the worker has gone, and that one which started since is ready.
+spec fn could_replace(worker: Worker, retiring: Turn) -> Bool {
+  worker.started > retiring.began or worker.id == retiring.stand_in
+}
+
+// Whether this look shows that the worker has gone, and that one which could replace it is ready.
 pub spec fn shows_replaced(pool: Pool, retiring: Turn, policy: Policy) -> Bool {
   (every worker in pool.workers { worker.id != retiring.worker }) and any worker in pool.workers {
-    worker.started > retiring.began and counts_as_ready(worker, pool, policy)
+    could_replace(worker, retiring) and counts_as_ready(worker, pool, policy)
   }
 }
 
@@ -69,7 +75,7 @@ pub spec fn shows_bad_replacement(
   (every worker in pool.workers { worker.id != retiring.worker })
     and shows_failing(pool, id, policy)
     and (retiring.also_awaited.has(id)
-      or any worker in pool.workers { worker.id == id and worker.started > retiring.began })
+      or any worker in pool.workers { worker.id == id and could_replace(worker, retiring) })
 }
 
 // The plan only proposes. This decides whether a worker may be asked to exit right now.
@@ -90,7 +96,10 @@ pub fn may_ask(pool: Pool, id: ProcessId, policy: Policy, periods: [Period]) -> 
 }
 
 pub fn Turn.begin(worker: ProcessId, pool: Pool, pool_size: Size? = none) -> Turn {
-  Turn { worker, began: pool.now, pool_size: pool_size else pool.workers.size, last_seen: pool.now }
+  size = pool_size else pool.workers.size
+  newest: ProcessId? = pool.workers.max_by(each => (each.started, each.id.pid))?.id
+  stand_in = if pool.workers.size > size and newest != worker { newest } else { none }
+  Turn { worker, began: pool.now, pool_size: size, last_seen: pool.now, stand_in }
 }
 
 // Returns the turn that retires a failing replacement, or none if this turn isn't waiting for it.
@@ -118,21 +127,29 @@ pub fn Turn.after_look(self, pool: Pool, policy: Policy) -> Turn {
     return Turn { ..self, last_seen: pool.now, asked_by }
   }
 
-  var limit = @replaced_by else (pool.now + policy.longest_vacancy())
-  is_full = pool.workers.size >= @pool_size
-  if is_full {
-    limit = min(limit, pool.workers.map(worker => worker.started).max() else limit)
+  limit = @replaced_by else (pool.now + policy.longest_vacancy())
+  newest = pool.workers.map(worker => worker.started).max() else @began
+  if pool.workers.size >= @pool_size and newest > @began {
+    return Turn { ..self, replaced_by: min(limit, newest), was_full: true }
   }
 
-  Turn { ..self, replaced_by: limit, was_full: @was_full or is_full }
+  Turn { ..self, replaced_by: limit }
 }
 
 pub fn Turn.stage(self, pool: Pool, policy: Policy) -> Stage {
   claim (result is :exiting) == pool.workers.any(worker => worker.id == @worker)
   claim if result is :confirmed(replacement) {
     pool.workers.has(replacement)
-      and replacement.started > @began
+      and could_replace(replacement, self)
       and counts_as_ready(replacement, pool, policy)
+  }
+
+  // A worker that was there before the turn only ends it once the wait for a new one is over.
+  claim if result is :confirmed(replacement) and replacement.started <= @began {
+    pool.workers.size >= @pool_size
+      and @replaced_by is some(limit)
+      and limit <= pool.now
+      and every worker in pool.workers { worker.started <= @began }
   }
 
   // While the pool is short or another newcomer is warming up, the ready one may not be ours.
@@ -153,6 +170,7 @@ pub fn Turn.stage(self, pool: Pool, policy: Policy) -> Stage {
 
   // A turn does end, once the pool is full and ready again.
   claim if shows_replaced(pool, self, policy)
+      and pool.workers.any(worker => worker.started > @began)
       and pool.workers.size >= @pool_size
       and pool.workers.all(worker => counts_as_ready(worker, pool, policy)) {
     result is :confirmed(_)
@@ -177,7 +195,7 @@ pub fn Turn.failing_replacements(self, pool: Pool, policy: Policy) -> List<Proce
 // Returns those that have yet to be ready. The last worker's own replacement comes first.
 fn Turn.awaited(self, pool: Pool, policy: Policy) -> List<Worker> {
   claim every worker in result {
-    pool.workers.has(worker) and (worker.started > @began or @also_awaited.has(worker.id))
+    pool.workers.has(worker) and (could_replace(worker, self) or @also_awaited.has(worker.id))
   }
 
   own = @candidates(pool).filter(worker => not worker.is_ready(pool.now, policy))
@@ -190,10 +208,11 @@ fn Turn.awaited(self, pool: Pool, policy: Policy) -> List<Worker> {
 // Linux doesn't say who replaces whom. If other workers have died too, any of the newcomers could
 // be the one, so this waits for the pool to fill up, and returns all that have to be ready.
 fn Turn.candidates(self, pool: Pool) -> List<Worker> {
-  claim every worker in result { pool.workers.has(worker) and worker.started > @began }
+  claim every worker in result { pool.workers.has(worker) and could_replace(worker, self) }
 
   is_full = pool.workers.size >= @pool_size
-  if not is_full and not (@replaced_by is some(limit) and limit <= pool.now) { return [] }
+  has_waited = @replaced_by is some(limit) and limit <= pool.now
+  if not is_full and not has_waited { return [] }
 
   newcomers = pool.workers.filter(worker => worker.started > @began)
   after_exit = newcomers.filter(worker => worker.started > @last_seen)
@@ -207,7 +226,12 @@ fn Turn.candidates(self, pool: Pool) -> List<Worker> {
   if @was_full and not is_full { return [] }
 
   // Some supervisors start a replacement before the old worker has gone.
-  if newcomers.max_by(worker => worker.started) is some(last) { [last] } else { [] }
+  if newcomers.max_by(worker => worker.started) is some(last) { return [last] }
+
+  // It may even have started before the request. But that's just what a scale-up looks like, so the
+  // supervisor gets its time to start another.
+  if not is_full or not has_waited or @was_full { return [] }
+  pool.workers.filter(worker => worker.id == @stand_in)
 }
 
 pub fn Turn.is_handover_overdue(self, now: Uptime, policy: Policy) -> Bool {

@@ -126,7 +126,9 @@ spec fn was_seen_as_bad_replacement(earlier: Turn, id: ProcessId, policy: Policy
   any Host.look returned :seen(pool) { turn.shows_bad_replacement(pool, earlier, id, policy) }
 }
 
-spec fn is_same_turn(a: Turn, b: Turn) -> Bool { a.worker == b.worker and a.began == b.began }
+spec fn is_same_turn(a: Turn, b: Turn) -> Bool {
+  a.worker == b.worker and a.began == b.began and a.stand_in == b.stand_in
+}
 
 // Whether the turn has a time for its request only if that's what the request returned, or what an
 // earlier turn had. Where that one was asked at an unknown time, a look since will do.

@@ -851,3 +851,42 @@ test "no turn outlasts a full and ready pool, whenever the program restarts" (
   downtime = (time + 20ms, time + 100ms)
   check_turns_end(Supervisor { ..replacing_early([0, 0, 0, 0]), replaces_early, downtime }, [], 2)
 }
+
+type Successors = good | never_pass | keep_crashing
+
+const long_warmup = "{slow_exits} --warmup 3s"
+const with_checks = "--check probe --check-every 300ms"
+
+// Worker 11 is marked at 4 s, and worker 12 crashes. No successor of 12 is asked.
+fn Supervisor.mark_and_crash(edit self, crash: Duration, successors: Successors) {
+  if @now == 4s { mark(11) }
+  for edit child in @children {
+    if child.pid == 12 { child.exits_at = crash }
+    if child.predecessor is some(pid) and (pid == 12 or pid > 100) {
+      if successors is :never_pass { child.fails_at = (0s, 1h) }
+      if successors is :keep_crashing { child.exits_at = child.started + 1s }
+    }
+  }
+}
+
+test "with early replacements, a crashed worker's bad successors don't hold a turn up" {
+  run_as_written()
+  (successors, checks) = each((Successors.keep_crashing, ""), (Successors.never_pass, with_checks))
+  var supervisor = replacing_early([0, 0, 0, 0, 50])
+  supervisor.play("{long_warmup} {checks}", 19s, night => {
+    night.mark_and_crash(6s, successors)
+    if night.now == 7.5s { expect was_said("worker 101 is ready in place of 11") }
+  })
+
+  expect supervisor.asked() == [11, 15] and 14s <= supervisor.requests[1].at <= 15s
+  expect supervisor.overran.is_empty()
+}
+
+test "with early replacements, a crashed worker's good successor doesn't end a turn" {
+  run_as_written()
+  var supervisor = replacing_early([0, 0, 0, 0, 50])
+  supervisor.replacements[0] = failing_until(1h)
+  supervisor.play("{long_warmup} {with_checks}", 17s, night => night.mark_and_crash(6s, :good))
+  expect supervisor.asked() == [11] and not was_said("in place of")
+  expect was_said("overrun: worker 15 will")
+}

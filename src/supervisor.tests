@@ -890,3 +890,34 @@ test "with early replacements, a crashed worker's good successor doesn't end a t
   expect supervisor.asked() == [11] and not was_said("in place of")
   expect was_said("overrun: worker 15 will")
 }
+
+type SoonAfter = Int where 1 <= it <= 35  // in tenths of a second
+
+// Another worker crashes some time after the first look that shows the replacement.
+data Crash {
+  replaces_early: Bool,
+  replacement_passes: Bool,
+  after: SoonAfter,
+  successors: Successors,
+}
+
+fn Crash.check_only_the_replacement_counts(self) {
+  var supervisor = Supervisor { ..replacing_early([0, 0, 0, 0]), replaces_early: @replaces_early }
+  if not @replacement_passes { supervisor.replacements[0] = failing_until(1h) }
+  started = if @replaces_early { 4.2s } else { 5.1s }
+  supervisor.play("{long_warmup} {with_checks}", 12s, night => {
+    night.mark_and_crash(started + Int(@after) * 100ms, @successors)
+    if night.now == started + 2.9s { expect is_turn_open() }
+    if night.now == started + 3.2s { expect is_turn_open() != @replacement_passes }
+  })
+
+  expect was_said("worker 101 is ready in place of 11") == @replacement_passes
+  expect is_turn_open() != @replacement_passes
+}
+
+test "once a replacement has been seen, another's crash neither ends its turn nor holds it up" (
+  crash: Crash,
+) {
+  run_as_written()
+  crash.check_only_the_replacement_counts()
+}

@@ -121,6 +121,14 @@ pub fn Turn.grown_to(self, pool_size: Size) -> Turn {
 
 // Returns the turn with what this look shows of it.
 pub fn Turn.after_look(self, pool: Pool, policy: Policy) -> Turn {
+  // Once the pool has been seen full again, no worker that starts later is in time.
+  claim if @replaced_by is some(earlier) { result.replaced_by is some(limit) and limit <= earlier }
+  claim if pool.workers.all(worker => worker.id != @worker)
+      and pool.workers.size >= @pool_size
+      and pool.workers.any(worker => worker.started > @began) {
+    result.replaced_by is some(limit) and pool.workers.any(worker => worker.started >= limit)
+  }
+
   if pool.find(@worker) is not none {
     // An older version didn't record when it asked.
     asked_by: Uptime? = if @was_asked { @asked_by else pool.now } else { none }
@@ -166,6 +174,22 @@ pub fn Turn.stage(self, pool: Pool, policy: Policy) -> Stage {
     every worker in pool.workers {
       if @also_awaited.has(worker.id) { counts_as_ready(worker, pool, policy) }
     }
+  }
+
+  // While the worker that filled the pool is there, no later one ends the turn or holds it up.
+  claim if @replaced_by is some(limit)
+      and @began < limit <= pool.now
+      and pool.workers.any(worker => worker.started == limit)
+      and result is not :exiting {
+    (if result is :confirmed(_) {
+      every worker in pool.workers {
+        if worker.started == limit { counts_as_ready(worker, pool, policy) }
+      }
+    })
+      and (result is :confirmed(_) or any worker in pool.workers {
+        (worker.started <= limit or @also_awaited.has(worker.id))
+          and not counts_as_ready(worker, pool, policy)
+      })
   }
 
   // A turn does end, once the pool is full and ready again.

@@ -103,8 +103,11 @@
 - A worker that ignores the request is reported, and holds up the rest until it goes. It's only killed
   with `--kill-after`, which waits for neither the minimum nor a busy period.
 - Linux doesn't say who replaces whom. So a turn waits until the pool is back to its size, and then
-  until the workers that have started since the exit are all ready. If there's none, one that started
-  during the exit will do. Workers that start once the pool has filled up don't hold the turn up.
+  until the workers that have started since the exit are all ready. If those that started during the
+  exit had filled the pool, it waits for them instead.
+- A worker that starts once the pool has been seen full neither holds the turn up nor ends it. Unless the
+  turn began with extra workers, that holds even while the asked one is still exiting. If all that the
+  turn was waiting for have gone, it waits for the first to start since.
 - The pool's size includes workers that a run has seen go and that haven't been replaced yet. If it's
   still short a margin later (or a handover, if that's longer), it's taken to have shrunk. A turn
   then goes by the workers that have started since the exit, or else by one that started during it. If

@@ -11,7 +11,8 @@ pub data Turn {
   was_asked: Bool = false,   // whether the request is known to have been sent
   asked_by: Uptime? = none,  // a time by which it had been
   was_killed: Bool = false,
-  // Once the worker has gone, the time by which its replacement is taken to have started.
+  // Once the worker has gone or been replaced, the time by which the replacement has to have
+  // started.
   replaced_by: Uptime? = none,
   was_full: Bool = false,  // whether a look has found that new workers had filled the pool
   // If the pool had extra workers, the newest. A reload may have replaced the worker with it.
@@ -129,19 +130,24 @@ pub fn Turn.after_look(self, pool: Pool, policy: Policy) -> Turn {
     result.replaced_by is some(limit) and pool.workers.any(worker => worker.started >= limit)
   }
 
-  if pool.find(@worker) is not none {
-    // An older version didn't record when it asked.
-    asked_by: Uptime? = if @was_asked { @asked_by else pool.now } else { none }
-    return Turn { ..self, last_seen: pool.now, asked_by }
+  if pool.find(@worker) is none {
+    limit = @replaced_by else (pool.now + policy.longest_vacancy())
+    return Turn { ..self, replaced_by: limit }.note_if_full(pool)
   }
 
-  limit = @replaced_by else (pool.now + policy.longest_vacancy())
-  newest = pool.workers.map(worker => worker.started).max() else @began
-  if pool.workers.size >= @pool_size and newest > @began {
-    return Turn { ..self, replaced_by: min(limit, newest), was_full: true }
-  }
+  // An older version didn't record when it asked.
+  asked_by: Uptime? = if @was_asked { @asked_by else pool.now } else { none }
+  exiting = Turn { ..self, last_seen: pool.now, asked_by }
 
-  Turn { ..self, replaced_by: limit }
+  // If there were extra workers already, a spare one doesn't show that this one has been replaced.
+  if @was_asked and @stand_in is none { exiting.note_if_full(pool) } else { exiting }
+}
+
+fn Turn.note_if_full(self, pool: Pool) -> Turn {
+  others = pool.workers.filter(worker => worker.id != @worker)
+  newest = others.map(worker => worker.started).max() else @began
+  if others.size < @pool_size or newest <= @began { return self }
+  Turn { ..self, replaced_by: min(@replaced_by else newest, newest), was_full: true }
 }
 
 pub fn Turn.stage(self, pool: Pool, policy: Policy) -> Stage {
@@ -238,18 +244,20 @@ fn Turn.candidates(self, pool: Pool) -> List<Worker> {
   has_waited = @replaced_by is some(limit) and limit <= pool.now
   if not is_full and not has_waited { return [] }
 
+  // Some supervisors start a replacement before the old worker has gone.
+  was_replaced_early = @replaced_by is some(limit) and limit <= @last_seen
   newcomers = pool.workers.filter(worker => worker.started > @began)
-  after_exit = newcomers.filter(worker => worker.started > @last_seen)
+  likely = newcomers.filter(worker => was_replaced_early or worker.started > @last_seen)
 
   // Later ones are left out, or a worker that keeps crashing would hold up every turn.
-  candidates = after_exit.filter(worker => worker.started <= (@replaced_by else worker.started))
+  candidates = likely.filter(worker => worker.started <= (@replaced_by else worker.started))
   if not candidates.is_empty() { return candidates }
-  if after_exit.min_by(worker => worker.started) is some(first) { return [first] }
+  if likely.min_by(worker => worker.started) is some(first) { return [first] }
 
   // The replacement has died, and another is due.
   if @was_full and not is_full { return [] }
 
-  // Some supervisors start a replacement before the old worker has gone.
+  // None has started since the exit, so one that started during it will do.
   if newcomers.max_by(worker => worker.started) is some(last) { return [last] }
 
   // It may even have started before the request. But that's just what a scale-up looks like, so the

@@ -107,6 +107,20 @@ test "a replacement may start early, but the turn lasts until the worker has gon
   expect stage_at(170s, [worker(2), worker(3), early]) == :confirmed(early)
 }
 
+test "if two workers that started during the exit fill the pool, both have to be ready" {
+  (first, second) = (Worker { ..worker(4, 101s), is_stopped: true }, worker(5, 103s))
+  expect stage_after([(170s, [worker(3), first, second])]) == :warming(first)
+}
+
+test "if an early replacement crashes as it warms up, the turn waits for the next" {
+  old_two: List<Worker> = [worker(2), worker(3)]
+  filled = (106s, old_two + [worker(4, started: 101s)])
+  next = worker(5, started: 150s)
+  expect stage_after([filled, (140s, old_two)]) is :unreplaced
+  expect stage_after([filled, (209s, old_two + [next])]) == :warming(next)
+  expect stage_after([filled, (210s, old_two + [next])]) == :confirmed(next)
+}
+
 test "the next opening waits for a worker to spare" {
   policy = usual_policy()
   expect next_opening(pool_at(100s, three_old()), none, policy) == 100s

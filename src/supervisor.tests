@@ -891,6 +891,18 @@ test "with early replacements, a crashed worker's good successor doesn't end a t
   expect was_said("overrun: worker 15 will")
 }
 
+test "after a restart, a turn doesn't wait for a crashed worker's successor" {
+  run_as_written()
+  var supervisor = Supervisor { ..mending([0, 0, 0, 50, 0]), downtime: (6.02s, 6.1s) }
+  supervisor.play("--min-ready 2 --warmup 3s {with_checks}", 19s, night => {
+    night.mark_and_crash(5s, :never_pass)
+    if night.now == 7.5s { expect was_said("worker 101 is ready in place of 11") }
+  })
+
+  expect supervisor.asked() == [11, 14] and 15s <= supervisor.requests[1].at <= 16s
+  expect supervisor.overran.is_empty() and not was_said("held up")
+}
+
 type SoonAfter = Int where 1 <= it <= 35  // in tenths of a second
 
 // Another worker crashes some time after the first look that shows the replacement.

@@ -19,6 +19,15 @@ test "a turn is read back until it's cleared" {
   expect logbook.load() is none
 }
 
+test "all that a turn knows is read back" (drawn: Turn) {
+  // The time of the request is rounded up to a millisecond.
+  current = Turn { ..drawn, asked_by: drawn.asked_by.map(time => Duration.from_ms(time.ms())) }
+  io.make_folders("state")
+  logbook = Logbook.new("state", "boot", id(1))
+  logbook.save(current)
+  expect logbook.load() == current
+}
+
 test "a file that doesn't say when the worker was last seen is still read" {
   Fs.files["state/turn-boot-1-0.json"] =
     `{"pid":7,"start_ticks":0,"began_ms":100000,"pool_size":2,"was_asked":true}`.bytes

@@ -913,14 +913,21 @@ data Crash {
   successors: Successors,
 }
 
-fn Crash.check_only_the_replacement_counts(self) {
+fn Crash.check_only_the_replacement_counts(self, stopped: (SoonAfter, SoonAfter)? = none) {
   var supervisor = Supervisor { ..replacing_early([0, 0, 0, 0]), replaces_early: @replaces_early }
   if not @replacement_passes { supervisor.replacements[0] = failing_until(1h) }
   started = if @replaces_early { 4.2s } else { 5.1s }
+  var due = started + 3s
+  if stopped is some((after, tenths)) {
+    from = started + Int(after) * 80ms
+    supervisor.downtime = (from, from + Int(tenths) * 100ms)
+    due = max(due, (from + Int(tenths) * 100ms).round_up(100ms))
+  }
+
   supervisor.play("{long_warmup} {with_checks}", 12s, night => {
     night.mark_and_crash(started + Int(@after) * 100ms, @successors)
     if night.now == started + 2.9s { expect is_turn_open() }
-    if night.now == started + 3.2s { expect is_turn_open() != @replacement_passes }
+    if night.now == due + 0.2s { expect is_turn_open() != @replacement_passes }
   })
 
   expect was_said("worker 101 is ready in place of 11") == @replacement_passes
@@ -932,4 +939,12 @@ test "once a replacement has been seen, another's crash neither ends its turn no
 ) {
   run_as_written()
   crash.check_only_the_replacement_counts()
+}
+
+test "nor does a crash end a turn or hold it up if the program restarts" (
+  crash: Crash,
+  stopped: (SoonAfter, SoonAfter),
+) {
+  run_as_written()
+  crash.check_only_the_replacement_counts(stopped)
 }

@@ -300,6 +300,11 @@ fn Watch.follow_turn(edit self, pool: Pool, policy: Policy) {
     @troubles.size > (old @troubles).size
   }
 
+  // Whatever a look adds to the turn is saved for a later run.
+  claim if @current is some(later) and @current != old @current {
+    any Watch.save(_, saved) returned _ { saved == later }
+  }
+
   earlier = @current else return
   current = earlier.grown_to(@vacancies.pool_size(pool)).after_look(pool, policy)
   @current = current

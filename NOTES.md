@@ -108,6 +108,7 @@
 - A worker that starts once the pool has been seen full neither holds the turn up nor ends it. Unless the
   turn began with extra workers, that holds even while the asked one is still exiting. If all that the
   turn was waiting for have gone, it waits for the first to start since.
+- What a run has seen of a turn counts for the next run too, and so does the time that it has waited.
 - The pool's size includes workers that a run has seen go and that haven't been replaced yet. If it's
   still short a margin later (or a handover, if that's longer), it's taken to have shrunk. A turn
   then goes by the workers that have started since the exit, or else by one that started during it. If

@@ -18,6 +18,8 @@ data Entry {
   was_killed: Bool = false,
   also_awaited: List<ProcessId> = [],
   stand_in: ProcessId? = none,
+  replaced_by_ms: time.Milliseconds? = none,
+  was_full: Bool = false,
 }
 
 Entry is Json { is_saved = true }
@@ -51,6 +53,8 @@ pub fn Logbook.load(self) -> Turn? {
     was_killed: entry.was_killed,
     also_awaited: entry.also_awaited,
     stand_in: entry.stand_in,
+    replaced_by: entry.replaced_by_ms,
+    was_full: entry.was_full,
   }
 }
 
@@ -67,6 +71,8 @@ pub fn Logbook.save(self, current: Turn) {
     was_killed: current.was_killed,
     also_awaited: current.also_awaited,
     stand_in: current.stand_in,
+    replaced_by_ms: current.replaced_by,
+    was_full: current.was_full,
   }
 
   io.save(@file, json.encode(entry), durable: false)

@@ -19,9 +19,9 @@ test "a turn is read back until it's cleared" {
   expect logbook.load() is none
 }
 
-test "all that a turn knows is read back" (drawn: Turn) {
+test "all that a turn knows is read back" (drawn: Turn, asked_ms: u32?) {
   // The time of the request is rounded up to a millisecond.
-  current = Turn { ..drawn, asked_by: drawn.asked_by.map(time => Duration.from_ms(time.ms())) }
+  current = Turn { ..drawn, asked_by: asked_ms.map(ms => Duration.from_ms(ms)) }
   io.make_folders("state")
   logbook = Logbook.new("state", "boot", id(1))
   logbook.save(current)

@@ -308,10 +308,7 @@ fn Watch.follow_turn(edit self, pool: Pool, policy: Policy) {
   earlier = @current else return
   current = earlier.grown_to(@vacancies.pool_size(pool)).after_look(pool, policy)
   @current = current
-
-  // A later run has to know who started before the worker went, and when it was asked.
-  has_just_gone = earlier.replaced_by is none and current.replaced_by is not none
-  if has_just_gone or current.asked_by != earlier.asked_by { _ = @save(current) }
+  if current != earlier { _ = @save(current) }
 
   pid = current.worker.pid
   is_overdue = current.is_handover_overdue(pool.now, policy)

@@ -332,7 +332,8 @@ test "a failing replacement that isn't asked after all leaves the turn's record 
   Host.look.answer_next(:seen(pool_at(1h, [checked(worker(12, 1s), 1h, 10m)])))
   Host.look.answer_next(:failed("too many open files"))
   _ = watch.round(Policy { ..checking_policy(), replace_after: 1m })
-  expect Host.look.calls.size == 2 and requests() == "" and logbook.load() == current
+  expect Host.look.calls.size == 2 and requests() == ""
+  expect logbook.load() == Turn { ..current, replaced_by: 1s, was_full: true }
 }
 
 test "a mark that's removed just after the plan was made isn't carried out" {

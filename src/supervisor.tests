@@ -5,9 +5,13 @@ import sim
 import system { FakeDisk, FakeEnv, FakeLog }
 import tasks
 import unix { FakeMachine, FakeProcess }
+import ./logbook { Logbook }
 import ./main
+import ./pool { ProcessId }
+import ./proc
 import ./reader { Mood, Reader }
 import ./samples { stat_line }
+import ./turn { Turn }
 
 with Fs, Disk, FileInfo, FileControl = FakeDisk.new(),
   Process, ProcessControl = FakeProcess.new(),
@@ -947,4 +951,30 @@ test "nor does a crash end a turn or hold it up if the program restarts" (
 ) {
   run_as_written()
   crash.check_only_the_replacement_counts(stopped)
+}
+
+// Leaves the record of a run that was killed just before it signaled this worker.
+fn record_unsent(pid: Int, pool_size: Int) {
+  id = proc.identify(pid) else panic("it's alive")
+  now = pool.uptime()
+  Logbook.new("s", "boot", ProcessId { pid: 10, start_ticks: 500 })
+    .save(Turn { worker: id, began: now, pool_size, last_seen: now })
+}
+
+test "a retirement that was recorded but never sent doesn't block the one that makes it a spare" {
+  run_as_written()
+  var supervisor = Supervisor { ..mending([0, 0, 80]), downtime: (3.02s, 4s) }
+  supervisor.children[1].fails_at = (3.2s, 1h)
+  supervisor.play("--min-ready 2 {with_checks} --replace-after 1s --kill-after 1s", 12s, night => {
+    if night.now == 3s {
+      mark(11)
+      record_unsent(11, 3)
+    }
+
+    if night.now == 5s { expect not plan_for(11).contains("asked to exit") }
+  })
+
+  expect supervisor.asked() == [12, 11, 13]
+  expect supervisor.request_times() == [5s, 6.2s, 8.7s]
+  expect supervisor.kills.is_empty() and supervisor.overran.is_empty()
 }

@@ -978,3 +978,34 @@ test "a retirement that was recorded but never sent doesn't block the one that m
   expect supervisor.request_times() == [5s, 6.2s, 8.7s]
   expect supervisor.kills.is_empty() and supervisor.overran.is_empty()
 }
+
+// What keeps worker 11 from being asked.
+type Obstacle = suspended | no_spare | busy | unchecked
+
+test "whatever keeps an unsent request back, it's sent or taken back within a handover" (
+  obstacle: Obstacle,
+  lasts: SoonAfter,
+  has_mark: Bool,
+) {
+  run_as_written()
+  until = 4s + Int(lasts) * 100ms
+  announce(if obstacle is :busy { [(0s, until)] } else { [] })
+  var supervisor = Supervisor { ..mending([0, 0, 0]), downtime: (3.02s, 4s) }
+  supervisor.play("--min-ready 2 --busy busy --check probe --check-every 100ms", 10s, night => {
+    is_kept_back = 3s <= night.now < until - 100ms
+    night.can_check = not (is_kept_back and obstacle is :unchecked)
+    for edit child in night.children {
+      child.is_stopped = is_kept_back
+        and ((child.pid == 11 and obstacle is :suspended)
+          or (child.pid == 12 and obstacle is :no_spare))
+    }
+
+    if night.now == 3s { record_unsent(11, 3) }
+    if night.now == 3s and has_mark { mark(11) }
+    if night.now >= 4.5s and night.requests.is_empty() { expect not is_turn_open() }
+  })
+
+  // A pass may take another look or two.
+  if has_mark or until <= 4.3s { expect supervisor.asked() == [11] }
+  if not has_mark and until > 4.5s { expect supervisor.asked() == [] }
+}

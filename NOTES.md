@@ -94,7 +94,10 @@
   is given the current date, so that the next run takes it too.
 - Anything with a mark's name is a mark, even a link or a folder. One that can't be removed is warned of
   once, and tried again at every look. Nobody is asked for a mark while the marks can't be read.
-- Once a retirement is on record, a later run finishes it, even if its mark has been withdrawn.
+- If a retirement is on record but may not have been sent, a new run asks that worker as soon as it may,
+  even if its mark has been withdrawn. If it still can't a handover after its first look, and the worker
+  is still there, that's taken as never asked. It's planned as usual, keeps any mark that stands, and
+  holds up nobody. If it was a failing replacement, the turn that was waiting for it goes on.
 - If a turn was waiting for several new workers when one of them was retired, it still waits for the
   rest. The line that ends the turn names the last worker that was asked.
 - A worker is asked once. It may be asked again if a run couldn't record that it had sent the signal,

@@ -20,6 +20,7 @@ data Entry {
   stand_in: ProcessId? = none,
   replaced_by_ms: time.Milliseconds? = none,
   was_full: Bool = false,
+  passed_from: Box<Entry>? = none,
 }
 
 Entry is Json { is_saved = true }
@@ -43,6 +44,10 @@ pub fn Logbook.new(folder: Path, boot_id: Str, supervisor: ProcessId) -> Logbook
 pub fn Logbook.load(self) -> Turn? {
   saved = io.read(@file) catch io.Error { reason: :missing, .. } { return none }
   entry = json.decode_saved<Entry>(saved) catch cause { fail Damaged { file: @file, cause } }
+  turn_of(entry)
+}
+
+fn turn_of(entry: Entry) -> Turn {
   Turn {
     worker: ProcessId { pid: entry.pid, start_ticks: entry.start_ticks },
     began: entry.began_ms,
@@ -55,11 +60,16 @@ pub fn Logbook.load(self) -> Turn? {
     stand_in: entry.stand_in,
     replaced_by: entry.replaced_by_ms,
     was_full: entry.was_full,
+    passed_from: entry.passed_from.map(earlier => Box.of(turn_of(earlier.value))),
   }
 }
 
 pub fn Logbook.save(self, current: Turn) {
-  entry = Entry {
+  io.save(@file, json.encode_deep(entry_of(current)), durable: false)
+}
+
+fn entry_of(current: Turn) -> Entry {
+  Entry {
     pid: current.worker.pid,
     start_ticks: current.worker.start_ticks,
     began_ms: current.began,
@@ -73,9 +83,8 @@ pub fn Logbook.save(self, current: Turn) {
     stand_in: current.stand_in,
     replaced_by_ms: current.replaced_by,
     was_full: current.was_full,
+    passed_from: current.passed_from.map(earlier => Box.of(entry_of(earlier.value))),
   }
-
-  io.save(@file, json.encode(entry), durable: false)
 }
 
 pub fn Logbook.clear(self) { io.remove(@file, durable: false) }

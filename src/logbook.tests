@@ -19,9 +19,14 @@ test "a turn is read back until it's cleared" {
   expect logbook.load() is none
 }
 
+// The time of a request is rounded up to a millisecond.
+fn asked_at(drawn: Turn, ms: u32?) -> Turn {
+  passed_from = drawn.passed_from.map(earlier => Box.of(asked_at(earlier.value, ms)))
+  Turn { ..drawn, asked_by: ms.map(each => Duration.from_ms(each)), passed_from }
+}
+
 test "all that a turn knows is read back" (drawn: Turn, asked_ms: u32?) {
-  // The time of the request is rounded up to a millisecond.
-  current = Turn { ..drawn, asked_by: asked_ms.map(ms => Duration.from_ms(ms)) }
+  current = asked_at(drawn, asked_ms)
   io.make_folders("state")
   logbook = Logbook.new("state", "boot", id(1))
   logbook.save(current)

@@ -11,6 +11,7 @@ pub type Fate =
   | warming
   | stopped
   | leaving
+  | perhaps_asked  // by an earlier run
   | measuring
   | steady
   | retires(Moment)
@@ -130,7 +131,7 @@ fn Meter.as_failing(self, prospect: Prospect, pool: Pool, policy: Policy) -> Fai
   :failing(since) = prospect.health else return none
   has_reason =
     prospect.ceiling_at is not none or policy.replace_after is not none or prospect.is_marked
-  if prospect.fate is :leaving or not has_reason { return none }
+  if (prospect.fate is :leaving | :perhaps_asked) or not has_reason { return none }
 
   need = prospect.need(policy)
   replace_at = if prospect.is_marked {
@@ -168,7 +169,8 @@ fn Meter.without_a_turn(
     will_overrun =
       is_imminent(ceiling_at, pool, policy) or (ceiling_at is some(reached) and reached <= gone_at)
     is_marked = has_mark and not exit.was_asked
-    return Prospect { worker, health, fate: :leaving, rate, ceiling_at, will_overrun, is_marked }
+    fate: Fate = if exit.was_asked { :leaving } else { :perhaps_asked }
+    return Prospect { worker, health, fate, rate, ceiling_at, will_overrun, is_marked }
   }
 
   fate: Fate = if worker.is_stopped {

@@ -81,6 +81,7 @@ fn fate_text(fate: Fate) -> Text {
     :warming => "warming up"
     :stopped => "suspended"
     :leaving => "asked to exit"
+    :perhaps_asked => "may have been asked"
     :measuring => "measuring"
     :steady => "not growing"
     :retires(start) => "retires at {date_text(start)}"
@@ -96,8 +97,9 @@ table health_mark(health: Health) -> Str {
 }
 
 fn plan_text(prospects: [Prospect], policy: Policy) -> Text {
-  ready =
-    prospects.count(each => each.health is :passing and not (each.fate is :stopped | :leaving))
+  ready = prospects.count(
+    each => each.health is :passing and not (each.fate is :stopped | :leaving | :perhaps_asked)
+  )
   summary = "{ready} of {prospects.size} workers are ready, and the minimum is {policy.minimum}"
   if prospects.is_empty() { summary } else { "{summary}\n{table_text(prospects)}" }
 }

@@ -19,6 +19,8 @@ pub data Turn {
   stand_in: ProcessId? = none,
   // If the worker is a failing replacement, the others that the turn was then waiting for.
   also_awaited: List<ProcessId> = [],
+  // And that turn itself, which goes on if this worker isn't asked after all.
+  passed_from: Box<Turn>? = none,
 }
 
 pub type Stage = exiting | unreplaced | warming(Worker) | confirmed(Worker)
@@ -112,7 +114,8 @@ pub fn Turn.pass_on(self, id: ProcessId, pool: Pool, pool_size: Size, policy: Po
   if not @failing_replacements(pool, policy).has(id) { return none }
   awaited = @also_awaited + @awaited(pool, policy).map(worker => worker.id)
   others = pool.workers.map(worker => worker.id).filter(other => other != id and awaited.has(other))
-  Turn { ..Turn.begin(id, pool, pool_size), also_awaited: others }
+  passed_from = Box.of(Turn { ..self, passed_from: none })
+  Turn { ..Turn.begin(id, pool, pool_size), also_awaited: others, passed_from }
 }
 
 // An extra worker that makes up for nobody in time has made the pool larger.

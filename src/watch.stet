@@ -8,7 +8,7 @@ import ./marks { Marks, Reading }
 import ./outlook { Meter }
 import ./output { Output }
 import ./policy { Policy }
-import ./pool { Host, Pid, Pool, ProcessId }
+import ./pool { Host, Pid, Pool, ProcessId, Uptime }
 import ./report { Reporter }
 import ./turn { Turn }
 import ./vacancies { Vacancies }
@@ -30,6 +30,7 @@ type Watch {
   logbook: Logbook,
   marks: Marks,
   current: Turn?,
+  first_look: Uptime? = none,
   marked: Set<ProcessId> = Set(),  // by the marks that this round has read
   meter: Meter = Meter.new(),
   vacancies: Vacancies = Vacancies.new(),
@@ -247,6 +248,8 @@ fn Watch.round(edit self, policy: Policy) -> Duration {
   // The marks are read first, so that the look has any worker that one was made for.
   reading = @read_marks()
   pool = @look(policy) else return policy.interval
+  first_look = @first_look else pool.now
+  @first_look = first_look
   @follow_marks(reading, pool)
   @tell_of_checks()
   @vacancies.record(pool, @current, policy)
@@ -261,7 +264,12 @@ fn Watch.round(edit self, policy: Policy) -> Duration {
       and not unfinished.was_asked
       and pool.find(unfinished.worker) is not none {
     // An earlier run died before it could note that it had asked.
-    _ = @ask(unfinished, pool, policy)
+    if pool.now - first_look < policy.handover
+        or turn.may_ask(pool, unfinished.worker, policy, periods) {
+      _ = @ask(unfinished, pool, policy)
+    } else {
+      @take_back(unfinished)
+    }
   } else if outlook.due(prospects, pool.date) is some(id)
       and turn.may_ask(pool, id, policy, periods) {
     @begin_turn(id, pool, policy)
@@ -314,7 +322,8 @@ fn Watch.follow_turn(edit self, pool: Pool, policy: Policy) {
   is_overdue = current.is_handover_overdue(pool.now, policy)
   match current.stage(pool, policy) {
     :exiting => if is_overdue {
-      @troubles.push("worker {pid} hasn't exited, and the others are waiting")
+      state = if current.was_asked { "hasn't exited" } else { "may not have been asked" }
+      @troubles.push("worker {pid} {state}, and the others are waiting")
     }
     :unreplaced => if is_overdue {
       @troubles.push("worker {pid} hasn't been replaced, and the others are waiting")
@@ -355,6 +364,12 @@ fn Watch.begin_turn(edit self, id: ProcessId, pool: Pool, policy: Policy) {
   }
 }
 
+fn Watch.take_back(edit self, unsent: Turn) {
+  @output.say("worker {unsent.worker.pid} is taken as never asked")
+  @current = unsent.passed_from?.value
+  if @current is some(earlier) { _ = @save(earlier) } else { @clear_logbook() }
+}
+
 // Returns whether the worker was asked to exit.
 fn Watch.ask(edit self, next: Turn, planned: Pool, policy: Policy) -> Bool {
   @print(0s)  // An overrun is told at once, and the save may be slow.
@@ -373,7 +388,7 @@ fn Watch.ask(edit self, next: Turn, planned: Pool, policy: Policy) -> Bool {
   }
 
   Checks.excuse(next.worker)
-  asked = Turn { ..next, was_asked: true, asked_by }
+  asked = Turn { ..next, was_asked: true, asked_by, passed_from: none }
   @current = asked
   _ = @save(asked)
   @output.say("asked worker {next.worker.pid} to exit")

@@ -336,6 +336,42 @@ test "a failing replacement that isn't asked after all leaves the turn's record 
   expect logbook.load() == Turn { ..current, replaced_by: 1s, was_full: true }
 }
 
+fn resumed_watch() -> Watch {
+  logbook = Logbook.new("state", "boot", id(1))
+  current = logbook.load()
+  Watch { announcements: Announcements.open(none), logbook, marks: Marks.new("state"), current }
+}
+
+test "if a failing replacement is taken as never asked, the turn that was waiting for it goes on" {
+  policy = Policy { ..checking_policy(), minimum: 0, replace_after: 1m }
+  io.make_folders("state")
+  begun = Turn.begin(id(11), pool_at(0s, [worker(11), worker(13)]))
+  Logbook.new("state", "boot", id(1)).save(Turn { ..begun, was_asked: true })
+
+  // The first run stops between the record and the request.
+  var watch = resumed_watch()
+  failing = pool_at(1h, [checked(worker(12, 1s), 1h, 10m), checked(worker(13), 1h)])
+  for _ in 0..2 { Host.look.answer_next(:seen(failing)) }
+  Host.ask_to_exit.answer_next(:failed("denied"))
+  expect watch.round(policy) fails Stop.cannot_signal(12, "denied")
+
+  // The second has no result for worker 12, and worker 13 is at its ceiling.
+  watch = resumed_watch()
+  for now in [2h, 2h, 2h + 10s, 2h + 11s] {
+    Host.look.answer_next(:seen(pool_at(now, [worker(12, 1s), checked(worker(13, 0s, 1000), now)])))
+  }
+
+  for _ in 0..3 { _ = watch.round(policy) }
+  expect Host.ask_to_exit.calls.size == 1 and resumed_watch().current?.worker == id(11)
+}
+
+test "a request that's known to have been sent is never taken back" {
+  Host.exit_seconds = 9999
+  run_until(630)
+  run_until(899, Policy { ..usual_policy(), minimum: 3 })
+  expect times_said("never asked") == 0 and resumed_watch().current?.worker == id(11)
+}
+
 test "a mark that's removed just after the plan was made isn't carried out" {
   Fs.write_file("state/retire-11", [])
   var watch = Watch {

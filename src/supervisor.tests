@@ -1009,3 +1009,17 @@ test "whatever keeps an unsent request back, it's sent or taken back within a ha
   if has_mark or until <= 4.3s { expect supervisor.asked() == [11] }
   if not has_mark and until > 4.5s { expect supervisor.asked() == [] }
 }
+
+test "just after a start, a mark doesn't take the turn that a leaking worker needs" {
+  announce([(12s, 30s)])
+  var supervisor = Supervisor { ..mending([0, 0, 0, 40]), downtime: (20ms, 8s) }
+  supervisor.play("--min-ready 2 --warmup 2s --busy busy", 33s, night => {
+    if night.now == 5s { mark(11) }
+    if night.now == 8s {
+      expect was_said("worker 11 is marked") and plan_for(11).ends_with("measuring, MARKED")
+    }
+  })
+
+  expect supervisor.requests == [Request { pid: 14, at: 9s }, Request { pid: 11, at: 30s }]
+  expect supervisor.overran.is_empty()
+}

@@ -1023,3 +1023,30 @@ test "just after a start, a mark doesn't take the turn that a leaking worker nee
   expect supervisor.requests == [Request { pid: 14, at: 9s }, Request { pid: 11, at: 30s }]
   expect supervisor.overran.is_empty()
 }
+
+type FastLeak = Int where 90 <= it <= 180  // A worker lasts from 5 s to 10 s.
+type Start = Int where 20 <= it <= 50      // in tenths of a second
+
+test "a mark that's there at the start costs no worker that's saved without it" (
+  leak: FastLeak,
+  started_at: Start,
+  busy_after: SoonAfter,
+  is_failing: Bool,
+) {
+  run_as_written()
+  start = Int(started_at) * 100ms
+  overran = [false, true].map(has_mark => {
+    Fs.files.clear()
+    Log.lines.clear()
+    announce([(start + 1s + Int(busy_after) * 100ms, 1h)])
+    var supervisor = Supervisor { ..mending([0, 0, 0, leak]), downtime: (20ms, start) }
+    if is_failing { supervisor.children[0].fails_at = (0s, 1h) }
+    supervisor.play("--min-ready 2 --busy busy {with_checks}", 11s, night => {
+      if has_mark and night.now == 1.5s { mark(11) }
+    })
+
+    supervisor.overran
+  })
+
+  expect overran[0].has_all(overran[1])
+}

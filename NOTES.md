@@ -84,6 +84,8 @@
 - A marked worker takes the first turn that costs no other worker its deadline, even if that uses up
   their margins. It goes ahead of unmarked workers that are failing or will overrun anyway. One that has
   to go before it goes at once, which is less than a turn early.
+- A new run asks nobody for a mark until a fifth of `--window` after its first look, when it has its
+  first predictions. It tells of the mark at once, and plans the worker as if it had none.
 - Of the marked workers that could take a turn, the lowest pid does. One that's warming up, suspended,
   unchecked or waiting for a spare is planned as usual meanwhile, and holds up no other mark. No failing
   worker is retired to make a spare for a mark. So a marked worker may go sooner than the plan showed.

@@ -10,7 +10,7 @@ pub type History { window: Duration, readings: Deque<Reading>, suspended_for: Du
 pub fn History.new(window: Duration) -> History { History { window, readings: Deque() } }
 
 // A shorter run of readings is mostly noise.
-fn History.shortest_span(self) -> Duration { @window / 5 }
+pub fn shortest_span(window: Duration) -> Duration { window / 5 }
 
 pub fn History.record(edit self, now: Uptime, memory: Size) {
   at = now - @suspended_for
@@ -19,7 +19,7 @@ pub fn History.record(edit self, now: Uptime, memory: Size) {
   // After a long stall of this program, an old reading stays until the new ones give a rate.
   while @readings.size > 2
       and at - @readings[0].at > @window
-      and at - @readings[1].at >= @shortest_span() {
+      and at - @readings[1].at >= shortest_span(@window) {
     @readings.pop_front()
   }
 }
@@ -34,7 +34,7 @@ pub fn History.record_suspension(edit self, now: Uptime) {
 pub fn History.rate(self) -> F64? {
   first = try @readings.first()
   span = (try @readings.last()).at - first.at
-  if span <= 0s or span < @shortest_span() { return none }
+  if span <= 0s or span < shortest_span(@window) { return none }
 
   var total_seconds = 0.0
   for reading in @readings { total_seconds += (reading.at - first.at).float_seconds() }

@@ -56,6 +56,26 @@ pub fn Meter.outlook(
   periods: [Period],
   policy: Policy,
   marked: Set<ProcessId> = Set(),
+  watched_for: Duration = forever,
+) -> List<Prospect> {
+  if watched_for >= growth.shortest_span(policy.window) {
+    return @prospects(pool, current, periods, policy, marked)
+  }
+
+  // Until there are predictions, a mark could take the turn that another worker needs.
+  @prospects(pool, current, periods, policy, Set()).map(each => Prospect {
+    ..each,
+    is_marked: marked.has(each.worker.id) and each.fate is not :leaving,
+  })
+}
+
+fn Meter.prospects(
+  self,
+  pool: Pool,
+  current: Turn?,
+  periods: [Period],
+  policy: Policy,
+  marked: Set<ProcessId>,
 ) -> List<Prospect> {
   var unplanned = List<Prospect>(), in_need = Map<ProcessId, Prospect>()
   var needs = List<Need>(), failing = List<Failing>(), hurried = Set<ProcessId>()

@@ -250,6 +250,7 @@ fn Watch.round(edit self, policy: Policy) -> Duration {
   pool = @look(policy) else return policy.interval
   first_look = @first_look else pool.now
   @first_look = first_look
+  watched_for = pool.now - first_look
   @follow_marks(reading, pool)
   @tell_of_checks()
   @vacancies.record(pool, @current, policy)
@@ -257,15 +258,14 @@ fn Watch.round(edit self, policy: Policy) -> Duration {
   @kill_if_due(pool, policy)
   @meter.record(pool, policy)
   periods = @announcements.periods()
-  prospects = @meter.outlook(pool, @current, periods, policy, @marked)
+  prospects = @meter.outlook(pool, @current, periods, policy, @marked, watched_for)
   for message in @reporter.note_plan(prospects, pool, policy) { @output.say(message) }
 
   if @current is some(unfinished)
       and not unfinished.was_asked
       and pool.find(unfinished.worker) is not none {
     // An earlier run died before it could note that it had asked.
-    if pool.now - first_look < policy.handover
-        or turn.may_ask(pool, unfinished.worker, policy, periods) {
+    if watched_for < policy.handover or turn.may_ask(pool, unfinished.worker, policy, periods) {
       _ = @ask(unfinished, pool, policy)
     } else {
       @take_back(unfinished)

@@ -792,7 +792,7 @@ test "no mark is lost, wherever the program is killed or its disk fails" {
   Host.ends_at = 120
   for pid in [11, 13] { Fs.write_file("state/retire-{pid}", []) }
   io.sync_tree("state")
-  policy = Policy { ..usual_policy(), interval: 20s }
+  policy = Policy { ..usual_policy(), window: 1m, interval: 20s }
   simulate(() => sim.with_crashes(() => {
     run(
       policy,

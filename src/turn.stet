@@ -99,6 +99,8 @@ pub fn may_ask(pool: Pool, id: ProcessId, policy: Policy, periods: [Period]) -> 
 }
 
 pub fn Turn.begin(worker: ProcessId, pool: Pool, pool_size: Size? = none) -> Turn {
+  claim if result.stand_in is not none { pool.workers.size > result.pool_size }
+
   size = pool_size else pool.workers.size
   newest: ProcessId? = pool.workers.max_by(each => (each.started, each.id.pid))?.id
   stand_in = if pool.workers.size > size and newest != worker { newest } else { none }
@@ -109,6 +111,10 @@ pub fn Turn.begin(worker: ProcessId, pool: Pool, pool_size: Size? = none) -> Tur
 pub fn Turn.pass_on(self, id: ProcessId, pool: Pool, pool_size: Size, policy: Policy) -> Turn? {
   claim if result is some(next) {
     next.worker == id and next.began == pool.now and shows_bad_replacement(pool, self, id, policy)
+  }
+
+  claim if result is some(next) {
+    next.passed_from?.value == Turn { ..self, passed_from: none }
   }
 
   if not @failing_replacements(pool, policy).has(id) { return none }

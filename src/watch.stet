@@ -131,6 +131,21 @@ spec fn is_same_turn(a: Turn, b: Turn) -> Bool {
   a.worker == b.worker and a.began == b.began and a.stand_in == b.stand_in
 }
 
+// Whether the request may not have been sent, and a real look has shown its worker still there.
+spec fn may_take_back(earlier: Turn) -> Bool {
+  not earlier.was_asked
+    and any Host.look returned :seen(pool) {
+      pool.workers.any(worker => worker.id == earlier.worker)
+    }
+}
+
+// Whether `later` is what was on record before a request that may be taken back.
+spec fn is_taken_back(later: Turn?, before: Turn?) -> Bool {
+  before is some(earlier)
+    and may_take_back(earlier)
+    and identical(later, earlier.passed_from?.value)
+}
+
 // Whether the turn has a time for its request only if that's what the request returned, or what an
 // earlier turn had. Where that one was asked at an unknown time, a look since will do.
 spec fn dates_request_truly(later: Turn, before: Turn?) -> Bool {
@@ -148,7 +163,7 @@ spec fn dates_request_truly(later: Turn, before: Turn?) -> Bool {
 // Returns how long after its start the next round is due.
 fn Watch.round(edit self, policy: Policy) -> Duration {
   // One at a time: a request makes its worker the current one, and that only changes once a
-  // replacement is confirmed, or to a replacement that's failing.
+  // replacement is confirmed, or to a replacement that's failing, or if it's taken as never asked.
   claim Host.ask_to_exit.calls.size <= 1
   claim if succeeds {
     every Host.ask_to_exit(id) returned answer {
@@ -156,7 +171,9 @@ fn Watch.round(edit self, policy: Policy) -> Duration {
     }
   }
 
-  claim if old @current is some(earlier) and not (Turn.stage returned :confirmed(_)) {
+  claim if old @current is some(earlier)
+      and not (Turn.stage returned :confirmed(_))
+      and not is_taken_back(@current, old @current) {
     @current is some(later)
       and (later.worker == earlier.worker
         or was_seen_as_bad_replacement(earlier, later.worker, policy))
@@ -170,7 +187,9 @@ fn Watch.round(edit self, policy: Policy) -> Duration {
   }
 
   // That confirmation is by a look of this round, and by the operator's warmup.
-  claim if old @current is some(earlier) and not was_seen_replaced(earlier, policy) {
+  claim if old @current is some(earlier)
+      and not was_seen_replaced(earlier, policy)
+      and not is_taken_back(@current, old @current) {
     @current is some(later)
       and (is_same_turn(earlier, later)
         or was_seen_as_bad_replacement(earlier, later.worker, policy))
@@ -180,23 +199,32 @@ fn Watch.round(edit self, policy: Policy) -> Duration {
     if old @current is some(earlier) { earlier.worker == id or may_give_way(earlier, id, policy) }
   }
 
-  // A new turn dates from this round, so no older worker can pass for its replacement.
-  claim if @current is some(later) {
+  // A new turn dates from this round, so no older worker but an extra can pass for its replacement.
+  claim if @current is some(later) and not is_taken_back(@current, old @current) {
     (old @current is some(earlier) and is_same_turn(earlier, later))
       or any Host.look returned :seen(pool) { later.began == pool.now }
   }
 
-  // The record of an unfinished turn is never removed, and only replaced by its failing
-  // replacement's.
+  // A request that's known to have been sent is never taken back, in this round or a later one.
+  claim if @current is some(later) and not later.was_asked {
+    old @current is some(earlier) and not earlier.was_asked
+  }
+
+  // Unless it's taken back, the record of an unfinished turn is never removed, and only replaced by
+  // its failing replacement's.
   claim never uses files except [files.read, Logbook.save, Logbook.clear, Marks.tidy]
   claim before Logbook.clear(_) {
     not (Host.ask_to_exit returned :asked(_))
-      and if old @current is some(earlier) { was_seen_replaced(earlier, policy) }
+      and if old @current is some(earlier) {
+        was_seen_replaced(earlier, policy) or is_taken_back(none, earlier)
+      }
   }
 
   claim before Logbook.save(_, saved) {
     if old @current is some(earlier) {
-      is_same_turn(earlier, saved) or may_give_way(earlier, saved.worker, policy)
+      is_same_turn(earlier, saved)
+        or may_give_way(earlier, saved.worker, policy)
+        or is_taken_back(saved, earlier)
     }
   }
 
@@ -224,8 +252,13 @@ fn Watch.round(edit self, policy: Policy) -> Duration {
       and asked_by.micros() + wait.micros() <= pool.now.micros()
   }
 
-  claim if @current is some(later) { dates_request_truly(later, old @current) }
-  claim before Logbook.save(_, saved) { dates_request_truly(saved, old @current) }
+  claim if @current is some(later) and not is_taken_back(@current, old @current) {
+    dates_request_truly(later, old @current)
+  }
+
+  claim before Logbook.save(_, saved) {
+    dates_request_truly(saved, old @current) or is_taken_back(saved, old @current)
+  }
 
   // Marks are matched with a look that came after their reading. They're only removed by what a
   // look has shown, or for the worker that's known to have been asked.
@@ -239,6 +272,9 @@ fn Watch.round(edit self, policy: Policy) -> Duration {
     (last Marks.follow(_, _, followed) returned _ and followed == pool)
       and if asked is some(id) {
         (old @current is some(earlier) and earlier.worker == id and earlier.was_asked)
+          or ((old @current)?.passed_from is some(first)
+            and first.value.worker == id
+            and first.value.was_asked)
           or any Host.ask_to_exit(sent) returned :asked(_) { sent == id }
       }
   }
@@ -268,7 +304,11 @@ fn Watch.round(edit self, policy: Policy) -> Duration {
     if watched_for < policy.handover or turn.may_ask(pool, unfinished.worker, policy, periods) {
       _ = @ask(unfinished, pool, policy)
     } else {
+      prove old @current is some(earlier)
+        and may_take_back(earlier)
+        and identical(earlier.passed_from, unfinished.passed_from)
       @take_back(unfinished)
+      prove is_taken_back(@current, old @current)
     }
   } else if outlook.due(prospects, pool.date) is some(id)
       and turn.may_ask(pool, id, policy, periods) {
@@ -365,6 +405,8 @@ fn Watch.begin_turn(edit self, id: ProcessId, pool: Pool, policy: Policy) {
 }
 
 fn Watch.take_back(edit self, unsent: Turn) {
+  claim identical(@current, unsent.passed_from?.value)
+
   @output.say("worker {unsent.worker.pid} is taken as never asked")
   @current = unsent.passed_from?.value
   if @current is some(earlier) { _ = @save(earlier) } else { @clear_logbook() }

@@ -78,7 +78,7 @@ test "when the wait for a short pool runs out, a worker that started during the 
   expect stage_after([(106s, workers), (226s, workers)]) == :confirmed(early)
 }
 
-test "it won't do if another has started since, even one that has died" {
+test "it won't do if another has started since, even one that filled the pool and died" {
   (early, late) = (worker(4, started: 102s), worker(5, started: 200s))
   short: List<Worker> = [worker(3), early]
   expect stage_after([(106s, short), (226s, [early, late])]) == :warming(late)

@@ -23,7 +23,9 @@ pub fn Vacancies.new() -> Vacancies { Vacancies {} }
 pub fn Vacancies.record(edit self, pool: Pool, current: Turn?, policy: Policy) {
   ids = Set.of(pool.workers.map(worker => worker.id))
   before = replace(edit @last_seen, ids) else {
-    if current is some(resumed) { @take_up(resumed, pool) }
+    // A new run only knows the pool's size from the turn that it resumes.
+    starts = pool.workers.map(worker => worker.started).sorted()
+    if current is some(resumed) { @extras = copy starts.last_items(surplus(pool, resumed)) }
     return
   }
 
@@ -43,9 +45,7 @@ pub fn Vacancies.record(edit self, pool: Pool, current: Turn?, policy: Policy) {
   }
 
   // One that a turn is still short of isn't an extra, however late it comes.
-  if current is some(unfinished) {
-    @extras = copy @extras.last_items(max(ids.size - unfinished.pool_size, 0))
-  }
+  if current is some(unfinished) { @extras = copy @extras.last_items(surplus(pool, unfinished)) }
 
   @open.retain(each => pool.now - each.opened <= limit)
 
@@ -56,14 +56,7 @@ pub fn Vacancies.record(edit self, pool: Pool, current: Turn?, policy: Policy) {
   }
 }
 
-// A new run only knows the pool's size from the turn that it resumes.
-fn Vacancies.take_up(edit self, resumed: Turn, pool: Pool) {
-  surplus = pool.workers.size - resumed.pool_size
-  starts = pool.workers.map(worker => worker.started).sorted()
-  @extras = copy starts.last_items(max(surplus, 0))
-  vacancy = Vacancy { opened: resumed.last_seen, short_since: resumed.last_seen }
-  @open = List.filled(max(-surplus, 0), vacancy)
-}
+fn surplus(pool: Pool, current: Turn) -> Size { max(pool.workers.size - current.pool_size, 0) }
 
 fn Vacancies.fill_oldest(edit self, now: Uptime, policy: Policy) {
   recent = @open.partition_point(each => now - each.opened > policy.handover + policy.interval)

@@ -53,6 +53,9 @@ pub shared type Newsroom {
   has_looked: Bool = false,     // in this run
   seems_larger: Bool = false,
   last_upset: Int = 0,  // when the pool was last seen short or with an exit, or a worker started
+  last_full: Int = 0,  // the last look that found no vacancy
+  last_death: Int = 0,
+  seems_prompt: Bool = true,  // Each of this run's replacements has come just after a death.
   began: MonotonicTime? = none,
   vacancies: List<Vacancy> = [],
   replacements: List<Int> = [],  // when each asked worker's replacement started
@@ -75,6 +78,7 @@ fn Newsroom.catch_up(edit self, clock: MonotonicTime) {
 }
 
 fn Newsroom.open_vacancy(edit self, process: Process) {
+  @last_death = @now
   filled_at = @now + @restart_seconds
   @vacancies.push(Vacancy { filled_at, leak: process.leak, was_asked: process.was_asked })
 }
@@ -99,6 +103,7 @@ fn Newsroom.pass_a_second(edit self) {
     @processes.push(Process { pid: @next_pid, started: now, memory: 100, leak: vacancy.leak })
     @next_pid += 1
     @last_upset = now
+    if now - @last_death >= 20 { @seems_prompt = false }
     if vacancy.was_asked { @replacements.push(now) }
   }
 
@@ -114,8 +119,13 @@ pub Newsroom is Host {
     if not is_full { @last_upset = @now }
     @seems_larger = (@seems_larger and @now - @last_upset <= calm_seconds)
       or not (@has_looked or @vacancies.is_empty())
+
+    // A pool that such replacements never fill looks like one that has been scaled down.
+    if not @has_looked { @seems_prompt = true }
+    if @vacancies.is_empty() { @last_full = @now }
+    if @seems_prompt and @now - @last_full > 240 { @seems_larger = true }
     @has_looked = @now < @ends_at
-    @was_seen_full = @now < @ends_at and (@was_seen_full or (is_full and not @seems_larger))
+    @was_seen_full = @now < @ends_at and (@was_seen_full or is_full) and not @seems_larger
     if @now >= @ends_at { return :supervisor_gone }
     workers = @processes.map(process => {
       id = ProcessId { pid: process.pid, start_ticks: 0 }

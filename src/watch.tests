@@ -632,6 +632,27 @@ test "a slow supervisor's workers that often come just after a death don't make 
   night.check_rules()
 }
 
+test "workers that always come just after a death, for two margins, do make a scale-down" {
+  // From 711 s on the pool is short, and each worker starts within 5 s of a death.
+  night = Night {
+    workers: [
+      Drawn { memory: 100, leak: 0, crashes_at: 776 },
+      Drawn { memory: 100, leak: 3, crashes_at: none },
+      Drawn { memory: 100, leak: 0, crashes_at: 911 },
+      Drawn { memory: 100, leak: 3, crashes_at: none },
+    ],
+    minimum: 0,
+    exit_seconds: 1,
+    restart_seconds: 70,
+    busy_from: 0,
+    restarts: [646],
+  }
+
+  night.play()
+  night.check_rules()
+  expect times_said("worker 108 is ready in place of 105") == 1
+}
+
 // A drawn crash seldom falls within a turn, so this puts one at each stage of the first.
 test "the rules hold whenever another worker crashes" {
   leaking = Drawn { memory: 700, leak: 1, crashes_at: none }

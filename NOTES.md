@@ -1,9 +1,9 @@
 # Notes
 
 ## Open questions
-- **Should two supervisors' pools still be able to share a state folder?** They can't if marks are used.
-  Each copy of the program takes the other's marks for pids that aren't workers, and removes them with a
-  warning, as the rule for marks says.
+- **Should a turn end at once if an extra worker that joined before the request makes up for the one
+  that's asked?** That happens in the middle of a reload. But it looks just like a turn after a scale-up,
+  whose real replacement rule 3 has to wait for. So it first waits a margin for a new worker.
 
 ## Rules that must always hold
 1. Retiring a ready worker never takes the ready count below my minimum, even to save it from its
@@ -25,6 +25,11 @@
 10. No worker is killed unless it was asked at least `--kill-after` earlier.
 11. A mark retires only the worker that I marked, once.
 12. Stopping and starting the program loses no mark.
+13. Once a turn's worker has gone and the pool is full, another worker's crash neither ends that turn nor
+    holds it up.
+14. Restarting the program at any moment leaves no turn stuck.
+
+README.md's limits say where rules 1, 3 and 14 depend on what a run can't see.
 
 ## Other rules
 - This program isn't a worker, and nor is any process that it was started through.
@@ -124,9 +129,9 @@
   first. A new run only knows of those that the turn on record shows to be extra.
 - If the worker that's asked is made up for by one that joined before the request, the turn still gives
   the supervisor that wait to start another. If none comes, the newest worker is the replacement.
-- That wait is limited, or a scale-down or a crashing worker would stop all retirements. So another
-  worker's replacement can pass for the right one in rule 3, though the minimum holds. That takes
-  another worker's death, and one of:
+- The wait for a short pool is limited, or a scale-down or a crashing worker would stop all retirements.
+  So another worker's replacement can pass for the right one in rule 3, though the minimum holds. That
+  takes another worker's death, and one of:
   - the supervisor takes longer than both `--margin` and `--handover` to replace a worker;
   - this run has never seen the pool at its full size, apart from during an exit;
   - the pool has an extra worker that's taken to make up for that death;
@@ -155,5 +160,6 @@
 - The warning that lines were dropped has the time when that began, or when a write last failed. The
   first look after it has been written tells the plan, its overruns and any troubles afresh.
 - When the program stops, the reader gets two seconds to take the last lines.
-- Two pools under one supervisor need a state folder each. If the folder is removed during a run, the
-  lock goes with it, and nobody is asked until it's made again.
+- Each pool needs its own state folder, whether or not the pools share a supervisor.
+- If the state folder is removed during a run, the lock goes with it, and nobody is asked until it's made
+  again.

@@ -53,7 +53,7 @@ pub shared type Newsroom {
   has_looked: Bool = false,     // in this run
   seems_larger: Bool = false,
   last_upset: Int = 0,  // when the pool was last seen short or with an exit, or a worker started
-  last_full: Int = 0,  // the last look that found no vacancy
+  last_full: Int = 0,   // the last look that found no vacancy
   last_death: Int = 0,
   seems_prompt: Bool = true,  // Each of this run's replacements has come just after a death.
   began: MonotonicTime? = none,

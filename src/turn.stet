@@ -7,7 +7,7 @@ pub data Turn {
   worker: ProcessId,
   began: Uptime,
   pool_size: Size,           // with any vacancies, and without any extra workers
-  last_seen: Uptime,         // the last look that found the worker alive
+  last_seen: Uptime,         // the last look that found the worker alive, and a new one beside it
   was_asked: Bool = false,   // whether the request is known to have been sent
   asked_by: Uptime? = none,  // a time by which it had been
   was_killed: Bool = false,
@@ -146,7 +146,8 @@ pub fn Turn.after_look(self, pool: Pool, policy: Policy) -> Turn {
 
   // An older version didn't record when it asked.
   asked_by: Uptime? = if @was_asked { @asked_by else pool.now } else { none }
-  exiting = Turn { ..self, last_seen: pool.now, asked_by }
+  has_news = pool.workers.any(worker => worker.started > @last_seen)
+  exiting = Turn { ..self, last_seen: if has_news { pool.now } else { @last_seen }, asked_by }
 
   // If there were extra workers already, a spare one doesn't show that this one has been replaced.
   if @was_asked and @stand_in is none { exiting.note_if_full(pool) } else { exiting }

@@ -1,10 +1,5 @@
 # Notes
 
-## Open questions
-- **Should a turn end at once if an extra worker that joined before the request makes up for the one
-  that's asked?** That happens in the middle of a reload. But it looks just like a turn after a scale-up,
-  whose real replacement rule 3 has to wait for. So it first waits a margin for a new worker.
-
 ## Rules that must always hold
 1. Retiring a ready worker never takes the ready count below my minimum, even to save it from its
    ceiling.
@@ -128,7 +123,8 @@ README.md's limits say where rules 1, 3 and 14 depend on what a run can't see.
   during the exit that a turn is still waiting for. Each extra worker makes up for just one, the oldest
   first. A new run only knows of those that the turn on record shows to be extra.
 - If the worker that's asked is made up for by one that joined before the request, the turn still gives
-  the supervisor that wait to start another. If none comes, the newest worker is the replacement.
+  the supervisor that wait to start another, since a reload looks just like a scale-up. If none comes,
+  the newest worker is the replacement.
 - The wait for a short pool is limited, or a scale-down or a crashing worker would stop all retirements.
   So another worker's replacement can pass for the right one in rule 3, though the minimum holds. That
   takes another worker's death, and one of:

@@ -30,4 +30,18 @@ test "bad options are refused" with scenarios {
   })
 }
 
+test "--signal kill is refused, with the names that would do" with scenarios {
+  scenarios.run(main, autostart: false, () => {
+    expect refusal("--signal kill").contains("term, int, quit, hup, usr1, usr2")
+  })
+}
+
+test "a busy file with a remark in Latin-1 is refused" with scenarios {
+  scenarios.run(main, autostart: false, () => {
+    period = "2027-11-02T20:00:00Z 2027-11-02T21:00:00Z"
+    scenarios.write_file("busy", concat([period, " Qu", [0xe9], "bec\n"]))
+    expect refusal("--busy busy").contains("isn't UTF-8 text")
+  })
+}
+
 expect Ceiling.read("1.5G") == Ceiling { bytes: 3 << 29 }

@@ -1053,3 +1053,71 @@ test "a mark that's there at the start costs no worker that's saved without it" 
 
   expect overran[0].has_all(overran[1])
 }
+
+test "nobody is asked for a mark while it can't be read" {
+  var supervisor = supervising([0, 0, 0, 0])
+  supervisor.play("--min-ready 2", 10s, night => {
+    night.children[0].is_stopped = 2s <= night.now < 5s
+    if night.now == 3s { mark(11) }
+    Fs.denied = if 4s <= night.now < 8s { ["s/retire-11"] } else { [] }
+  })
+
+  expect times_said("warning: can't read the marks") == 1 and times_said("warning") == 1
+  expect supervisor.requests == [Request { pid: 11, at: 8.1s }]
+}
+
+test "a suspended worker that may have been asked is taken as never asked, and keeps its mark" {
+  var supervisor = Supervisor { ..supervising([0, 0, 0, 0]), downtime: (3.02s, 4s) }
+  supervisor.play("--min-ready 2", 8s, night => {
+    night.children[0].is_stopped = 3.5s <= night.now < 6s
+    if night.now == 3s {
+      mark(11)
+      record_unsent(11, 4)
+    }
+
+    if night.now == 4s { expect plan_for(11).ends_with("may have been asked, MARKED") }
+    expect times_said("worker 11 is taken as never asked") == if night.now < 4.5s { 0 } else { 1 }
+  })
+
+  expect supervisor.requests == [Request { pid: 11, at: 6.1s }]
+}
+
+test "removing the turn file while the program is stopped gives up on a replacement" {
+  var supervisor = Supervisor { ..supervising([0, 0, 0, 0]), replaces: false, downtime: (7.5s, 8s) }
+  supervisor.play("--min-ready 2", 10s, night => {
+    if night.now == 3s { mark(11) }
+    if night.now == 4s { mark(12) }
+    if night.now == 7.5s { io.remove("s/turn-boot-10-500.json") }
+  })
+
+  expect supervisor.requests == [Request { pid: 11, at: 3.1s }, Request { pid: 12, at: 9s }]
+  expect not was_said("resuming")
+}
+
+test "nobody is asked while the state folder is missing, and the turn begins once it's back" {
+  var supervisor = supervising([0, 0, 0, 50])
+  warning = "warning: can't record the retirement of worker 14"
+  supervisor.play("--min-ready 2", 20s, night => {
+    if night.now == 3s { io.remove_tree("s") }
+    if night.now == 15s { expect not was_said(warning) }
+    if night.now == 15.5s { expect was_said(warning) }
+    if night.now == 17s { io.make_folders("s") }
+  })
+
+  expect times_said("warning") == 1 and supervisor.requests == [Request { pid: 14, at: 17.1s }]
+  expect supervisor.overran.is_empty() and not was_said("overrun")
+}
+
+test "a check that's ended by a signal fails, and the warning names the signal" {
+  run_as_written()
+  var supervisor = supervising([0, 0, 0, 0])
+  supervisor.play("--min-ready 2 {with_checks}", 5s, night => {
+    // The checks are at 1 s, 1.3 s and so on, and worker 11's is the first each time.
+    if 0.9s <= night.now < 3s and night.now.ms() % 300 == 0 { Exec.wait.answer_next(:killed(15)) }
+    if night.now == 2.9s { expect was_said("is failing") and not was_said("is passing") }
+  })
+
+  expect times_said("warning: worker 11 is failing its check: it was ended by signal 15\n") == 1
+  expect times_said(" worker 11 is passing its check again\n") == 1
+  expect times_said("warning") == 1 and supervisor.asked() == []
+}

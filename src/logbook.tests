@@ -1,5 +1,6 @@
 import system { FakeDisk }
-import ./samples { id, pool_at, worker }
+import ./policy { Policy }
+import ./samples { id, pool_at, usual_policy, worker }
 
 with Fs, Disk, FileInfo, FileControl = FakeDisk.new()
 
@@ -38,6 +39,51 @@ test "a file that doesn't say when the worker was last seen is still read" {
     `{"pid":7,"start_ticks":0,"began_ms":100000,"pool_size":2,"was_asked":true}`.bytes
   expect Logbook.new("state", "boot", id(1)).load()
     == Turn { worker: id(7), began: 100s, pool_size: 2, last_seen: 100s, was_asked: true }
+}
+
+// Loads a file that says that worker 7 of two began its turn at 100 s, and has these fields too.
+fn loaded_with(fields: Str) -> Turn {
+  Fs.files["state/turn-boot-1-0.json"] =
+    concat([`{"pid":7,"start_ticks":0,"began_ms":100000,"pool_size":2,`, fields, "}"])
+  Logbook.new("state", "boot", id(1)).load() else panic("there's a file")
+}
+
+// Returns how much of 30 s worker 7 has left at 110 s, if that's a new run's first look.
+fn time_until_kill(fields: Str) -> Duration? {
+  pool = pool_at(110s, [worker(7), worker(8)])
+  policy = Policy { ..usual_policy(), kill_after: 30s }
+  loaded_with(fields).after_look(pool, policy).time_until_kill(pool, policy)
+}
+
+test "a file says how far the request had got" {
+  expect time_until_kill(`"was_asked":false`) is none
+  expect time_until_kill(`"was_asked":true`) == 30s
+  expect time_until_kill(`"was_asked":true,"asked_by_ms":101000`) == 21s
+  expect time_until_kill(`"was_asked":true,"asked_by_ms":101000,"was_killed":true`) is none
+}
+
+test "a file's replaced_by_ms ends the wait for a short pool, unless the pool was full" {
+  early = worker(9, started: 102s)
+  pool = pool_at(200s, [early])
+  (fields, stage) = each<(Str, turn.Stage)>(
+    (`"replaced_by_ms":200001`, :unreplaced),
+    (`"replaced_by_ms":200000`, :confirmed(early)),
+    (`"replaced_by_ms":200000,"was_full":true`, :unreplaced),
+  )
+
+  current = loaded_with(`"was_asked":true,"last_seen_ms":105000,` + fields)
+  expect current.stage(pool, usual_policy()) == stage
+}
+
+test "a file's last_seen_ms says whether the pool was filled during the exit" {
+  (first, second) = (pool.Worker { ..worker(9, 102s), is_stopped: true }, worker(10, 104s))
+  (fields, stage) = each<(Str, turn.Stage)>(
+    (`"last_seen_ms":103000`, :confirmed(second)),
+    (`"last_seen_ms":104000`, :warming(first)),
+  )
+
+  current = loaded_with(`"was_asked":true,"replaced_by_ms":104000,"was_full":true,` + fields)
+  expect current.stage(pool_at(200s, [first, second]), usual_policy()) == stage
 }
 
 test "a turn from another boot or another supervisor isn't read" {

@@ -1,5 +1,6 @@
 // What's expected to become of each worker. It's worked out afresh at every look.
 import ./busy { Period }
+import ./forecast
 import ./growth { History }
 import ./plan { Calendar, Need }
 import ./policy { Policy, Wait }
@@ -108,13 +109,13 @@ fn Meter.prospects(
     }
   }
 
-  opens = turn.expected_end(pool, current, policy)
+  opens = forecast.expected_end(pool, current, policy)
   slots = Rota {
     needs,
     failing,
     calendar: Calendar { opens: pool.date_of(opens), periods, turn: policy.turn_length() },
-    shortfall: turn.shortfall(pool, current, policy),
-    spare_at: pool.date_of(turn.next_opening(pool, current, policy) else opens),
+    shortfall: forecast.shortfall(pool, current, policy),
+    spare_at: pool.date_of(forecast.next_opening(pool, current, policy) else opens),
     margin: margin_to_aim_for(policy),
     marked: hurried,
   }.slots()
@@ -132,7 +133,7 @@ fn Meter.prospects(
 // Until there's a spare, a ready worker's mark has no effect on the plan. If the plan counted on an
 // unchecked worker for one, the mark would hold up failing workers, which need none.
 fn has_spare_for_a_mark(pool: Pool, current: Turn?, policy: Policy) -> Bool {
-  if current is not none { return turn.shortfall(pool, current, policy) == 0 }
+  if current is not none { return forecast.shortfall(pool, current, policy) == 0 }
   pool.workers.count(worker => worker.is_ready(pool.now, policy)) > policy.minimum
 }
 
@@ -185,7 +186,7 @@ fn Meter.without_a_turn(
   ceiling_at = time_left.map(left => pool.date + left)
   health = worker.health(pool.now, policy)
   if current is some(exit) and exit.worker == worker.id {
-    gone_at = pool.date_of(exit.expected_handover(pool.now, policy))
+    gone_at = pool.date_of(forecast.expected_handover(exit, pool.now, policy))
     will_overrun =
       is_imminent(ceiling_at, pool, policy) or (ceiling_at is some(reached) and reached <= gone_at)
     is_marked = has_mark and not exit.was_asked

@@ -1,6 +1,7 @@
 // Values that several modules' tests share.
 import ./policy { Policy }
 import ./pool { Pid, Pool, ProcessId, Result, Worker }
+import ./turn { Turn }
 
 // A turn takes 71 s.
 pub fn usual_policy() -> Policy {
@@ -30,6 +31,20 @@ pub fn worker(pid: Pid, started: Duration = 0s, megabytes: Size = 100) -> Worker
 // The machine booted at the start of 1970, so that dates are easy to read.
 pub fn pool_at(now: Duration, workers: List<Worker>) -> Pool {
   Pool { now, date: Moment.epoch() + now, workers }
+}
+
+pub fn three_old() -> List<Worker> { [worker(1), worker(2), worker(3)] }
+
+// Worker 1 of three was asked at 100 s, and was last seen at 105 s.
+pub fn first_turn() -> Turn {
+  Turn { ..Turn.begin(id(1), pool_at(100s, three_old())), last_seen: 105s }
+}
+
+// These were last checked at 300 s.
+pub fn passing(pid: Int, started: Duration = 0s) -> Worker { checked(worker(pid, started), 300s) }
+
+pub fn failing(pid: Int, started: Duration = 0s) -> Worker {
+  checked(worker(pid, started), 300s, 290s)
 }
 
 // What /proc/PID/stat holds.

@@ -285,44 +285,3 @@ pub fn Turn.time_until_kill(self, pool: Pool, policy: Policy) -> Duration? {
   if @was_killed or pool.find(@worker) is none { return none }
   (try policy.kill_after) - (pool.now - try @asked_by)
 }
-
-// When to expect the worker to be gone and its replacement started. Once that's overdue, the best
-// guess is that it takes as long again.
-pub fn Turn.expected_handover(self, now: Uptime, policy: Policy) -> Uptime {
-  policy.handover + if @is_handover_overdue(now, policy) { now } else { @began }
-}
-
-// Returns when the current retirement can be expected to end, so that a failing worker could go.
-pub fn expected_end(pool: Pool, current: Turn?, policy: Policy) -> Uptime {
-  turn = current else return pool.now
-  if turn.stage(pool, policy) is :warming(replacement) | :confirmed(replacement) {
-    max(pool.now, replacement.started + policy.warmup)
-  } else {
-    turn.expected_handover(pool.now, policy) + policy.warmup
-  }
-}
-
-// Every worker that isn't failing is expected to pass, and so is a replacement that's yet to come.
-fn expected_ready_times(pool: Pool, current: Turn?, policy: Policy) -> List<Uptime> {
-  var times = pool.workers
-    .filter(worker => not worker.is_stopped and worker.id != current?.worker)
-    .filter(worker => not worker.is_failing(pool.now, policy))
-    .map(worker => worker.started + policy.warmup)
-  if current?.stage(pool, policy) is some(:exiting | :unreplaced) {
-    times.push(expected_end(pool, current, policy))
-  }
-
-  times
-}
-
-// Returns when a ready worker's retirement can be expected to begin: after the current one, and
-// with one to spare. Returns none if there won't be one to spare even when all have warmed up.
-pub fn next_opening(pool: Pool, current: Turn?, policy: Policy) -> Uptime? {
-  spare_at = try expected_ready_times(pool, current, policy).sorted().get(policy.minimum)
-  max(expected_end(pool, current, policy), spare_at)
-}
-
-// Returns how many failing workers have to be replaced before there's a ready one to spare.
-pub fn shortfall(pool: Pool, current: Turn?, policy: Policy) -> Size {
-  max(policy.minimum + 1 - expected_ready_times(pool, current, policy).size, 0)
-}

@@ -1,10 +1,6 @@
-import ./samples { checked, checking_policy, id, pool_at, usual_policy, worker }
-
-fn three_old() -> List<Worker> { [worker(1), worker(2), worker(3)] }
-
-// Worker 1 of three was asked at 100 s, and was last seen at 105 s.
-fn first_turn() -> Turn {
-  Turn { ..Turn.begin(id(1), pool_at(100s, three_old())), last_seen: 105s }
+import ./samples {
+  checked, checking_policy, failing, first_turn, id, passing, pool_at, three_old, usual_policy,
+  worker,
 }
 
 fn stage_at(now: Duration, workers: List<Worker>) -> Stage {
@@ -121,27 +117,6 @@ test "if an early replacement crashes as it warms up, the turn waits for the nex
   expect stage_after([filled, (210s, old_two + [next])]) == :confirmed(next)
 }
 
-test "the next opening waits for a worker to spare" {
-  policy = usual_policy()
-  expect next_opening(pool_at(100s, three_old()), none, policy) == 100s
-  expect next_opening(pool_at(100s, [worker(3, 90s), worker(1), worker(2)]), none, policy) == 150s
-  expect next_opening(pool_at(100s, [worker(1), worker(2)]), none, policy) is none
-
-  suspended = Worker { ..worker(3), is_stopped: true }
-  expect next_opening(pool_at(100s, [worker(1), worker(2), suspended]), none, policy) is none
-}
-
-test "the next opening waits for the current turn, and slips when that's overdue" {
-  policy = usual_policy()
-  replaced: List<Worker> = [worker(2), worker(3), worker(4, started: 106s)]
-  expect next_opening(pool_at(105s, three_old()), first_turn(), policy) == 170s
-  expect next_opening(pool_at(107s, replaced), first_turn(), policy) == 166s
-  expect next_opening(pool_at(500s, [worker(2), worker(3)]), first_turn(), policy) == 570s
-}
-
-fn passing(pid: Int, started: Duration = 0s) -> Worker { checked(worker(pid, started), 300s) }
-fn failing(pid: Int, started: Duration = 0s) -> Worker { checked(worker(pid, started), 300s, 290s) }
-
 test "with checks, only a current pass counts toward the minimum" {
   third = each(worker(3), failing(3), checked(worker(3), 285s))
   expect not may_ask(pool_at(300s, [passing(1), passing(2), third]), id(1), checking_policy(), [])
@@ -161,17 +136,10 @@ test "with checks, every worker that could be the replacement has to pass" {
     == (earlier.result is not none)
 }
 
-test "the next opening expects an unchecked worker to pass, but not a failing one" {
-  policy = checking_policy()
-  expect next_opening(pool_at(300s, [passing(1), passing(2), worker(3)]), none, policy) == 300s
-  expect next_opening(pool_at(300s, [passing(1), passing(2), failing(3)]), none, policy) is none
-}
-
 test "a failing worker may be asked below the minimum, but not in a busy period" {
   pool = pool_at(300s, [failing(1), failing(2), passing(3)])
   periods = [Period { start: Moment.from_seconds(370), end: Moment.from_seconds(400) }]
   expect may_ask(pool, id(1), checking_policy(), [])
-    and shortfall(pool, none, checking_policy()) == 2
   expect not may_ask(pool, id(1), checking_policy(), periods)
 }
 

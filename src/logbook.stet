@@ -4,8 +4,9 @@ import io
 import json { Json }
 import time
 import ./pool { Pid, ProcessId }
-import ./turn { Turn }
+import ./turn { Request, Turn }
 
+// A turn as the file has it. Files from every older version have to load.
 data Entry {
   pid: Pid,
   start_ticks: Size,
@@ -53,14 +54,21 @@ fn turn_of(entry: Entry) -> Turn {
     began: entry.began_ms,
     pool_size: entry.pool_size,
     last_seen: entry.last_seen_ms else entry.began_ms,
-    was_asked: entry.was_asked,
-    asked_by: entry.asked_by_ms,
-    was_killed: entry.was_killed,
+    request: request_of(entry),
     also_awaited: entry.also_awaited,
     stand_in: entry.stand_in,
     replaced_by: entry.replaced_by_ms,
     was_full: entry.was_full,
-    passed_from: entry.passed_from.map(earlier => Box.of(turn_of(earlier.value))),
+  }
+}
+
+fn request_of(entry: Entry) -> Request {
+  if not entry.was_asked {
+    :recorded(entry.passed_from.map(earlier => Box.of(turn_of(earlier.value))))
+  } else if entry.was_killed {
+    :killed(entry.asked_by_ms)
+  } else {
+    :sent(entry.asked_by_ms)
   }
 }
 
@@ -74,16 +82,16 @@ fn entry_of(current: Turn) -> Entry {
     start_ticks: current.worker.start_ticks,
     began_ms: current.began,
     pool_size: current.pool_size,
-    was_asked: current.was_asked,
+    was_asked: current.was_asked(),
     last_seen_ms: current.last_seen,
     // The file drops any part of a millisecond, which mustn't bring a kill forward.
-    asked_by_ms: current.asked_by.map(time => Duration.from_ms(time.micros().ceil_div(1000))),
-    was_killed: current.was_killed,
+    asked_by_ms: current.asked_by().map(time => Duration.from_ms(time.micros().ceil_div(1000))),
+    was_killed: current.request is :killed(_),
     also_awaited: current.also_awaited,
     stand_in: current.stand_in,
     replaced_by_ms: current.replaced_by,
     was_full: current.was_full,
-    passed_from: current.passed_from.map(earlier => Box.of(entry_of(earlier.value))),
+    passed_from: current.passed_from().map(earlier => Box.of(entry_of(earlier))),
   }
 }
 

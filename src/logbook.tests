@@ -4,16 +4,16 @@ import ./samples { id, pool_at, usual_policy, worker }
 
 with Fs, Disk, FileInfo, FileControl = FakeDisk.new()
 
-fn saved_turn(was_asked: Bool = true) -> Turn {
+fn saved_turn(request: Request = :sent(none)) -> Turn {
   io.make_folders("state")
   begun = Turn.begin(id(7), pool_at(100s + 1us, [worker(7), worker(8)]))
-  current = Turn { ..begun, last_seen: 105s, was_asked }
+  current = Turn { ..begun, last_seen: 105s, request }
   Logbook.new("state", "boot", id(1)).save(current)
   current
 }
 
 test "a turn is read back until it's cleared" {
-  current = saved_turn(each(true, false))
+  current = saved_turn(each(:sent(none), :recorded(none)))
   logbook = Logbook.new("state", "boot", id(1))
   expect logbook.load() == current
   logbook.clear()
@@ -22,8 +22,14 @@ test "a turn is read back until it's cleared" {
 
 // The time of a request is rounded up to a millisecond.
 fn asked_at(drawn: Turn, ms: u32?) -> Turn {
-  passed_from = drawn.passed_from.map(earlier => Box.of(asked_at(earlier.value, ms)))
-  Turn { ..drawn, asked_by: ms.map(each => Duration.from_ms(each)), passed_from }
+  asked_by = ms.map(each => Duration.from_ms(each))
+  request: Request = match drawn.request {
+    :recorded(earlier) => :recorded(earlier.map(each => Box.of(asked_at(each.value, ms))))
+    :sent(_) => :sent(asked_by)
+    :killed(_) => :killed(asked_by)
+  }
+
+  Turn { ..drawn, request }
 }
 
 test "all that a turn knows is read back" (drawn: Turn, asked_ms: u32?) {
@@ -38,7 +44,7 @@ test "a file that doesn't say when the worker was last seen is still read" {
   Fs.files["state/turn-boot-1-0.json"] =
     `{"pid":7,"start_ticks":0,"began_ms":100000,"pool_size":2,"was_asked":true}`.bytes
   expect Logbook.new("state", "boot", id(1)).load()
-    == Turn { worker: id(7), began: 100s, pool_size: 2, last_seen: 100s, was_asked: true }
+    == Turn { worker: id(7), began: 100s, pool_size: 2, last_seen: 100s, request: :sent(none) }
 }
 
 // Loads a file that says that worker 7 of two began its turn at 100 s, and has these fields too.

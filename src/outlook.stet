@@ -189,8 +189,8 @@ fn Meter.without_a_turn(
     gone_at = pool.date_of(forecast.expected_handover(exit, pool.now, policy))
     will_overrun =
       is_imminent(ceiling_at, pool, policy) or (ceiling_at is some(reached) and reached <= gone_at)
-    is_marked = has_mark and not exit.was_asked
-    fate: Fate = if exit.was_asked { :leaving } else { :perhaps_asked }
+    is_marked = has_mark and not exit.was_asked()
+    fate: Fate = if exit.was_asked() { :leaving } else { :perhaps_asked }
     return Prospect { worker, health, fate, rate, ceiling_at, will_overrun, is_marked }
   }
 

@@ -67,7 +67,14 @@ test "a worker that's over the ceiling during its warmup is reported" {
 }
 
 test "a worker that's slow to leave can still overrun" {
-  current = Turn { worker: id(1), began: 900s, pool_size: 3, last_seen: 1000s, was_asked: true }
+  current = Turn {
+    worker: id(1),
+    began: 900s,
+    pool_size: 3,
+    last_seen: 1000s,
+    request: :sent(none),
+  }
+
   expect overrunning(outlook_for([980, 100, 100], current: current)).is_empty()
   prospects = outlook_for([995, 100, 100], current: current)
   expect prospects[2].fate is :leaving and overrunning(prospects) == [1]

@@ -6,11 +6,9 @@ import ./pool { Pool, ProcessId, Uptime, Worker }
 pub data Turn {
   worker: ProcessId,
   began: Uptime,
-  pool_size: Size,           // with any vacancies, and without any extra workers
-  last_seen: Uptime,         // the last look that found the worker alive, and a new one beside it
-  was_asked: Bool = false,   // whether the request is known to have been sent
-  asked_by: Uptime? = none,  // a time by which it had been
-  was_killed: Bool = false,
+  pool_size: Size,    // with any vacancies, and without any extra workers
+  last_seen: Uptime,  // the last look that found the worker alive, and a new one beside it
+  request: Request = :recorded(none),
   // Once the worker has gone or been replaced, the time by which the replacement has to have
   // started.
   replaced_by: Uptime? = none,
@@ -19,9 +17,16 @@ pub data Turn {
   stand_in: ProcessId? = none,
   // If the worker is a failing replacement, the others that the turn was then waiting for.
   also_awaited: List<ProcessId> = [],
-  // And that turn itself, which goes on if this worker isn't asked after all.
-  passed_from: Box<Turn>? = none,
 }
+
+// How far the request to exit has got.
+pub type Request =
+  // It may not have been sent. If the worker is a failing replacement, this holds the turn that was
+  // waiting for it, which goes on if the request is taken back.
+  | recorded(passed_from: Box<Turn>?)
+  // It had been sent by this time, which an older version didn't record.
+  | sent(asked_by: Uptime?)
+  | killed(asked_by: Uptime?)
 
 pub type Stage = exiting | unreplaced | warming(Worker) | confirmed(Worker)
 
@@ -107,6 +112,17 @@ pub fn Turn.begin(worker: ProcessId, pool: Pool, pool_size: Size? = none) -> Tur
   Turn { worker, began: pool.now, pool_size: size, last_seen: pool.now, stand_in }
 }
 
+// Whether the request is known to have been sent.
+pub fn Turn.was_asked(self) -> Bool { @request is not :recorded(_) }
+
+pub fn Turn.asked_by(self) -> Uptime? {
+  if @request is :sent(time) | :killed(time) { time } else { none }
+}
+
+pub fn Turn.passed_from(self) -> Turn? {
+  if @request is :recorded(some(earlier)) { earlier.value } else { none }
+}
+
 // Returns the turn that retires a failing replacement, or none if this turn isn't waiting for it.
 pub fn Turn.pass_on(self, id: ProcessId, pool: Pool, pool_size: Size, policy: Policy) -> Turn? {
   claim if result is some(next) {
@@ -114,14 +130,21 @@ pub fn Turn.pass_on(self, id: ProcessId, pool: Pool, pool_size: Size, policy: Po
   }
 
   claim if result is some(next) {
-    next.passed_from?.value == Turn { ..self, passed_from: none }
+    next.passed_from()
+      == Turn { ..self, request: if @was_asked() { @request } else { :recorded(none) } }
   }
 
   if not @failing_replacements(pool, policy).has(id) { return none }
   awaited = @also_awaited + @awaited(pool, policy).map(worker => worker.id)
   others = pool.workers.map(worker => worker.id).filter(other => other != id and awaited.has(other))
-  passed_from = Box.of(Turn { ..self, passed_from: none })
-  Turn { ..Turn.begin(id, pool, pool_size), also_awaited: others, passed_from }
+
+  // This turn's own worker has gone, so there's no going back any further.
+  fallback = if @was_asked() { self } else { Turn { ..self, request: :recorded(none) } }
+  Turn {
+    ..Turn.begin(id, pool, pool_size),
+    request: :recorded(Box.of(fallback)),
+    also_awaited: others,
+  }
 }
 
 // An extra worker that makes up for nobody in time has made the pool larger.
@@ -145,12 +168,12 @@ pub fn Turn.after_look(self, pool: Pool, policy: Policy) -> Turn {
   }
 
   // An older version didn't record when it asked.
-  asked_by: Uptime? = if @was_asked { @asked_by else pool.now } else { none }
+  request: Request = if @request is :sent(none) { :sent(pool.now) } else { @request }
   has_news = pool.workers.any(worker => worker.started > @last_seen)
-  exiting = Turn { ..self, last_seen: if has_news { pool.now } else { @last_seen }, asked_by }
+  exiting = Turn { ..self, last_seen: if has_news { pool.now } else { @last_seen }, request }
 
   // If there were extra workers already, a spare one doesn't show that this one has been replaced.
-  if @was_asked and @stand_in is none { exiting.note_if_full(pool) } else { exiting }
+  if @was_asked() and @stand_in is none { exiting.note_if_full(pool) } else { exiting }
 }
 
 fn Turn.note_if_full(self, pool: Pool) -> Turn {
@@ -282,6 +305,7 @@ pub fn Turn.is_handover_overdue(self, now: Uptime, policy: Policy) -> Bool {
 
 // Returns how much longer the worker has to exit by itself, or none if no kill is to come.
 pub fn Turn.time_until_kill(self, pool: Pool, policy: Policy) -> Duration? {
-  if @was_killed or pool.find(@worker) is none { return none }
-  (try policy.kill_after) - (pool.now - try @asked_by)
+  :sent(some(asked_by)) = @request else return none
+  if pool.find(@worker) is none { return none }
+  (try policy.kill_after) - (pool.now - asked_by)
 }

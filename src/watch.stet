@@ -133,7 +133,7 @@ spec fn is_same_turn(a: Turn, b: Turn) -> Bool {
 
 // Whether the request may not have been sent, and a real look has shown its worker still there.
 spec fn may_take_back(earlier: Turn) -> Bool {
-  not earlier.was_asked
+  not earlier.was_asked()
     and any Host.look returned :seen(pool) {
       pool.workers.any(worker => worker.id == earlier.worker)
     }
@@ -141,20 +141,18 @@ spec fn may_take_back(earlier: Turn) -> Bool {
 
 // Whether `later` is what was on record before a request that may be taken back.
 spec fn is_taken_back(later: Turn?, before: Turn?) -> Bool {
-  before is some(earlier)
-    and may_take_back(earlier)
-    and identical(later, earlier.passed_from?.value)
+  before is some(earlier) and may_take_back(earlier) and identical(later, earlier.passed_from())
 }
 
 // Whether the turn has a time for its request only if that's what the request returned, or what an
 // earlier turn had. Where that one was asked at an unknown time, a look since will do.
 spec fn dates_request_truly(later: Turn, before: Turn?) -> Bool {
-  kept = before is some(earlier) and earlier.worker == later.worker and earlier.was_asked
-  (if later.was_asked {
+  kept = before is some(earlier) and earlier.worker == later.worker and earlier.was_asked()
+  (if later.was_asked() {
     kept or any Host.ask_to_exit(id) returned :asked(_) { id == later.worker }
   })
-    and if later.asked_by is some(time) {
-      (before?.worker == later.worker and before?.asked_by == time)
+    and if later.asked_by() is some(time) {
+      (before?.worker == later.worker and before?.asked_by() == time)
         or (kept and any Host.look returned :seen(pool) { pool.now == time })
         or any Host.ask_to_exit(id) returned :asked(sent) { id == later.worker and sent == time }
     }
@@ -206,8 +204,8 @@ fn Watch.round(edit self, policy: Policy) -> Duration {
   }
 
   // A request that's known to have been sent is never taken back, in this round or a later one.
-  claim if @current is some(later) and not later.was_asked {
-    old @current is some(earlier) and not earlier.was_asked
+  claim if @current is some(later) and not later.was_asked() {
+    old @current is some(earlier) and not earlier.was_asked()
   }
 
   // Unless it's taken back, the record of an unfinished turn is never removed, and only replaced by
@@ -245,8 +243,8 @@ fn Watch.round(edit self, policy: Policy) -> Duration {
   claim before Host.kill(id) {
     old @current is some(earlier)
       and earlier.worker == id
-      and earlier.was_asked
-      and earlier.asked_by is some(asked_by)
+      and earlier.was_asked()
+      and earlier.asked_by() is some(asked_by)
       and policy.kill_after is some(wait)
       and last Host.look returned :seen(pool)
       and asked_by.micros() + wait.micros() <= pool.now.micros()
@@ -271,10 +269,10 @@ fn Watch.round(edit self, policy: Policy) -> Duration {
   claim before Marks.tidy(_, pool, asked) {
     (last Marks.follow(_, _, followed) returned _ and followed == pool)
       and if asked is some(id) {
-        (old @current is some(earlier) and earlier.worker == id and earlier.was_asked)
-          or ((old @current)?.passed_from is some(first)
-            and first.value.worker == id
-            and first.value.was_asked)
+        (old @current is some(earlier) and earlier.worker == id and earlier.was_asked())
+          or ((old @current)?.passed_from() is some(first)
+            and first.worker == id
+            and first.was_asked())
           or any Host.ask_to_exit(sent) returned :asked(_) { sent == id }
       }
   }
@@ -298,7 +296,7 @@ fn Watch.round(edit self, policy: Policy) -> Duration {
   for message in @reporter.note_plan(prospects, pool, policy) { @output.say(message) }
 
   if @current is some(unfinished)
-      and not unfinished.was_asked
+      and not unfinished.was_asked()
       and pool.find(unfinished.worker) is not none {
     // An earlier run died before it could note that it had asked.
     if watched_for < policy.handover or turn.may_ask(pool, unfinished.worker, policy, periods) {
@@ -306,7 +304,7 @@ fn Watch.round(edit self, policy: Policy) -> Duration {
     } else {
       prove old @current is some(earlier)
         and may_take_back(earlier)
-        and identical(earlier.passed_from, unfinished.passed_from)
+        and identical(earlier.request, unfinished.request)
       @take_back(unfinished)
       prove is_taken_back(@current, old @current)
     }
@@ -362,7 +360,7 @@ fn Watch.follow_turn(edit self, pool: Pool, policy: Policy) {
   is_overdue = current.is_handover_overdue(pool.now, policy)
   match current.stage(pool, policy) {
     :exiting => if is_overdue {
-      state = if current.was_asked { "hasn't exited" } else { "may not have been asked" }
+      state = if current.was_asked() { "hasn't exited" } else { "may not have been asked" }
       @troubles.push("worker {pid} {state}, and the others are waiting")
     }
     :unreplaced => if is_overdue {
@@ -389,7 +387,7 @@ fn Watch.kill_if_due(edit self, pool: Pool, policy: Policy) {
     :failed(reason) => fail Stop.cannot_signal(current.worker.pid, reason)
   }
 
-  killed = Turn { ..current, was_killed: true }
+  killed = Turn { ..current, request: :killed(current.asked_by()) }
   @current = killed
   _ = @save(killed)
 }
@@ -405,10 +403,10 @@ fn Watch.begin_turn(edit self, id: ProcessId, pool: Pool, policy: Policy) {
 }
 
 fn Watch.take_back(edit self, unsent: Turn) {
-  claim identical(@current, unsent.passed_from?.value)
+  claim identical(@current, unsent.passed_from())
 
   @output.say("worker {unsent.worker.pid} is taken as never asked")
-  @current = unsent.passed_from?.value
+  @current = unsent.passed_from()
   if @current is some(earlier) { _ = @save(earlier) } else { @clear_logbook() }
 }
 
@@ -430,7 +428,7 @@ fn Watch.ask(edit self, next: Turn, planned: Pool, policy: Policy) -> Bool {
   }
 
   Checks.excuse(next.worker)
-  asked = Turn { ..next, was_asked: true, asked_by, passed_from: none }
+  asked = Turn { ..next, request: :sent(asked_by) }
   @current = asked
   _ = @save(asked)
   @output.say("asked worker {next.worker.pid} to exit")
@@ -453,7 +451,7 @@ fn Watch.clear_logbook(edit self) {
 }
 
 fn Watch.leaving(self) -> ProcessId? {
-  if @current is some(exit) and exit.was_asked { exit.worker } else { none }
+  if @current is some(exit) and exit.was_asked() { exit.worker } else { none }
 }
 
 fn Watch.look(edit self, policy: Policy) -> Pool? {

@@ -187,8 +187,8 @@ test "a request that an older version recorded is timed from the first look that
 test "the record never makes a request older than it is" {
   io.make_folders("state")
   logbook = Logbook.new("state", "boot", id(1))
-  logbook.save(Turn { ..Turn.begin(id(12), pool_at(0s, [])), was_asked: true, asked_by: 1001us })
-  expect logbook.load()?.asked_by == 2ms
+  logbook.save(Turn { ..Turn.begin(id(12), pool_at(0s, [])), request: :sent(1001us) })
+  expect logbook.load()?.asked_by() == 2ms
 }
 
 test "a kill that's refused stops the program" {
@@ -321,7 +321,7 @@ test "a failing replacement that isn't asked after all leaves the turn's record 
   io.make_folders("state")
   logbook = Logbook.new("state", "boot", id(1))
   begun = Turn.begin(id(11), pool_at(0s, [worker(11)]))
-  current = Turn { ..begun, was_asked: true, also_awaited: [id(7)] }
+  current = Turn { ..begun, request: :sent(none), also_awaited: [id(7)] }
   var watch = Watch {
     announcements: Announcements.open(none),
     logbook,
@@ -346,7 +346,7 @@ test "if a failing replacement is taken as never asked, the turn that was waitin
   policy = Policy { ..checking_policy(), minimum: 0, replace_after: 1m }
   io.make_folders("state")
   begun = Turn.begin(id(11), pool_at(0s, [worker(11), worker(13)]))
-  Logbook.new("state", "boot", id(1)).save(Turn { ..begun, was_asked: true })
+  Logbook.new("state", "boot", id(1)).save(Turn { ..begun, request: :sent(none) })
 
   // The first run stops between the record and the request.
   var watch = resumed_watch()

@@ -4,7 +4,7 @@ import io
 import json { Json }
 import time
 import ./pool { Pid, ProcessId }
-import ./turn { Request, Turn }
+import ./turn { Refill, Request, Turn }
 
 // A turn as the file has it. Files from every older version have to load.
 data Entry {
@@ -53,12 +53,11 @@ fn turn_of(entry: Entry) -> Turn {
     worker: ProcessId { pid: entry.pid, start_ticks: entry.start_ticks },
     began: entry.began_ms,
     pool_size: entry.pool_size,
-    last_seen: entry.last_seen_ms else entry.began_ms,
+    lingered_until: entry.last_seen_ms else entry.began_ms,
     request: request_of(entry),
     also_awaited: entry.also_awaited,
     stand_in: entry.stand_in,
-    replaced_by: entry.replaced_by_ms,
-    was_full: entry.was_full,
+    refill: refill_of(entry),
   }
 }
 
@@ -72,6 +71,11 @@ fn request_of(entry: Entry) -> Request {
   }
 }
 
+fn refill_of(entry: Entry) -> Refill {
+  time = entry.replaced_by_ms else return :not_due
+  if entry.was_full { :done(time) } else { :awaited(time) }
+}
+
 pub fn Logbook.save(self, current: Turn) {
   io.save(@file, json.encode_deep(entry_of(current)), durable: false)
 }
@@ -83,14 +87,14 @@ fn entry_of(current: Turn) -> Entry {
     began_ms: current.began,
     pool_size: current.pool_size,
     was_asked: current.was_asked(),
-    last_seen_ms: current.last_seen,
+    last_seen_ms: current.lingered_until,
     // The file drops any part of a millisecond, which mustn't bring a kill forward.
     asked_by_ms: current.asked_by().map(time => Duration.from_ms(time.micros().ceil_div(1000))),
     was_killed: current.request is :killed(_),
     also_awaited: current.also_awaited,
     stand_in: current.stand_in,
-    replaced_by_ms: current.replaced_by,
-    was_full: current.was_full,
+    replaced_by_ms: current.refill.cutoff(),
+    was_full: current.refill is :done(_),
     passed_from: current.passed_from().map(earlier => Box.of(entry_of(earlier))),
   }
 }

@@ -7,7 +7,7 @@ with Fs, Disk, FileInfo, FileControl = FakeDisk.new()
 fn saved_turn(request: Request = :sent(none)) -> Turn {
   io.make_folders("state")
   begun = Turn.begin(id(7), pool_at(100s + 1us, [worker(7), worker(8)]))
-  current = Turn { ..begun, last_seen: 105s, request }
+  current = Turn { ..begun, lingered_until: 105s, request }
   Logbook.new("state", "boot", id(1)).save(current)
   current
 }
@@ -44,7 +44,7 @@ test "a file that doesn't say when the worker was last seen is still read" {
   Fs.files["state/turn-boot-1-0.json"] =
     `{"pid":7,"start_ticks":0,"began_ms":100000,"pool_size":2,"was_asked":true}`.bytes
   expect Logbook.new("state", "boot", id(1)).load()
-    == Turn { worker: id(7), began: 100s, pool_size: 2, last_seen: 100s, request: :sent(none) }
+    == Turn { worker: id(7), began: 100s, pool_size: 2, lingered_until: 100s, request: :sent(none) }
 }
 
 // Loads a file that says that worker 7 of two began its turn at 100 s, and has these fields too.

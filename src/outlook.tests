@@ -71,7 +71,7 @@ test "a worker that's slow to leave can still overrun" {
     worker: id(1),
     began: 900s,
     pool_size: 3,
-    last_seen: 1000s,
+    lingered_until: 1000s,
     request: :sent(none),
   }
 
@@ -82,7 +82,8 @@ test "a worker that's slow to leave can still overrun" {
 
 test "a worker is reported at the last look before its ceiling, even if it should just make it" {
   policy = Policy { ..usual_policy(), interval: 20s }
-  current: Turn? = each(none, Turn { worker: id(1), began: 995s, pool_size: 3, last_seen: 1000s })
+  current: Turn? =
+    each(none, Turn { worker: id(1), began: 995s, pool_size: 3, lingered_until: 1000s })
   expect overrunning(outlook_for([979, 100, 100], current: current, policy: policy)).is_empty()
   expect overrunning(outlook_for([980, 100, 100], current: current, policy: policy)) == [1]
 }

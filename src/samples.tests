@@ -35,9 +35,9 @@ pub fn pool_at(now: Duration, workers: List<Worker>) -> Pool {
 
 pub fn three_old() -> List<Worker> { [worker(1), worker(2), worker(3)] }
 
-// Worker 1 of three was asked at 100 s, and was last seen at 105 s.
+// Worker 1 of three was asked at 100 s, and was still there at 105 s.
 pub fn first_turn() -> Turn {
-  Turn { ..Turn.begin(id(1), pool_at(100s, three_old())), last_seen: 105s }
+  Turn { ..Turn.begin(id(1), pool_at(100s, three_old())), lingered_until: 105s }
 }
 
 // These were last checked at 300 s.

@@ -958,7 +958,7 @@ fn record_unsent(pid: Int, pool_size: Int) {
   id = proc.identify(pid) else panic("it's alive")
   now = pool.uptime()
   Logbook.new("s", "boot", ProcessId { pid: 10, start_ticks: 500 })
-    .save(Turn { worker: id, began: now, pool_size, last_seen: now })
+    .save(Turn { worker: id, began: now, pool_size, lingered_until: now })
 }
 
 test "a retirement that was recorded but never sent doesn't block the one that makes it a spare" {

@@ -3,16 +3,17 @@ import ./busy { Period }
 import ./policy { Policy }
 import ./pool { Pool, ProcessId, Uptime, Worker }
 
+// A turn waits for three things in order: for its worker to exit, for the pool to fill up again,
+// and for each worker that could be the replacement to be ready.
 pub data Turn {
   worker: ProcessId,
   began: Uptime,
-  pool_size: Size,    // with any vacancies, and without any extra workers
-  last_seen: Uptime,  // the last look that found the worker alive, and a new one beside it
   request: Request = :recorded(none),
-  // Once the worker has gone or been replaced, the time by which the replacement has to have
-  // started.
-  replaced_by: Uptime? = none,
-  was_full: Bool = false,  // whether a look has found that new workers had filled the pool
+  // The worker was still there at this time, so a new one that had started by then came during its
+  // exit. That's all that it's for, so it only moves when a look finds a newer one.
+  lingered_until: Uptime,
+  pool_size: Size,  // with any vacancies, and without any extra workers
+  refill: Refill = :not_due,
   // If the pool had extra workers, the newest. A reload may have replaced the worker with it.
   stand_in: ProcessId? = none,
   // If the worker is a failing replacement, the others that the turn was then waiting for.
@@ -28,7 +29,29 @@ pub type Request =
   | sent(asked_by: Uptime?)
   | killed(asked_by: Uptime?)
 
-pub type Stage = exiting | unreplaced | warming(Worker) | confirmed(Worker)
+// Whether new workers have brought the pool back to its size.
+pub type Refill =
+  // No look has found the worker gone, or its place filled.
+  | not_due
+  // It has gone. If the pool is still short at this time, it's taken to have shrunk.
+  | awaited(until: Uptime)
+  // A look has found the pool full. The cutoff is the start of the worker that filled it, or the
+  // end of the wait if that came first.
+  | done(cutoff: Uptime)
+
+// Returns the latest that a worker can start and be in time for this turn, once that's known.
+pub fn Refill.cutoff(self) -> Uptime? {
+  if self is :awaited(time) | :done(time) { time } else { none }
+}
+
+fn Refill.is_cut_off_by(self, time: Uptime) -> Bool { @cutoff() is some(cutoff) and cutoff <= time }
+
+// What a turn is waiting for, by one look.
+pub type Stage =
+  | exiting            // for its worker to go
+  | unreplaced         // for the pool to fill up, or for a worker that could be the replacement
+  | warming(Worker)    // for this one to be ready
+  | confirmed(Worker)  // for nothing, since this one is ready in its place
 
 // The spec's meaning of "ready", kept apart from the code's so that each checks the other.
 pub spec fn counts_as_ready(worker: Worker, pool: Pool, policy: Policy) -> Bool {
@@ -109,7 +132,7 @@ pub fn Turn.begin(worker: ProcessId, pool: Pool, pool_size: Size? = none) -> Tur
   size = pool_size else pool.workers.size
   newest: ProcessId? = pool.workers.max_by(each => (each.started, each.id.pid))?.id
   stand_in = if pool.workers.size > size and newest != worker { newest } else { none }
-  Turn { worker, began: pool.now, pool_size: size, last_seen: pool.now, stand_in }
+  Turn { worker, began: pool.now, pool_size: size, lingered_until: pool.now, stand_in }
 }
 
 // Whether the request is known to have been sent.
@@ -155,32 +178,42 @@ pub fn Turn.grown_to(self, pool_size: Size) -> Turn {
 // Returns the turn with what this look shows of it.
 pub fn Turn.after_look(self, pool: Pool, policy: Policy) -> Turn {
   // Once the pool has been seen full again, no worker that starts later is in time.
-  claim if @replaced_by is some(earlier) { result.replaced_by is some(limit) and limit <= earlier }
+  claim if @refill.cutoff() is some(earlier) {
+    result.refill.cutoff() is some(cutoff) and cutoff <= earlier
+  }
+
   claim if pool.workers.all(worker => worker.id != @worker)
       and pool.workers.size >= @pool_size
       and pool.workers.any(worker => worker.started > @began) {
-    result.replaced_by is some(limit) and pool.workers.any(worker => worker.started >= limit)
+    result.refill.cutoff() is some(cutoff) and pool.workers.any(worker => worker.started >= cutoff)
   }
 
-  if pool.find(@worker) is none {
-    limit = @replaced_by else (pool.now + policy.longest_vacancy())
-    return Turn { ..self, replaced_by: limit }.note_if_full(pool)
-  }
-
-  // An older version didn't record when it asked.
-  request: Request = if @request is :sent(none) { :sent(pool.now) } else { @request }
-  has_news = pool.workers.any(worker => worker.started > @last_seen)
-  exiting = Turn { ..self, last_seen: if has_news { pool.now } else { @last_seen }, request }
+  if pool.find(@worker) is none { return @note_gone(pool, policy).note_if_full(pool) }
+  exiting = @note_lingering(pool)
 
   // If there were extra workers already, a spare one doesn't show that this one has been replaced.
   if @was_asked() and @stand_in is none { exiting.note_if_full(pool) } else { exiting }
+}
+
+fn Turn.note_gone(self, pool: Pool, policy: Policy) -> Turn {
+  if @refill is not :not_due { return self }
+  Turn { ..self, refill: :awaited(pool.now + policy.longest_vacancy()) }
+}
+
+fn Turn.note_lingering(self, pool: Pool) -> Turn {
+  has_newer = pool.workers.any(worker => worker.started > @lingered_until)
+  Turn {
+    ..self,
+    request: if @request is :sent(none) { :sent(pool.now) } else { @request },
+    lingered_until: if has_newer { pool.now } else { @lingered_until },
+  }
 }
 
 fn Turn.note_if_full(self, pool: Pool) -> Turn {
   others = pool.workers.filter(worker => worker.id != @worker)
   newest = others.map(worker => worker.started).max() else @began
   if others.size < @pool_size or newest <= @began { return self }
-  Turn { ..self, replaced_by: min(@replaced_by else newest, newest), was_full: true }
+  Turn { ..self, refill: :done(min(@refill.cutoff() else newest, newest)) }
 }
 
 pub fn Turn.stage(self, pool: Pool, policy: Policy) -> Stage {
@@ -194,16 +227,16 @@ pub fn Turn.stage(self, pool: Pool, policy: Policy) -> Stage {
   // A worker that was there before the turn only ends it once the wait for a new one is over.
   claim if result is :confirmed(replacement) and replacement.started <= @began {
     pool.workers.size >= @pool_size
-      and @replaced_by is some(limit)
-      and limit <= pool.now
+      and @refill.cutoff() is some(cutoff)
+      and cutoff <= pool.now
       and every worker in pool.workers { worker.started <= @began }
   }
 
   // While the pool is short or another newcomer is warming up, the ready one may not be ours.
   claim if result is :confirmed(_) {
-    (pool.workers.size >= @pool_size or (@replaced_by is some(limit) and limit <= pool.now))
+    (pool.workers.size >= @pool_size or (@refill.cutoff() is some(cutoff) and cutoff <= pool.now))
       and every worker in pool.workers {
-        if max(@began, @last_seen) < worker.started <= (@replaced_by else worker.started) {
+        if max(@began, @lingered_until) < worker.started <= (@refill.cutoff() else worker.started) {
           counts_as_ready(worker, pool, policy)
         }
       }
@@ -216,17 +249,17 @@ pub fn Turn.stage(self, pool: Pool, policy: Policy) -> Stage {
   }
 
   // While the worker that filled the pool is there, no later one ends the turn or holds it up.
-  claim if @replaced_by is some(limit)
-      and @began < limit <= pool.now
-      and pool.workers.any(worker => worker.started == limit)
+  claim if @refill.cutoff() is some(cutoff)
+      and @began < cutoff <= pool.now
+      and pool.workers.any(worker => worker.started == cutoff)
       and result is not :exiting {
     (if result is :confirmed(_) {
       every worker in pool.workers {
-        if worker.started == limit { counts_as_ready(worker, pool, policy) }
+        if worker.started == cutoff { counts_as_ready(worker, pool, policy) }
       }
     })
       and (result is :confirmed(_) or any worker in pool.workers {
-        (worker.started <= limit or @also_awaited.has(worker.id))
+        (worker.started <= cutoff or @also_awaited.has(worker.id))
           and not counts_as_ready(worker, pool, policy)
       })
   }
@@ -273,30 +306,44 @@ fn Turn.awaited(self, pool: Pool, policy: Policy) -> List<Worker> {
 fn Turn.candidates(self, pool: Pool) -> List<Worker> {
   claim every worker in result { pool.workers.has(worker) and could_replace(worker, self) }
 
-  is_full = pool.workers.size >= @pool_size
-  has_waited = @replaced_by is some(limit) and limit <= pool.now
-  if not is_full and not has_waited { return [] }
-
-  // Some supervisors start a replacement before the old worker has gone.
-  was_replaced_early = @replaced_by is some(limit) and limit <= @last_seen
-  newcomers = pool.workers.filter(worker => worker.started > @began)
-  likely = newcomers.filter(worker => was_replaced_early or worker.started > @last_seen)
+  if not @is_full(pool) and not @refill.is_cut_off_by(pool.now) { return [] }
+  likely = @likely_replacements(pool)
 
   // Later ones are left out, or a worker that keeps crashing would hold up every turn.
-  candidates = likely.filter(worker => worker.started <= (@replaced_by else worker.started))
-  if not candidates.is_empty() { return candidates }
-  if likely.min_by(worker => worker.started) is some(first) { return [first] }
+  in_time = likely.filter(worker => worker.started <= (@refill.cutoff() else worker.started))
+  if not in_time.is_empty() { return in_time }
+  next_best = likely.min_by(worker => worker.started) else @unlikely_replacement(pool)
+  if next_best is some(worker) { [worker] } else { [] }
+}
 
-  // The replacement has died, and another is due.
-  if @was_full and not is_full { return [] }
+fn Turn.is_full(self, pool: Pool) -> Bool { pool.workers.size >= @pool_size }
 
-  // None has started since the exit, so one that started during it will do.
-  if newcomers.max_by(worker => worker.started) is some(last) { return [last] }
+fn Turn.newcomers(self, pool: Pool) -> List<Worker> {
+  pool.workers.filter(worker => worker.started > @began)
+}
 
-  // It may even have started before the request. But that's just what a scale-up looks like, so the
-  // supervisor gets its time to start another.
-  if not is_full or not has_waited or @was_full { return [] }
-  pool.workers.filter(worker => worker.id == @stand_in)
+// Some supervisors start a replacement before the old worker has gone.
+fn Turn.was_replaced_early(self) -> Bool { @refill.is_cut_off_by(@lingered_until) }
+
+// A worker that started during the exit is probably another's replacement, unless it helped to fill
+// the pool.
+fn Turn.likely_replacements(self, pool: Pool) -> List<Worker> {
+  if @was_replaced_early() { return @newcomers(pool) }
+  @newcomers(pool).filter(worker => worker.started > @lingered_until)
+}
+
+// Returns the worker that will do if none has started since the exit.
+fn Turn.unlikely_replacement(self, pool: Pool) -> Worker? {
+  from_the_exit: Worker? = @newcomers(pool).max_by(worker => worker.started)
+  match @refill {
+    // The replacement has died, and another is due.
+    :done(_) if not @is_full(pool) => none
+    // It may even have started before the request. But that's just what a scale-up looks like, so
+    // the supervisor has had its time to start another.
+    :awaited(until) if until <= pool.now and @is_full(pool) =>
+      from_the_exit else pool.find(try @stand_in)
+    :not_due | :awaited(_) | :done(_) => from_the_exit
+  }
 }
 
 pub fn Turn.is_handover_overdue(self, now: Uptime, policy: Policy) -> Bool {

@@ -333,7 +333,7 @@ test "a failing replacement that isn't asked after all leaves the turn's record 
   Host.look.answer_next(:failed("too many open files"))
   _ = watch.round(Policy { ..checking_policy(), replace_after: 1m })
   expect Host.look.calls.size == 2 and requests() == ""
-  expect logbook.load() == Turn { ..current, replaced_by: 1s, was_full: true }
+  expect logbook.load() == Turn { ..current, refill: :done(1s) }
 }
 
 fn resumed_watch() -> Watch {

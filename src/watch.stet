@@ -1,11 +1,11 @@
 // The loop that looks at the workers, revises the plan and carries it out.
 import tasks
 import ./announcements { Announcements }
-import ./busy
+import ./busy { Period }
 import ./checks { Checks }
 import ./logbook { Logbook }
 import ./marks { Marks, Reading }
-import ./outlook { Meter }
+import ./outlook { Meter, Prospect }
 import ./output { Output }
 import ./policy { Policy }
 import ./pool { Host, Pid, Pool, ProcessId, Uptime }
@@ -282,38 +282,44 @@ fn Watch.round(edit self, policy: Policy) -> Duration {
   // The marks are read first, so that the look has any worker that one was made for.
   reading = @read_marks()
   pool = @look(policy) else return policy.interval
-  first_look = @first_look else pool.now
-  @first_look = first_look
-  watched_for = pool.now - first_look
+  watched_for = @note_time(pool.now)
   @follow_marks(reading, pool)
   @tell_of_checks()
   @vacancies.record(pool, @current, policy)
   @follow_turn(pool, policy)
   @kill_if_due(pool, policy)
+
   @meter.record(pool, policy)
   periods = @announcements.periods()
   prospects = @meter.outlook(pool, @current, periods, policy, @marked, watched_for)
   for message in @reporter.note_plan(prospects, pool, policy) { @output.say(message) }
 
-  if @current is some(unfinished)
-      and not unfinished.was_asked()
-      and pool.find(unfinished.worker) is not none {
-    // An earlier run died before it could note that it had asked.
-    if watched_for < policy.handover or turn.may_ask(pool, unfinished.worker, policy, periods) {
-      _ = @ask(unfinished, pool, policy)
-    } else {
-      prove old @current is some(earlier)
-        and may_take_back(earlier)
-        and identical(earlier.request, unfinished.request)
-      @take_back(unfinished)
-      prove is_taken_back(@current, old @current)
-    }
+  if @unsent_turn(pool) is some(unsent) {
+    @send_or_take_back(unsent, pool, periods, policy, watched_for)
   } else if outlook.due(prospects, pool.date) is some(id)
       and turn.may_ask(pool, id, policy, periods) {
     @begin_turn(id, pool, policy)
   }
 
   if reading is not none { @troubles.extend(@marks.tidy(pool, @leaving())) }
+  @time_to_next_round(prospects, pool, periods, policy)
+}
+
+// Returns how long it has been since this run's first look.
+fn Watch.note_time(edit self, now: Uptime) -> Duration {
+  first_look = @first_look else now
+  @first_look = first_look
+  now - first_look
+}
+
+// A kill doesn't wait for the next interval.
+fn Watch.time_to_next_round(
+  self,
+  prospects: [Prospect],
+  pool: Pool,
+  periods: [Period],
+  policy: Policy,
+) -> Duration {
   pause = outlook.time_to_next_look(prospects, pool.date, periods, policy)
   time_left = @current?.time_until_kill(pool, policy) else return pause
   if time_left > 0s { min(pause, time_left) } else { pause }
@@ -399,6 +405,29 @@ fn Watch.begin_turn(edit self, id: ProcessId, pool: Pool, policy: Policy) {
     if not @ask(next, pool, policy) { _ = @save(unfinished) }
   } else if not @ask(Turn.begin(id, pool, @vacancies.pool_size(pool)), pool, policy) {
     @clear_logbook()
+  }
+}
+
+// Returns the current turn if its worker is still there, and an earlier run died before it could
+// note that it had asked.
+fn Watch.unsent_turn(self, pool: Pool) -> Turn? {
+  current = try @current
+  if current.was_asked() or pool.find(current.worker) is none { none } else { current }
+}
+
+// A request that can't be sent mustn't hold up the others for more than a handover.
+fn Watch.send_or_take_back(
+  edit self,
+  unsent: Turn,
+  pool: Pool,
+  periods: [Period],
+  policy: Policy,
+  watched_for: Duration,
+) {
+  if watched_for < policy.handover or turn.may_ask(pool, unsent.worker, policy, periods) {
+    _ = @ask(unsent, pool, policy)
+  } else {
+    @take_back(unsent)
   }
 }
 

@@ -5,7 +5,7 @@ import ./growth { History }
 import ./plan { Calendar, Need }
 import ./policy { Policy, Wait }
 import ./pool { Health, Pool, ProcessId, Worker }
-import ./rota { Failing, Rota, end_of_time, start_of_time }
+import ./rota { Failing, Rota, end_of_time }
 import ./turn { Turn }
 
 pub type Fate =
@@ -79,7 +79,7 @@ fn Meter.prospects(
   marked: Set<ProcessId>,
 ) -> List<Prospect> {
   var unplanned = List<Prospect>(), in_need = Map<ProcessId, Prospect>()
-  var needs = List<Need>(), failing = List<Failing>(), hurried = Set<ProcessId>()
+  var needs = List<Need>(), failing = List<Failing>()
   has_spare = has_spare_for_a_mark(pool, current, policy)
   awaited = current?.failing_replacements(pool, policy) else []
   for worker in pool.workers {
@@ -87,14 +87,13 @@ fn Meter.prospects(
     can_go =
       worker.is_failing(pool.now, policy) or (has_spare and worker.is_ready(pool.now, policy))
     is_hurried = prospect.is_marked and can_go
-    if is_hurried { hurried.add(worker.id) }
     if @as_failing(prospect, pool, policy) is some(each) {
       in_need[worker.id] = prospect
       failing.push(Failing { ..each, is_awaited: awaited.has(worker.id) })
     } else if prospect.fate is :cannot_be_spared
         and (is_hurried or prospect.ceiling_at is not none) {
       in_need[worker.id] = prospect
-      needs.push(prospect.need(policy))
+      needs.push(prospect.need(is_hurried, policy))
     } else {
       unplanned.push(prospect)
     }
@@ -117,7 +116,6 @@ fn Meter.prospects(
     shortfall: forecast.shortfall(pool, current, policy),
     spare_at: pool.date_of(forecast.next_opening(pool, current, policy) else opens),
     margin: margin_to_aim_for(policy),
-    marked: hurried,
   }.slots()
 
   planned = slots.map(slot => {
@@ -140,10 +138,11 @@ fn has_spare_for_a_mark(pool: Pool, current: Turn?, policy: Policy) -> Bool {
 // A turn begins at the first look after its time, which may be a whole interval later.
 fn margin_to_aim_for(policy: Policy) -> Wait { policy.margin + policy.interval }
 
-fn Prospect.need(self, policy: Policy) -> Need {
+fn Prospect.need(self, is_hurried: Bool, policy: Policy) -> Need {
   Need {
     id: @worker.id,
     deadline: @ceiling_at.map(time => time - policy.handover) else end_of_time,
+    is_hurried,
   }
 }
 
@@ -154,13 +153,8 @@ fn Meter.as_failing(self, prospect: Prospect, pool: Pool, policy: Policy) -> Fai
     prospect.ceiling_at is not none or policy.replace_after is not none or prospect.is_marked
   if (prospect.fate is :leaving | :perhaps_asked) or not has_reason { return none }
 
-  need = prospect.need(policy)
-  replace_at = if prospect.is_marked {
-    start_of_time
-  } else {
-    policy.replace_after.map(wait => pool.date_of(since + wait)) else end_of_time
-  }
-
+  need = prospect.need(prospect.is_marked, policy)
+  replace_at = policy.replace_after.map(wait => pool.date_of(since + wait)) else end_of_time
   is_leaking = prospect.ceiling_at is not none and @histories[need.id].keeps_growing()
   for_growth = if is_leaking { pool.date } else { need.deadline - margin_to_aim_for(policy) }
   Failing { need, earliest: min(for_growth, replace_at), replace_at }

@@ -4,7 +4,11 @@ import ./policy { Wait }
 import ./pool { ProcessId }
 
 // A worker has to be asked to exit by `deadline`, or it will overrun.
-pub data Need { id: ProcessId, deadline: Moment }
+pub data Need {
+  id: ProcessId,
+  deadline: Moment,
+  is_hurried: Bool = false,  // by a mark, so that it goes as soon as it can
+}
 
 pub data Slot { need: Need, start: Moment }
 
@@ -131,12 +135,7 @@ pub fn schedule(needs: [Need], calendar: Calendar, margin: Wait) -> List<Slot> {
 // Returns a slot for each need, as `schedule` does, but with the marked workers first and the
 // lowest pid first among them. A worker that would miss its deadline for that goes ahead of them,
 // at once.
-pub fn schedule_with_marks(
-  needs: [Need],
-  marked: Set<ProcessId>,
-  calendar: Calendar,
-  margin: Wait,
-) -> List<Slot> {
+pub fn schedule_with_marks(needs: [Need], calendar: Calendar, margin: Wait) -> List<Slot> {
   claim calendar.allows(result)
   claim is_permutation(result.map(slot => slot.need), needs)
 
@@ -145,14 +144,14 @@ pub fn schedule_with_marks(
     if calendar.saves_all(other, needs) { calendar.saves_all(result, needs) }
   }
 
-  if not needs.any(need => marked.has(need.id)) { return schedule(needs, calendar, margin) }
+  if not needs.any(need => need.is_hurried) { return schedule(needs, calendar, margin) }
 
   (in_time, late) = triage(needs, calendar)
   spec can_save_all = late.is_empty()
   starts = calendar.sure_starts(needs.size + 1)
   var left = in_time.map(slot => slot.need) + late, saved = in_time.size
   var slots = List<Slot>(), free = calendar.opens
-  while left.any(need => marked.has(need.id)) {
+  while left.any(need => need.is_hurried) {
     invariant calendar.allows(slots) and free >= calendar.opens
     invariant if slots.last() is some(last) { free == last.start + calendar.turn }
     invariant slots.size + left.size == needs.size and 0 <= saved <= left.size
@@ -172,7 +171,7 @@ pub fn schedule_with_marks(
     // Whoever goes next puts those that it passes back by a turn. If no mark can, the first goes.
     reach = count_that_can_wait(left[..saved], starts[slots.size + 1..])
     allowed = if reach < saved { left[..reach + 1] } else { left[..] }
-    at = allowed.find_min_by(need => if marked.has(need.id) { (0, need.id.pid) } else { (1, 1) })
+    at = allowed.find_min_by(need => if need.is_hurried { (0, need.id.pid) } else { (1, 1) })
       else panic("some are left")
     start = calendar.first_start(free)
     prove if can_save_all { start <= nth_start(in_time, starts, slots.size) }

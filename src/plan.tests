@@ -1,9 +1,13 @@
 fn at(seconds: Int) -> Moment { Moment.from_seconds(seconds) }
 
 // The workers get the pids 1, 2, 3 and so on.
-fn needs_at(deadlines: [Int]) -> List<Need> {
+fn needs_at(deadlines: [Int], marked: [Int] = []) -> List<Need> {
   List.filled_by(deadlines.size, i => {
-    Need { id: ProcessId { pid: i + 1, start_ticks: 0 }, deadline: at(deadlines[i]) }
+    Need {
+      id: ProcessId { pid: i + 1, start_ticks: 0 },
+      deadline: at(deadlines[i]),
+      is_hurried: marked.has(i + 1),
+    }
   })
 }
 
@@ -14,8 +18,7 @@ fn calendar_of(spans: [(Int, Int)], turn: Int) -> Calendar {
 
 // Plans turns of 10 s with a margin of 5 s, and shows each as PID@START, with a ! if it's late.
 fn planned(deadlines: [Int], spans: [(Int, Int)] = [], marked: [Int] = []) -> Text {
-  ids = Set.of(marked.map(pid => ProcessId { pid, start_ticks: 0 }))
-  schedule_with_marks(needs_at(deadlines), ids, calendar_of(spans, 10), 5s)
+  schedule_with_marks(needs_at(deadlines, marked), calendar_of(spans, 10), 5s)
     .map(slot => "{slot.need.id.pid}@{slot.start.seconds()}{if slot.is_late() { "!" } else { "" }}")
     .join(" ")
 }
@@ -184,23 +187,22 @@ test "marks cost no deadline, and each turn goes to the lowest marked pid that i
 ) {
   deadlines = drawn.first_items(6).map(((second, _)) => Int(second))
   spans = busy_times.first_items(3).map(((start, length)) => (Int(start), start + length))
-  needs = needs_at(deadlines)
-  marked = Set.of(needs.filter(need => drawn[need.id.pid - 1].1).map(need => need.id))
+  needs = needs_at(deadlines).map(need => Need { ..need, is_hurried: drawn[need.id.pid - 1].1 })
   calendar = calendar_of(spans, turn)
-  slots = schedule_with_marks(needs, marked, calendar, Int(margin) * 100ms)
+  slots = schedule_with_marks(needs, calendar, Int(margin) * 100ms)
   expect slots.map(slot => slot.need).sorted_by(need => need.id.pid) == needs
   expect slots.count(slot => not slot.is_late()) == most_in_time(deadlines, spans, turn, 0)
 
   var free = at(0), sure_start = calendar.first_start(at(0))
   for i, slot in slots {
     expect slot.start >= free and busy.is_clear(calendar.periods, slot.start, calendar.turn)
-    waiting = slots[i..].map(each => each.need).filter(need => marked.has(need.id))
+    waiting = slots[i..].map(each => each.need).filter(need => need.is_hurried)
     if not waiting.is_empty() { expect slot.start == calendar.first_start(free) }
     free = slot.start + calendar.turn
 
     // A mark is only passed over for a deadline.
     for need in waiting {
-      if marked.has(slot.need.id) and slot.need.id.pid <= need.id.pid { continue }
+      if slot.need.is_hurried and slot.need.id.pid <= need.id.pid { continue }
       var start = sure_start, is_costly = false
       for other in slots[i..]
           .filter(each => each.need != need and not each.is_late())

@@ -7,15 +7,22 @@ import ./pool { ProcessId }
 // The deadline of a worker that isn't growing, and the time of a replacement that isn't called for.
 pub const end_of_time = Moment.checked_from_micros(1 << 59) else panic("it's the last moment")
 
-// A failing worker that's marked is to be replaced as if it had been failing since then.
-pub const start_of_time = Moment.checked_from_micros(-(1 << 59)) else panic("it's the first moment")
-
 // A failing worker that has a reason to be retired.
 pub data Failing {
   need: Need,
   earliest: Moment,  // It isn't retired sooner for another's sake.
   replace_at: Moment = end_of_time,  // when it will have been failing for too long
   is_awaited: Bool = false,  // The current turn is waiting for it, so it goes before any other.
+}
+
+// Returns how soon after `free` it may go. A marked one needn't wait.
+fn Failing.allowed_at(self, free: Moment) -> Moment {
+  if @need.is_hurried { free } else { max(free, @earliest) }
+}
+
+// Returns how soon after `free` it's to be replaced. A marked one is due at once.
+fn Failing.due_at(self, free: Moment) -> Moment {
+  if @need.is_hurried { free } else { max(free, @replace_at) }
 }
 
 pub data Rota {
@@ -26,7 +33,6 @@ pub data Rota {
   shortfall: Size,
   spare_at: Moment,
   margin: Wait,
-  marked: Set<ProcessId> = Set(),  // Of both kinds, those that are to go as soon as they can.
 }
 
 // Returns the turns in order of time. A worker that can never be spared has none.
@@ -35,11 +41,13 @@ pub fn Rota.slots(self) -> List<Slot> {
   @fill_pauses(@with_urgent_first(usual) else usual)
 }
 
-// Returns those that are to be replaced for failing, with the longest failing first.
+// Returns those that are to be replaced: the marked by pid, and then the longest failing first.
 fn to_replace(failing: [Failing]) -> List<Failing> {
-  failing
-    .filter(each => each.replace_at < end_of_time)
+  marked = failing.filter(each => each.need.is_hurried).sorted_by(each => each.need.id.pid)
+  others = failing
+    .filter(each => not each.need.is_hurried and each.replace_at < end_of_time)
     .sorted_by(each => (each.replace_at, each.need.id.pid))
+  marked + others
 }
 
 // Returns those that may go next.
@@ -60,12 +68,12 @@ fn saved_count(slots: [Slot], except: ProcessId? = none) -> Int {
 fn Rota.with_urgent_first(self, usual: [Slot]) -> List<Slot>? {
   start = @calendar.first_start(@calendar.opens)
   allowed = next_in_line(@failing)
-  overdue = to_replace(allowed).filter(each => each.replace_at <= start)
+  overdue = to_replace(allowed).filter(each => each.due_at(start) == start)
   pressed = allowed.filter(each => each.need.deadline - @margin <= start)
   urgent = try (overdue.first() else pressed.min_by(each => each.need.deadline))
   if usual.first() is some(first)
       and first.start == start
-      and @goes_before(first.need, urgent.need) {
+      and goes_before(first.need, urgent.need) {
     return none
   }
 
@@ -80,8 +88,8 @@ fn Rota.with_urgent_first(self, usual: [Slot]) -> List<Slot>? {
   [Slot { need: urgent.need, start }] + later
 }
 
-fn Rota.goes_before(self, a: Need, b: Need) -> Bool {
-  @marked.has(a.id) and (a.id.pid < b.id.pid or not @marked.has(b.id))
+fn goes_before(a: Need, b: Need) -> Bool {
+  a.is_hurried and (a.id.pid < b.id.pid or not b.is_hurried)
 }
 
 // Brings each that's to be replaced for failing forward to the first pause that has room for it.
@@ -93,7 +101,7 @@ fn Rota.fill_pauses(self, slots: [Slot]) -> List<Slot> {
     while not placed.has(slot.need.id) {
       var next = slot
       if filled.size >= awaited and waiting.first() is some(first) {
-        start = @calendar.first_start(max(free, first.replace_at))
+        start = @calendar.first_start(first.due_at(free))
         needed_until = if first.need == slot.need { start } else { start + @calendar.turn }
         if needed_until <= slot.start { next = Slot { need: first.need, start } }
       }
@@ -137,14 +145,13 @@ fn Rota.led_by(self, count: Size) -> List<Slot> {
       + saved.map(slot => Need { ..slot.need, deadline: slot.need.deadline + given_up })
     aims = plan.latest_starts(needs, @calendar, @margin, with_spare: true)
     for i, (each, soonest) in lead {
-      start = @calendar.first_start(max(max(free, soonest), min(aims[i], each.replace_at)))
+      start = @calendar.first_start(max(max(free, soonest), min(aims[i], each.due_at(free))))
       slots.push(Slot { need: each.need, start })
       free = start + @calendar.turn
     }
   }
 
-  slots
-    + plan.schedule_with_marks(rest, @marked, @calendar.opening_at(max(free, @spare_at)), @margin)
+  slots + plan.schedule_with_marks(rest, @calendar.opening_at(max(free, @spare_at)), @margin)
 }
 
 // Takes failing workers as soon as any may go, and among those the soonest deadline that can be
@@ -153,10 +160,10 @@ fn Rota.choose_lead(self, count: Size) -> (List<(Failing, Moment)>, List<Failing
   var lead = List<(Failing, Moment)>(), others = copy @failing, free = @calendar.opens
   for _ in 0..count {
     allowed = next_in_line(others)
-    earliest = allowed.map(each => each.earliest).min() else panic("there are enough")
-    start = @calendar.first_start(max(free, earliest))
+    earliest = allowed.map(each => each.allowed_at(free)).min() else panic("there are enough")
+    start = @calendar.first_start(earliest)
     chosen = allowed.min_by(
-      each => (each.earliest > start, each.need.deadline < start, each.need.deadline)
+      each => (each.allowed_at(free) > start, each.need.deadline < start, each.need.deadline)
     ) else panic("there are enough")
     lead.push((chosen, start))
     others.retain(each => each.need != chosen.need)

@@ -92,13 +92,9 @@ test "the others spend their margins before a failing replacement is retired for
 }
 
 fn Rota.marking(self, pids: [Int]) -> Rota {
-  var rota = Rota { ..self, marked: Set.of(pids.map(pid => id(pid))) }
-  for edit each in rota.failing {
-    if rota.marked.has(each.need.id) {
-      each = Failing { ..each, earliest: start_of_time, replace_at: start_of_time }
-    }
-  }
-
+  var rota = self
+  for edit need in rota.needs { need.is_hurried = pids.has(need.id.pid) }
+  for edit each in rota.failing { each.need.is_hurried = pids.has(each.need.id.pid) }
   rota
 }
 
@@ -171,9 +167,14 @@ fn Rota.after(self, need: Need, earliest: Moment) -> (Moment, Rota) {
   (start, left)
 }
 
+// A marked worker may go at any time.
+fn not_before(failing: Failing) -> Moment {
+  if failing.need.is_hurried { at(0) } else { failing.earliest }
+}
+
 // Tries every order.
 fn Rota.most_in_time(self) -> Int {
-  var choices = @failing.map(each => (each.need, each.earliest)), most = 0
+  var choices = @failing.map(each => (each.need, not_before(each))), most = 0
   if @shortfall == 0 { choices.extend(@needs.map(need => (need, @spare_at))) }
   for (need, earliest) in choices {
     if @is_held_up(need) { continue }
@@ -213,7 +214,7 @@ test "the lowest marked pid that can go takes the first turn, unless that costs 
   var able = rota.failing.map(each => each.need)
   if rota.spare_at == at(0) { able.extend(rota.needs) }
   lowest = able
-      .filter(need => rota.marked.has(need.id) and not rota.is_held_up(need))
+      .filter(need => need.is_hurried and not rota.is_held_up(need))
       .min_by(need => need.id.pid)
     else return
   if rota.slots()[0] == Slot { need: lowest, start: at(0) } { return }
@@ -248,7 +249,7 @@ fn check_turns(rota: Rota) {
     expect slot.start >= free and not rota.is_busy(slot.start)
     free = slot.start + rota.calendar.turn
     if rota.failing.first_where(each => each.need == slot.need) is some(failing) {
-      expect slot.start >= failing.earliest
+      expect slot.start >= not_before(failing)
       replaced += 1
     } else {
       expect replaced >= rota.shortfall and slot.start >= rota.spare_at

@@ -16,7 +16,7 @@ fn outlook_for(
     meter.record(pool, policy)
   }
 
-  meter.outlook(pool, current, periods, policy)
+  Situation { pool, meter, policy, current, periods, marked: Set() }.prospects()
 }
 
 fn retires(seconds: Int) -> Fate { :retires(Moment.from_seconds(seconds)) }
@@ -88,13 +88,6 @@ test "a worker is reported at the last look before its ceiling, even if it shoul
   expect overrunning(outlook_for([980, 100, 100], current: current, policy: policy)) == [1]
 }
 
-test "the history of a worker that has gone is dropped" {
-  var meter = Meter.new()
-  meter.record(pool_at(100s, [worker(1), worker(2)]), usual_policy())
-  meter.record(pool_at(101s, [worker(2)]), usual_policy())
-  expect meter.histories.keys() == [id(2)]
-}
-
 type Gap = Int where 1 <= it <= 400
 
 // Each look has the seconds since the last, and whether the worker spent them suspended.
@@ -109,7 +102,7 @@ test "a steady leak is known after a minute's running, whatever the stalls and s
     if not is_stopped { seconds_run += gap }
     pool = pool_at(now, [Worker { ..worker(1, 0s, seconds_run), is_stopped }])
     meter.record(pool, policy)
-    prospect = meter.outlook(pool, none, [], policy)[0]
+    prospect = Situation { pool, meter, policy, marked: Set() }.prospects()[0]
     if is_stopped or seconds_run < 60 {
       expect prospect.rate is none and not prospect.will_overrun
     } else {

@@ -5,7 +5,8 @@ import ./busy { Period }
 import ./checks { Checks }
 import ./logbook { Logbook }
 import ./marks { Marks, Reading }
-import ./outlook { Meter, Prospect }
+import ./meter { Meter }
+import ./outlook { Prospect, Situation }
 import ./output { Output }
 import ./policy { Policy }
 import ./pool { Host, Pid, Pool, ProcessId, Uptime }
@@ -291,7 +292,7 @@ fn Watch.round(edit self, policy: Policy) -> Duration {
 
   @meter.record(pool, policy)
   periods = @announcements.periods()
-  prospects = @meter.outlook(pool, @current, periods, policy, @marked, watched_for)
+  prospects = @plan(pool, periods, policy, watched_for)
   for message in @reporter.note_plan(prospects, pool, policy) { @output.say(message) }
 
   if @unsent_turn(pool) is some(unsent) {
@@ -310,6 +311,24 @@ fn Watch.note_time(edit self, now: Uptime) -> Duration {
   first_look = @first_look else now
   @first_look = first_look
   now - first_look
+}
+
+fn Watch.plan(
+  self,
+  pool: Pool,
+  periods: [Period],
+  policy: Policy,
+  watched_for: Duration,
+) -> List<Prospect> {
+  Situation {
+    pool,
+    meter: @meter,
+    policy,
+    current: @current,
+    periods,
+    marked: @marked,
+    watched_for,
+  }.prospects()
 }
 
 // A kill doesn't wait for the next interval.

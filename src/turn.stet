@@ -41,6 +41,11 @@ pub type Refill =
 
 // Returns the latest that a worker can start and be in time for this turn, once that's known.
 pub fn Refill.cutoff(self) -> Uptime? {
+  claim match self {
+    :not_due => result is none
+    :awaited(time) | :done(time) => result == time
+  }
+
   if self is :awaited(time) | :done(time) { time } else { none }
 }
 

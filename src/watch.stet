@@ -11,6 +11,7 @@ import ./output { Output }
 import ./policy { Policy }
 import ./pool { Host, Pid, Pool, ProcessId, Uptime }
 import ./report { Reporter }
+import ./rules
 import ./turn { Turn }
 import ./vacancies { Vacancies }
 
@@ -114,169 +115,27 @@ fn Watch.print(edit self, time: Duration) {
   if @output.write(time) { @reporter = Reporter.new() }
 }
 
-// Whether a real look has shown that this turn is over.
-spec fn was_seen_replaced(earlier: Turn, policy: Policy) -> Bool {
-  any Host.look returned :seen(pool) { turn.shows_replaced(pool, earlier, policy) }
-}
-
-// Whether a real look has shown that this turn may give way to that of another worker.
-spec fn may_give_way(earlier: Turn, id: ProcessId, policy: Policy) -> Bool {
-  was_seen_replaced(earlier, policy) or was_seen_as_bad_replacement(earlier, id, policy)
-}
-
-spec fn was_seen_as_bad_replacement(earlier: Turn, id: ProcessId, policy: Policy) -> Bool {
-  any Host.look returned :seen(pool) { turn.shows_bad_replacement(pool, earlier, id, policy) }
-}
-
-spec fn is_same_turn(a: Turn, b: Turn) -> Bool {
-  a.worker == b.worker and a.began == b.began and a.stand_in == b.stand_in
-}
-
-// Whether the request may not have been sent, and a real look has shown its worker still there.
-spec fn may_take_back(earlier: Turn) -> Bool {
-  not earlier.was_asked()
-    and any Host.look returned :seen(pool) {
-      pool.workers.any(worker => worker.id == earlier.worker)
-    }
-}
-
-// Whether `later` is what was on record before a request that may be taken back.
-spec fn is_taken_back(later: Turn?, before: Turn?) -> Bool {
-  before is some(earlier) and may_take_back(earlier) and identical(later, earlier.passed_from())
-}
-
-// Whether the turn has a time for its request only if that's what the request returned, or what an
-// earlier turn had. Where that one was asked at an unknown time, a look since will do.
-spec fn dates_request_truly(later: Turn, before: Turn?) -> Bool {
-  kept = before is some(earlier) and earlier.worker == later.worker and earlier.was_asked()
-  (if later.was_asked() {
-    kept or any Host.ask_to_exit(id) returned :asked(_) { id == later.worker }
-  })
-    and if later.asked_by() is some(time) {
-      (before?.worker == later.worker and before?.asked_by() == time)
-        or (kept and any Host.look returned :seen(pool) { pool.now == time })
-        or any Host.ask_to_exit(id) returned :asked(sent) { id == later.worker and sent == time }
-    }
-}
-
-// Returns how long after its start the next round is due.
+// Returns how long after its start the next round is due. rules.stet defines the claims' terms.
 fn Watch.round(edit self, policy: Policy) -> Duration {
-  // One at a time: a request makes its worker the current one, and that only changes once a
-  // replacement is confirmed, or to a replacement that's failing, or if it's taken as never asked.
+  // One at a time: who is asked, and which turn the next round takes up.
   claim Host.ask_to_exit.calls.size <= 1
-  claim if succeeds {
-    every Host.ask_to_exit(id) returned answer {
-      if answer is :asked(_) { @current?.worker == id }
-    }
-  }
+  claim before Host.ask_to_exit(id) { rules.may_go_next(id, old @current, policy) }
+  claim rules.may_follow(@current, old @current, policy)
+  claim if succeeds { rules.is_for_whoever_was_asked(@current) }
 
-  claim if old @current is some(earlier)
-      and not (Turn.stage returned :confirmed(_))
-      and not is_taken_back(@current, old @current) {
-    @current is some(later)
-      and (later.worker == earlier.worker
-        or was_seen_as_bad_replacement(earlier, later.worker, policy))
-  }
+  // Only a request that an earlier run left in doubt can ever be taken back.
+  claim if rules.is_in_doubt(@current) { rules.is_in_doubt(old @current) }
 
-  claim before Host.ask_to_exit(id) {
-    if old @current is some(earlier) and earlier.worker != id {
-      was_seen_as_bad_replacement(earlier, id, policy)
-        or last Turn.stage(judged, _, _) returned :confirmed(_) and is_same_turn(judged, earlier)
-    }
-  }
-
-  // That confirmation is by a look of this round, and by the operator's warmup.
-  claim if old @current is some(earlier)
-      and not was_seen_replaced(earlier, policy)
-      and not is_taken_back(@current, old @current) {
-    @current is some(later)
-      and (is_same_turn(earlier, later)
-        or was_seen_as_bad_replacement(earlier, later.worker, policy))
-  }
-
-  claim before Host.ask_to_exit(id) {
-    if old @current is some(earlier) { earlier.worker == id or may_give_way(earlier, id, policy) }
-  }
-
-  // A new turn dates from this round, so no older worker but an extra can pass for its replacement.
-  claim if @current is some(later) and not is_taken_back(@current, old @current) {
-    (old @current is some(earlier) and is_same_turn(earlier, later))
-      or any Host.look returned :seen(pool) { later.began == pool.now }
-  }
-
-  // A request that's known to have been sent is never taken back, in this round or a later one.
-  claim if @current is some(later) and not later.was_asked() {
-    old @current is some(earlier) and not earlier.was_asked()
-  }
-
-  // Unless it's taken back, the record of an unfinished turn is never removed, and only replaced by
-  // its failing replacement's.
+  // The record keeps to the same rules at every moment, so they hold across a restart.
   claim never uses files except [files.read, Logbook.save, Logbook.clear, Marks.tidy]
-  claim before Logbook.clear(_) {
-    not (Host.ask_to_exit returned :asked(_))
-      and if old @current is some(earlier) {
-        was_seen_replaced(earlier, policy) or is_taken_back(none, earlier)
-      }
-  }
+  claim before Logbook.save(_, saved) { rules.may_record(saved, old @current, policy) }
+  claim before Logbook.clear(_) { rules.may_record(none, old @current, policy) }
 
-  claim before Logbook.save(_, saved) {
-    if old @current is some(earlier) {
-      is_same_turn(earlier, saved)
-        or may_give_way(earlier, saved.worker, policy)
-        or is_taken_back(saved, earlier)
-    }
-  }
-
-  claim before Logbook.save(_, saved) {
-    every Host.ask_to_exit(id) returned answer {
-      if answer is :asked(_) { saved.worker == id }
-    }
-  }
-
-  // The busy periods that a request goes by are those that this round has read, or kept.
-  claim before Host.ask_to_exit(_) {
-    Announcements.reload called
-      and last Announcements.periods(used) returned _
-      and every Announcements.reload(reloaded) returned _ { identical(reloaded, used) }
-  }
-
-  // Only a worker that was asked is killed, and only once its time is up.
-  claim before Host.kill(id) {
-    old @current is some(earlier)
-      and earlier.worker == id
-      and earlier.was_asked()
-      and earlier.asked_by() is some(asked_by)
-      and policy.kill_after is some(wait)
-      and last Host.look returned :seen(pool)
-      and asked_by.micros() + wait.micros() <= pool.now.micros()
-  }
-
-  claim if @current is some(later) and not is_taken_back(@current, old @current) {
-    dates_request_truly(later, old @current)
-  }
-
-  claim before Logbook.save(_, saved) {
-    dates_request_truly(saved, old @current) or is_taken_back(saved, old @current)
-  }
-
-  // Marks are matched with a look that came after their reading. They're only removed by what a
-  // look has shown, or for the worker that's known to have been asked.
-  claim before Marks.follow(_, reading, pool) {
-    last Host.look returned :seen(seen)
-      and seen == pool
-      and after Marks.read(_) returned found { found == reading and Host.look called }
-  }
-
-  claim before Marks.tidy(_, pool, asked) {
-    (last Marks.follow(_, _, followed) returned _ and followed == pool)
-      and if asked is some(id) {
-        (old @current is some(earlier) and earlier.worker == id and earlier.was_asked())
-          or ((old @current)?.passed_from() is some(first)
-            and first.worker == id
-            and first.was_asked())
-          or any Host.ask_to_exit(sent) returned :asked(_) { sent == id }
-      }
-  }
+  // Busy periods, kills and marks.
+  claim before Host.ask_to_exit(_) { rules.has_fresh_busy_periods() }
+  claim before Host.kill(id) { rules.has_had_its_time(id, old @current, policy) }
+  claim before Marks.follow(_, reading, pool) { rules.was_seen_after(pool, reading) }
+  claim before Marks.tidy(_, pool, asked) { rules.may_tidy_marks(pool, asked, old @current) }
 
   @announcements.reload() catch e { @troubles.push("keeping the last good busy periods: {e}") }
 
@@ -295,6 +154,8 @@ fn Watch.round(edit self, policy: Policy) -> Duration {
   prospects = @plan(pool, periods, policy, watched_for)
   for message in @reporter.note_plan(prospects, pool, policy) { @output.say(message) }
 
+  // No turn has begun or been taken back so far.
+  prove rules.is_kept_or_ended(@current, old @current, policy)
   if @unsent_turn(pool) is some(unsent) {
     @send_or_take_back(unsent, pool, periods, policy, watched_for)
   } else if outlook.due(prospects, pool.date) is some(id)
@@ -419,6 +280,16 @@ fn Watch.kill_if_due(edit self, pool: Pool, policy: Policy) {
 
 // If the worker isn't asked after all, the record goes back to what it was.
 fn Watch.begin_turn(edit self, id: ProcessId, pool: Pool, policy: Policy) {
+  claim identical(@current, old @current)
+    or (succeeds
+      and @current is some(next)
+      and next.worker == id
+      and next.began == pool.now
+      and next.was_asked()
+      and if old @current is some(earlier) {
+        turn.shows_bad_replacement(pool, earlier, id, policy)
+      })
+
   if copy @current is some(unfinished) {
     next = unfinished.pass_on(id, pool, @vacancies.pool_size(pool), policy) else return
     if not @ask(next, pool, policy) { _ = @save(unfinished) }
@@ -460,6 +331,8 @@ fn Watch.take_back(edit self, unsent: Turn) {
 
 // Returns whether the worker was asked to exit.
 fn Watch.ask(edit self, next: Turn, planned: Pool, policy: Policy) -> Bool {
+  claim identical(@current, old @current) or (succeeds and result and @current?.was_asked() == true)
+
   @print(0s)  // An overrun is told at once, and the save may be slow.
   if not @save(next) { return false }
   if @marked.has(next.worker) and @marks.is_withdrawn(next.worker.pid) { return false }

@@ -1,17 +1,12 @@
 // Runs the real main on a pretend /proc, to see that each option does what README.md says.
 import io
-import system { FakeDisk, FakeEnv, FakeLog, FakeStdout }
 import tasks
-import unix { FakeMachine, FakeProcess, SentSignal, SignalKind }
+import unix { SentSignal, SignalKind }
 import ./main
+import ./pretend/machine
 import ./samples { stat_line }
 
-with Fs, Disk, FileInfo, FileControl = FakeDisk.new(),
-  Process, ProcessControl = FakeProcess.new(),
-  Machine = FakeMachine.new(),
-  Env = FakeEnv.new(),
-  Stdout = FakeStdout.new(),
-  Log = FakeLog.new()
+with machine
 
 fn set_child(pid: Int, start_ticks: Int, megabytes: Int, command: Str = "results") {
   pages = (megabytes << 20) / 4096
@@ -24,18 +19,13 @@ fn set_child(pid: Int, start_ticks: Int, megabytes: Int, command: Str = "results
 // too, unless it stays on with `lingers_as` for its command line. The supervisor exits at 899 s.
 // Returns each step that the program printed, with its second.
 fn play(arguments: Str, lingers_as: Str? = none) -> List<Text> {
-  Env.arguments =
-    "--supervisor 10 --state s --ceiling 1000M {arguments}".words().map(word => Text(word))
-  Fs.files["/proc/sys/kernel/random/boot_id"] = "boot\n".bytes
-  Fs.files["/proc/10/stat"] = stat_line(10, 1).bytes
+  boot_ticks = machine.boot("--ceiling 1000M {arguments}")
   ProcessControl.live_pids = [10, 11, 12, 13, 14]
-  Process.time_asleep = 1h
-  boot_ticks = Process.read_clock(:since_boot) / 10_000_000 - 1
   for pid in 11..=13 { set_child(pid, boot_ticks, 100) }
   set_child(14, boot_ticks, 100, "logger")
 
   var steps = List<Text>()
-  (_, exit_code) = tasks.all(
+  machine.run_together(
     () => {
       _ = tasks.sleep(500ms)
       for second in 0..899 {
@@ -58,12 +48,9 @@ fn play(arguments: Str, lingers_as: Str? = none) -> List<Text> {
 
         _ = tasks.sleep(1s)
       }
-
-      _ = Fs.files.swap_remove("/proc/10/stat")
     },
     () => main.main(),
   )
-  expect exit_code == 1 and Log.lines == ["retire: the supervisor has exited"]
   steps
 }
 
@@ -125,10 +112,7 @@ test "--busy moves a turn to before the period" {
 }
 
 test "a saved retirement that's cut short stops the program, which says what to remove" {
-  Env.arguments = "--supervisor 10 --state s --ceiling 1G --min-ready 2 --warmup 0s".words()
-    .map(word => Text(word))
-  Fs.files["/proc/sys/kernel/random/boot_id"] = "boot\n".bytes
-  Fs.files["/proc/10/stat"] = stat_line(10, 1).bytes
+  _ = machine.boot("--ceiling 1G --min-ready 2 --warmup 0s")
   Fs.files["s/turn-boot-10-500.json"] = `{"pid":11,"start_t`.bytes
   expect main.main() == 1
   expect Log.lines.join("\n").contains("s/turn-boot-10-500.json")

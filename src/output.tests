@@ -1,5 +1,5 @@
 import sim
-import ./reader { Mood, Reader }
+import ./pretend/reader { Mood, Reader }
 
 with Stdout = Reader.new()
 

@@ -1,26 +1,18 @@
 // Runs the real main beside a pretend supervisor that adopts orphans, on a pretend /proc.
-import exec { FakeExec, FakeStreams, Script, Scripts }
+import exec { Script }
 import io
 import sim
-import system { FakeDisk, FakeEnv, FakeLog }
 import tasks
-import unix { FakeMachine, FakeProcess }
 import ./logbook { Logbook }
 import ./main
+import ./pretend/machine
 import ./pool { ProcessId }
 import ./proc
-import ./reader { Mood, Reader }
+import ./pretend/reader { Mood, last_plan, plan_for, times_said, was_said }
 import ./samples { stat_line }
 import ./turn { Turn }
 
-with Fs, Disk, FileInfo, FileControl = FakeDisk.new(),
-  Process, ProcessControl = FakeProcess.new(),
-  Exec, Scripts = FakeExec.new(),
-  Net = FakeStreams.new(),
-  Machine = FakeMachine.new(),
-  Env = FakeEnv.new(),
-  Stdout = Reader.new(),
-  Log = FakeLog.new()
+with machine
 
 // Times are counted from the start of the run.
 data Child {
@@ -154,14 +146,10 @@ fn Supervisor.write_proc(edit self, first_tick: Int) {
 fn Supervisor.play(edit self, arguments: Str, end: Duration, step: fn(edit Supervisor)) {
   sim.set_max_delay(0ms)
   usual = "--ceiling 100M --warmup 1s --handover 0.5s --margin 2s --window 5s --interval 100ms"
-  Env.arguments = "--supervisor 10 --state s {usual} {arguments}".words().map(word => Text(word))
-  Fs.files["/proc/sys/kernel/random/boot_id"] = "boot\n".bytes
-  Fs.files["/proc/10/stat"] = stat_line(10, 1).bytes
-  Process.time_asleep = 1h
-  first_tick = Process.read_clock(:since_boot) / 10_000_000 - 1
+  first_tick = machine.boot("{usual} {arguments}")
   @write_proc(first_tick)
   downtime = copy @downtime
-  (_, exit_code) = tasks.all(
+  machine.run_together(
     () => {
       _ = tasks.sleep(50ms)
       while @now < end {
@@ -173,8 +161,6 @@ fn Supervisor.play(edit self, arguments: Str, end: Duration, step: fn(edit Super
         @write_proc(first_tick)
         _ = tasks.sleep(100ms)
       }
-
-      _ = Fs.files.swap_remove("/proc/10/stat")
     },
     () => {
       if downtime is some((from, until)) {
@@ -186,11 +172,9 @@ fn Supervisor.play(edit self, arguments: Str, end: Duration, step: fn(edit Super
       main.main()
     },
   )
-  expect exit_code == 1 and Log.lines == ["retire: the supervisor has exited"]
 }
 
 fn Supervisor.asked(self) -> List<Int> { @requests.map(request => request.pid) }
-fn was_said(words: Str) -> Bool { Stdout.out.utf8_lossy().contains(words) }
 
 test "a crashed worker's helper doesn't count toward the minimum" {
   var supervisor = supervising([0, 40])
@@ -293,15 +277,6 @@ fn failing_until(age: Duration, leak: Int = 0) -> Child {
   Child { pid: 0, leak, fails_at: (0s, age) }
 }
 
-fn last_plan() -> List<Text> {
-  plan = Stdout.out.utf8_lossy().split_text(" plan: ").last() else panic("there's a plan")
-  plan.lines().map(line => Text(line))
-}
-
-fn plan_for(pid: Int) -> Text {
-  last_plan().first_where(line => line.trim().starts_with("{pid} ")) else panic("it has a line")
-}
-
 test "a replacement that never passes stops the retirements, and the overruns are named" {
   var supervisor = Supervisor { ..supervising([40, 40, 40, 40]), replacements: [failing_until(1h)] }
   supervisor.play(checking, 20s, _ => {})
@@ -348,7 +323,7 @@ test "when the check can't be started, results lapse and nobody is asked" {
     if night.now == 7s { night.children[0].memory += night.children[0].leak * 100 }
   })
 
-  expect Stdout.out.utf8_lossy().count("warning: can't start the check") == 1
+  expect times_said("warning: can't start the check") == 1
   expect supervisor.asked() == [] and last_plan()[0].starts_with("0 of 4")
   for pid in 11..=14 { expect plan_for(pid).contains("UNCHECKED") }
 }
@@ -387,9 +362,7 @@ test "a failing worker that doesn't leak isn't retired for the others, who are s
   })
 
   expect supervisor.asked() == []
-  for pid in 11..=13 {
-    expect Stdout.out.utf8_lossy().count("overrun: worker {pid} ") == 1
-  }
+  for pid in 11..=13 { expect times_said("overrun: worker {pid} ") == 1 }
 }
 
 const replacing = "{checking} --replace-after 2s"
@@ -416,9 +389,8 @@ test "workers that only fail for a moment are reported, and not replaced" {
   supervisor.play(replacing, 20s, _ => {})
   expect supervisor.asked() == []
   for pid in [11, 12] {
-    expect Stdout.out.utf8_lossy().count("warning: worker {pid} is failing its check: it exited")
-      == 1
-    expect Stdout.out.utf8_lossy().count(" worker {pid} is passing its check again\n") == 1
+    expect times_said("warning: worker {pid} is failing its check: it exited") == 1
+    expect times_said(" worker {pid} is passing its check again\n") == 1
   }
 }
 
@@ -460,8 +432,6 @@ test "bad replacements are retired for their leaks, and can't take the pool with
     and supervisor.overran == Set.of([12, 13, 14])
   for pid in 12..=14 { expect was_said("overrun: worker {pid} will") }
 }
-
-fn times_said(words: Str) -> Int { Stdout.out.utf8_lossy().count(words) }
 
 fn mark(pid: Int) { Fs.write_file("s/retire-{pid}", []) }
 fn is_marked(pid: Int) -> Bool { Fs.files.has("s/retire-{pid}") }

@@ -4,9 +4,9 @@ import sim
 import system { FakeDisk }
 import tasks
 import time
-import ./newsroom { Newsroom }
+import ./pretend/newsroom { Newsroom }
 import ./policy { Span }
-import ./reader { Mood, Reader }
+import ./pretend/reader { Mood, Reader, times_said, was_said }
 import ./samples { checked, checking_policy, id, pool_at, usual_policy, worker }
 
 // Unless something is done, all three reach the ceiling at 900 s.
@@ -26,8 +26,6 @@ fn run_until(second: Int, policy: Policy = usual_policy()) {
     Marks.new("state"),
   ) fails Stop.supervisor_gone
 }
-
-fn times_said(words: Str) -> Int { Stdout.out.utf8_lossy().count(words) }
 
 fn requests() -> Text {
   Host.requests.map(request => "{request.pid}@{request.at}").join(" ")
@@ -268,7 +266,7 @@ test "a pool that's made smaller during a turn is waited for, but only for the m
     },
   )
   expect requests() == "11@627 12@769" and Host.overran.is_empty()
-  expect Stdout.out.utf8_lossy().contains(":12:30Z worker 101 is ready in place of 11")
+  expect was_said(":12:30Z worker 101 is ready in place of 11")
   check_requests(1)
 }
 

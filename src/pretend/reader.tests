@@ -1,4 +1,6 @@
-// A pretend reader of standard output.
+// A pretend reader of standard output, and what it has been told.
+
+with Stdout = Reader.new()
 
 pub type Mood = reading | stalled | closed | broken
 
@@ -23,4 +25,16 @@ pub Reader is Stdout {
     if @mood is :broken { return :failed(:full) }
     if taken > 0 { :torn(taken) } else { :timed_out }
   }
+}
+
+pub fn times_said(words: Str) -> Int { Stdout.out.utf8_lossy().count(words) }
+pub fn was_said(words: Str) -> Bool { Stdout.out.utf8_lossy().contains(words) }
+
+pub fn last_plan() -> List<Text> {
+  plan = Stdout.out.utf8_lossy().split_text(" plan: ").last() else panic("there's a plan")
+  plan.lines().map(line => Text(line))
+}
+
+pub fn plan_for(pid: Int) -> Text {
+  last_plan().first_where(line => line.trim().starts_with("{pid} ")) else panic("it has a line")
 }

@@ -1,6 +1,6 @@
 // A pretend supervisor with leaking workers. It keeps its own account of what happens to them, and
 // calls none of the program's rules.
-import ./pool { Host, Pool, ProcessId, Worker }
+import ../pool { Host, Pool, ProcessId, Worker }
 
 // Times are in seconds since the night began, and memory is in megabytes.
 pub const warmup_seconds = 60

@@ -2,9 +2,9 @@
 import io
 import tasks
 import unix { SentSignal, SignalKind }
-import ./main
-import ./pretend/machine
-import ./samples { stat_line }
+import ../main
+import ../pretend/machine
+import ../samples { stat_line }
 
 with machine
 

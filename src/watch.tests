@@ -14,17 +14,36 @@ with Host = Newsroom.new([(100, 1), (100, 1), (100, 1)]),
   Fs, Disk, FileInfo, FileControl = FakeDisk.new(),
   Stdout = Reader.new()
 
+// Takes each worker's memory and leak.
+fn set_workers(workers: [(Int, Int)]) { Host.processes = Newsroom.new(workers).processes }
+
+fn turn_file() -> Logbook { Logbook.new("state", "boot", id(1)) }
+
+fn run_program(policy: Policy, busy_file: Path? = none) {
+  run(policy, Announcements.open(busy_file), turn_file(), Marks.new("state"))
+}
+
 // Starts the program, and runs it until the given second of the night.
 fn run_until(second: Int, policy: Policy = usual_policy()) {
   Host.ends_at = second
   io.make_folders("state")
-  file: Path? = if io.exists("busy") { "busy" } else { none }
-  expect run(
-    policy,
-    Announcements.open(file),
-    Logbook.new("state", "boot", id(1)),
-    Marks.new("state"),
-  ) fails Stop.supervisor_gone
+  busy_file: Path? = if io.exists("busy") { "busy" } else { none }
+  expect run_program(policy, busy_file) fails Stop.supervisor_gone
+}
+
+// The program may be killed and started again at any point, and its disk may fail.
+fn run_with_faults(policy: Policy) {
+  simulate(() => sim.with_crashes(() => {
+    run_program(policy) catch _ {}
+  }))
+}
+
+// As a new run does, this takes up any turn that's on record.
+fn new_watch() -> Watch {
+  io.make_folders("state")
+  logbook = turn_file()
+  current = logbook.load()
+  Watch { announcements: Announcements.open(none), logbook, marks: Marks.new("state"), current }
 }
 
 fn requests() -> Text {
@@ -85,7 +104,7 @@ test "a busy period with no way round it is respected, and the overruns are told
 }
 
 test "a worker whose leak speeds up moves to the front" {
-  Host.processes = Newsroom.new([(100, 1), (100, 1), (100, 0)]).processes
+  set_workers([(100, 1), (100, 1), (100, 0)])
   _ = tasks.all(
     () => run_until(540),
     () => {
@@ -98,7 +117,7 @@ test "a worker whose leak speeds up moves to the front" {
 }
 
 test "a worker that a profiler pauses now and then is still retired in time" {
-  Host.processes = Newsroom.new([(100, 1), (100, 0), (100, 0)]).processes
+  set_workers([(100, 1), (100, 0), (100, 0)])
   _ = tasks.all(
     () => run_until(1000),
     () => {
@@ -129,7 +148,7 @@ test "after a long stall, the predictions last until there are new ones" {
 
 test "a worker that's about to overrun goes before one that can wait, so the minimum holds" {
   // At the first prediction, worker 11 has 5 s left and worker 12 has 120 s.
-  Host.processes = Newsroom.new([(935, 1), (820, 1), (100, 0)]).processes
+  set_workers([(935, 1), (820, 1), (100, 0)])
   run_until(300)
   expect requests() == "11@60 12@125" and Host.overran.is_empty()
   check_requests()
@@ -155,7 +174,7 @@ test "a worker that won't exit is killed once, even if it's slow to die and the 
 
 test "a kill waits for neither the minimum, nor a busy period, nor the next interval" {
   Host.exit_seconds = 9999
-  Host.processes = Newsroom.new([(990, 0), (100, 0), (100, 0)]).processes
+  set_workers([(990, 0), (100, 0), (100, 0)])
   Host.processes[1].exits_at = 80
   Fs.files["busy"] = "1970-01-01T00:01:30Z 1970-01-01T01:00:00Z".bytes
   run_until(200, Policy { ..killing_after(95s), ceiling: 900 << 20, interval: 20s })
@@ -184,7 +203,7 @@ test "a request that an older version recorded is timed from the first look that
 
 test "the record never makes a request older than it is" {
   io.make_folders("state")
-  logbook = Logbook.new("state", "boot", id(1))
+  logbook = turn_file()
   logbook.save(Turn { ..Turn.begin(id(12), pool_at(0s, [])), request: :sent(1001us) })
   expect logbook.load()?.asked_by() == 2ms
 }
@@ -193,12 +212,7 @@ test "a kill that's refused stops the program" {
   Host.kill.answer_next(:failed("denied"))
   Host.ends_at = 899
   io.make_folders("state")
-  expect run(
-    killing_after(1s),
-    Announcements.open(none),
-    Logbook.new("state", "boot", id(1)),
-    Marks.new("state"),
-  ) fails Stop.cannot_signal(11, "denied")
+  expect run_program(killing_after(1s)) fails Stop.cannot_signal(11, "denied")
 }
 
 test "nobody else is asked while a replacement is missing, even above the minimum" {
@@ -272,7 +286,7 @@ test "a pool that's made smaller during a turn is waited for, but only for the m
 
 test "a pool that's made smaller isn't waited for all night because one worker keeps crashing" {
   // The first worker lasts 100 s, and the last is taken away.
-  Host.processes = Newsroom.new([(100, 9)] + List.filled(8, (100, 1)) + [(100, 0)]).processes
+  set_workers([(100, 9)] + List.filled(8, (100, 1)) + [(100, 0)])
   _ = tasks.all(
     () => run_until(1000, Policy { ..usual_policy(), minimum: 1 }),
     () => {
@@ -285,14 +299,7 @@ test "a pool that's made smaller isn't waited for all night because one worker k
 }
 
 test "a crash just after the plan was made stops the request" {
-  var watch = Watch {
-    announcements: Announcements.open(none),
-    logbook: Logbook.new("state", "boot", id(1)),
-    marks: Marks.new("state"),
-    current: none,
-  }
-
-  io.make_folders("state")
+  var watch = new_watch()
   Host.look.answer_next(:seen(pool_at(1h, [worker(11, 0s, 1000), worker(12), worker(13)])))
   Host.look.answer_next(:seen(pool_at(1h, [worker(11, 0s, 1000), worker(12)])))
   _ = watch.round(usual_policy())
@@ -300,14 +307,7 @@ test "a crash just after the plan was made stops the request" {
 }
 
 test "a failing worker that passes just after the plan was made isn't asked" {
-  var watch = Watch {
-    announcements: Announcements.open(none),
-    logbook: Logbook.new("state", "boot", id(1)),
-    marks: Marks.new("state"),
-    current: none,
-  }
-
-  io.make_folders("state")
+  var watch = new_watch()
   others = [12, 13].map(pid => checked(worker(pid), 1h))
   Host.look.answer_next(:seen(pool_at(1h, [checked(worker(11), 1h, 10m)] + others)))
   Host.look.answer_next(:seen(pool_at(1h, [checked(worker(11), 1h)] + others)))
@@ -316,69 +316,49 @@ test "a failing worker that passes just after the plan was made isn't asked" {
 }
 
 test "a failing replacement that isn't asked after all leaves the turn's record as it was" {
-  io.make_folders("state")
-  logbook = Logbook.new("state", "boot", id(1))
   begun = Turn.begin(id(11), pool_at(0s, [worker(11)]))
   current = Turn { ..begun, request: :sent(none), also_awaited: [id(7)] }
-  var watch = Watch {
-    announcements: Announcements.open(none),
-    logbook,
-    marks: Marks.new("state"),
-    current,
-  }
-
+  var watch = Watch { ..new_watch(), current }
   Host.look.answer_next(:seen(pool_at(1h, [checked(worker(12, 1s), 1h, 10m)])))
   Host.look.answer_next(:failed("too many open files"))
   _ = watch.round(Policy { ..checking_policy(), replace_after: 1m })
   expect Host.look.calls.size == 2 and requests() == ""
-  expect logbook.load() == Turn { ..current, refill: :done(1s) }
-}
-
-fn resumed_watch() -> Watch {
-  logbook = Logbook.new("state", "boot", id(1))
-  current = logbook.load()
-  Watch { announcements: Announcements.open(none), logbook, marks: Marks.new("state"), current }
+  expect watch.logbook.load() == Turn { ..current, refill: :done(1s) }
 }
 
 test "if a failing replacement is taken as never asked, the turn that was waiting for it goes on" {
   policy = Policy { ..checking_policy(), minimum: 0, replace_after: 1m }
   io.make_folders("state")
   begun = Turn.begin(id(11), pool_at(0s, [worker(11), worker(13)]))
-  Logbook.new("state", "boot", id(1)).save(Turn { ..begun, request: :sent(none) })
+  turn_file().save(Turn { ..begun, request: :sent(none) })
 
   // The first run stops between the record and the request.
-  var watch = resumed_watch()
+  var watch = new_watch()
   failing = pool_at(1h, [checked(worker(12, 1s), 1h, 10m), checked(worker(13), 1h)])
   for _ in 0..2 { Host.look.answer_next(:seen(failing)) }
   Host.ask_to_exit.answer_next(:failed("denied"))
   expect watch.round(policy) fails Stop.cannot_signal(12, "denied")
 
   // The second has no result for worker 12, and worker 13 is at its ceiling.
-  watch = resumed_watch()
+  watch = new_watch()
   for now in [2h, 2h, 2h + 10s, 2h + 11s] {
     Host.look.answer_next(:seen(pool_at(now, [worker(12, 1s), checked(worker(13, 0s, 1000), now)])))
   }
 
   for _ in 0..3 { _ = watch.round(policy) }
-  expect Host.ask_to_exit.calls.size == 1 and resumed_watch().current?.worker == id(11)
+  expect Host.ask_to_exit.calls.size == 1 and new_watch().current?.worker == id(11)
 }
 
 test "a request that's known to have been sent is never taken back" {
   Host.exit_seconds = 9999
   run_until(630)
   run_until(899, Policy { ..usual_policy(), minimum: 3 })
-  expect times_said("never asked") == 0 and resumed_watch().current?.worker == id(11)
+  expect times_said("never asked") == 0 and new_watch().current?.worker == id(11)
 }
 
 test "a mark that's removed just after the plan was made isn't carried out" {
   Fs.write_file("state/retire-11", [])
-  var watch = Watch {
-    announcements: Announcements.open(none),
-    logbook: Logbook.new("state", "boot", id(1)),
-    marks: Marks.new("state"),
-    current: none,
-  }
-
+  var watch = new_watch()
   pool = pool_at(1h, [worker(11), worker(12), worker(13)])
   watch.follow_marks(watch.read_marks(), pool)
   io.remove("state/retire-11")
@@ -417,7 +397,7 @@ test "a later run waits out the margin before it takes a worker that started dur
 
 test "a request that was recorded but may not have been sent is sent" {
   io.make_folders("state")
-  Logbook.new("state", "boot", id(1)).save(Turn.begin(id(12), pool_at(0s, [])))
+  turn_file().save(Turn.begin(id(12), pool_at(0s, [])))
   run_until(100)
   expect requests() == "12@0" and times_said("worker 101 is ready in place of 12") == 1
 }
@@ -444,12 +424,7 @@ test "a signal that's refused stops the program" {
   Host.ask_to_exit.answer_next(:failed("denied"))
   Host.ends_at = 899
   io.make_folders("state")
-  expect run(
-    usual_policy(),
-    Announcements.open(none),
-    Logbook.new("state", "boot", id(1)),
-    Marks.new("state"),
-  ) fails Stop.cannot_signal(11, "denied")
+  expect run_program(usual_policy()) fails Stop.cannot_signal(11, "denied")
 }
 
 type Megabytes = Int where 100 <= it <= 990
@@ -471,7 +446,7 @@ data Night {
 }
 
 fn Night.play(self) {
-  Host.processes = Newsroom.new(@workers.map(each => (Int(each.memory), Int(each.leak)))).processes
+  set_workers(@workers.map(each => (Int(each.memory), Int(each.leak))))
   for i, each in @workers {
     Host.processes[i].exits_at = each.crashes_at.map(time => Int(time))
   }
@@ -682,7 +657,7 @@ test "the replacement of a worker that crashed before the request doesn't end th
   // Worker 11 is asked at 627 s and exits at 697 s. The replacements start at 660 s and 737 s.
   Host.exit_seconds = 70
   Host.restart_seconds = 40
-  Host.processes = Newsroom.new([(100, 1), (100, 1), (100, 1), (100, 0)]).processes
+  set_workers([(100, 1), (100, 1), (100, 1), (100, 0)])
   Host.processes[3].exits_at = 620
   run_until(899, Policy { ..usual_policy(), minimum: 1 })
   expect requests() == "11@627 12@797"
@@ -722,7 +697,7 @@ test "a scale-down is over before long, however often a prompt supervisor's work
 
 test "a pool that has time enough never overruns, and is never said to" (workers: Workers) {
   // The shortest life is 450 s, and five turns take 375 s.
-  Host.processes = Newsroom.new(workers.map(each => (100, Int(each.leak) / 2))).processes
+  set_workers(workers.map(each => (100, Int(each.leak) / 2)))
   policy = Policy { ..usual_policy(), minimum: max(workers.size - 1, 0), interval: 5s }
   run_until(2000, policy)
   expect Host.overran.is_empty() and times_said("overrun") == 0
@@ -737,7 +712,7 @@ test "however short the gaps are, workers are retired in time, and not much soon
   busy_seconds: Delay,
   first_period: Delay,
 ) {
-  Host.processes = Newsroom.new([(100, 1), (100, 0), (100, 0)]).processes
+  set_workers([(100, 1), (100, 0), (100, 0)])
   cycle = busy_seconds + 80 + slack
   starts = List.filled_by(12, i => Moment.from_seconds(first_period + i * cycle))
   Fs.files["busy"] =
@@ -780,13 +755,13 @@ test "a reader that has missed lines is told of the troubles that it missed" {
 
 test "what was said in the last round is printed before the program stops" {
   io.make_folders("state")
-  Logbook.new("state", "boot", id(1)).save(Turn.begin(id(12), pool_at(0s, [])))
+  turn_file().save(Turn.begin(id(12), pool_at(0s, [])))
   run_until(0)
   expect times_said("resuming") == 1
 }
 
 test "the rules hold wherever the program is killed or its disk fails" {
-  Host.processes = Newsroom.new([(700, 1), (700, 1), (700, 1)]).processes
+  set_workers([(700, 1), (700, 1), (700, 1)])
 
   // A run that had forgotten the exiting worker would find it healthy, and ask the next.
   Host.leaks_while_exiting = false
@@ -794,33 +769,17 @@ test "the rules hold wherever the program is killed or its disk fails" {
   Host.ends_at = 280
   io.make_folders("state")
   policy = Policy { ..usual_policy(), window: 1m, interval: 20s }
-  simulate(() => sim.with_crashes(() => {
-    run(
-      policy,
-      Announcements.open(none),
-      Logbook.new("state", "boot", id(1)),
-      Marks.new("state"),
-    ) catch _ {}
-  }))
-
+  run_with_faults(policy)
   check_requests()
 }
 
 test "no mark is lost, wherever the program is killed or its disk fails" {
-  Host.processes = Newsroom.new([(100, 0), (100, 0), (100, 0)]).processes
+  set_workers([(100, 0), (100, 0), (100, 0)])
   Host.ends_at = 120
   for pid in [11, 13] { Fs.write_file("state/retire-{pid}", []) }
   io.sync_tree("state")
   policy = Policy { ..usual_policy(), window: 1m, interval: 20s }
-  simulate(() => sim.with_crashes(() => {
-    run(
-      policy,
-      Announcements.open(none),
-      Logbook.new("state", "boot", id(1)),
-      Marks.new("state"),
-    ) catch _ {}
-  }))
-
+  run_with_faults(policy)
   asked = Set.of(Host.requests.map(request => request.pid))
   for pid in [11, 13] { expect asked.has(pid) or Fs.files.has("state/retire-{pid}") }
   expect Set.of([11, 13]).has_all(asked)
@@ -828,20 +787,12 @@ test "no mark is lost, wherever the program is killed or its disk fails" {
 }
 
 test "no worker is killed early, wherever the program is killed or its disk fails" {
-  Host.processes = Newsroom.new([(700, 1), (700, 1), (700, 1)]).processes
+  set_workers([(700, 1), (700, 1), (700, 1)])
   Host.exit_seconds = 9999
   Host.ends_at = 160
   io.make_folders("state")
   policy = Policy { ..killing_after(50s), window: 1m, interval: 20s }
-  simulate(() => sim.with_crashes(() => {
-    run(
-      policy,
-      Announcements.open(none),
-      Logbook.new("state", "boot", id(1)),
-      Marks.new("state"),
-    ) catch _ {}
-  }))
-
+  run_with_faults(policy)
   for kill in Host.kills {
     expect Host.requests.any(request => request.pid == kill.pid and request.at + 50 <= kill.at)
   }

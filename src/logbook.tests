@@ -40,6 +40,13 @@ test "all that a turn knows is read back" (drawn: Turn, asked_ms: u32?) {
   expect logbook.load() == current
 }
 
+test "the record never makes a request older than it is" {
+  io.make_folders("state")
+  logbook = Logbook.new("state", "boot", id(1))
+  logbook.save(Turn { ..Turn.begin(id(12), pool_at(0s, [])), request: :sent(1001us) })
+  expect logbook.load()?.asked_by() == 2ms
+}
+
 test "a file that doesn't say when the worker was last seen is still read" {
   Fs.files["state/turn-boot-1-0.json"] =
     `{"pid":7,"start_ticks":0,"began_ms":100000,"pool_size":2,"was_asked":true}`.bytes

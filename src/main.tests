@@ -1,4 +1,4 @@
-// These tests run the real main on a simulated machine. watch.tests plays whole nights.
+// What the real main refuses at the start. The tests in command/ go on from there.
 import server/scenarios { run_command }
 
 // Of two uses of an option, the later one counts.

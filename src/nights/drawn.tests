@@ -47,10 +47,7 @@ fn Night.check_rules(self) {
     expect request.at + 70 <= @busy_from or request.at >= @busy_from + 200
     expect Host.requests.count(other => other.pid == request.pid) == 1
     expect request.others_exiting == 0
-
-    // To a run that has only ever seen the pool short, the filling of that vacancy looks just like
-    // a replacement, or like an extra worker.
-    if i == 0 or Host.requests[i - 1].knew_the_size { expect request.unfinished == 0 }
+    if i == 0 or not Host.requests[i - 1].is_excused { expect request.unfinished == 0 }
   }
 }
 

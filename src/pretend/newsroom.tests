@@ -1,11 +1,11 @@
 // A pretend supervisor with leaking workers. It keeps its own account of what happens to them, and
 // calls none of the program's rules.
+import ./excuses { Excuses }
 import ../pool { Host, Pool, ProcessId, Worker }
 
 // Times are in seconds since the night began, and memory is in megabytes.
 pub const warmup_seconds = 60
 pub const ceiling = 1000
-const calm_seconds = 125  // a margin, and the longest wait for a look
 
 pub data Process {
   pid: Int,
@@ -22,9 +22,7 @@ pub data Request {
   pid: Int,
   others_ready: Int,
   others_exiting: Int,
-  // Whether the run that made it had ever seen the pool with no vacancy and nobody exiting. Once a
-  // run has begun with a vacancy, the pool seems to have an extra worker until it has been calm.
-  knew_the_size: Bool,
+  is_excused: Bool,  // Another worker's replacement may end its turn.
   // Other workers that had been asked, and had no ready replacement yet.
   unfinished: Int,
 }
@@ -49,13 +47,7 @@ pub shared type Newsroom {
   pub kills: List<Kill> = [],
   pub overran: List<Overrun> = [],
   pub now: Int = 0,
-  was_seen_full: Bool = false,  // by this run of the program
-  has_looked: Bool = false,     // in this run
-  seems_larger: Bool = false,
-  last_upset: Int = 0,  // when the pool was last seen short or with an exit, or a worker started
-  last_full: Int = 0,   // the last look that found no vacancy
-  last_death: Int = 0,
-  seems_prompt: Bool = true,  // Each of this run's replacements has come just after a death.
+  excuses: Excuses = Excuses.new(),
   began: MonotonicTime? = none,
   vacancies: List<Vacancy> = [],
   replacements: List<Int> = [],  // when each asked worker's replacement started
@@ -78,7 +70,7 @@ fn Newsroom.catch_up(edit self, clock: MonotonicTime) {
 }
 
 fn Newsroom.open_vacancy(edit self, process: Process) {
-  @last_death = @now
+  @excuses.note_death(@now)
   filled_at = @now + @restart_seconds
   @vacancies.push(Vacancy { filled_at, leak: process.leak, was_asked: process.was_asked })
 }
@@ -102,8 +94,7 @@ fn Newsroom.pass_a_second(edit self) {
   for vacancy in @vacancies.filter(each => each.filled_at <= now) {
     @processes.push(Process { pid: @next_pid, started: now, memory: 100, leak: vacancy.leak })
     @next_pid += 1
-    @last_upset = now
-    if now - @last_death >= 20 { @seems_prompt = false }
+    @excuses.note_start(now)
     if vacancy.was_asked { @replacements.push(now) }
   }
 
@@ -113,20 +104,13 @@ fn Newsroom.pass_a_second(edit self) {
 pub Newsroom is Host {
   fn look(edit self, _leaving: ProcessId?) -> Host.look {
     @catch_up(Clock.monotonic())
+    has_exit = @processes.any(process => process.was_asked)
+    @excuses.note_look(@now, has_vacancy: not @vacancies.is_empty(), has_exit)
+    if @now >= @ends_at {
+      @excuses.note_end_of_run()
+      return :supervisor_gone
+    }
 
-    // During an exit, one more worker looks like an early replacement, and not like a larger pool.
-    is_full = @vacancies.is_empty() and not @processes.any(process => process.was_asked)
-    if not is_full { @last_upset = @now }
-    @seems_larger = (@seems_larger and @now - @last_upset <= calm_seconds)
-      or not (@has_looked or @vacancies.is_empty())
-
-    // A pool that such replacements never fill looks like one that has been scaled down.
-    if not @has_looked { @seems_prompt = true }
-    if @vacancies.is_empty() { @last_full = @now }
-    if @seems_prompt and @now - @last_full > 240 { @seems_larger = true }
-    @has_looked = @now < @ends_at
-    @was_seen_full = @now < @ends_at and (@was_seen_full or is_full) and not @seems_larger
-    if @now >= @ends_at { return :supervisor_gone }
     workers = @processes.map(process => {
       id = ProcessId { pid: process.pid, start_ticks: 0 }
       Worker {
@@ -153,7 +137,7 @@ pub Newsroom is Host {
           and now - other.started >= warmup_seconds
       ),
       others_exiting: others.count(other => other.was_asked),
-      knew_the_size: @was_seen_full,
+      is_excused: @excuses.is_size_in_doubt(),
       unfinished: others.count(other => other.was_asked)
         + @vacancies.count(vacancy => vacancy.was_asked)
         + @replacements.count(started => now - started < warmup_seconds),

@@ -3,13 +3,15 @@
 
 It takes three minutes and needs a quiet machine. Run it with the built program's path in PROGRAM.
 """
-import datetime
 import glob
 import os
-import subprocess
 import sys
-import tempfile
 import time
+
+sys.path.insert(0, os.path.join(os.path.dirname(os.path.abspath(__file__)), "..", "test"))
+from harness import (
+    date, kill, log, megabytes, run_cases, spawn, start_program, touch, write, write_check
+)
 
 # Starts at 10M, and leaks so many megabytes a second. When asked, it says so and may take a while
 # to exit.
@@ -30,6 +32,8 @@ while time.time() < began + 60:
     time.sleep(0.02)
 """
 
+USUAL = """--match results-worker --ceiling 100M --min-ready 2 --warmup 1s --handover 0.5s
+    --margin 2s --window 5s --interval 100ms"""
 CHECKS = "--check ./check --check-every 300ms"
 
 
@@ -43,6 +47,7 @@ class Night:
         self.workers, self.asked = {}, {}
         self.replaced, self.overran, self.failing = set(), set(), set()
         self.program = None
+        os.mkdir("state")
         for name, leak in zip("ABCDE", leaks):
             self.start(name, leak)
 
@@ -50,9 +55,6 @@ class Night:
         return self
 
     def __exit__(self, *_):
-        for child in [self.program, *self.workers.values()]:
-            child.kill()
-            child.wait()
         print({name: round(at, 1) for name, at in self.asked.items()}, flush=True)
 
     def now(self):
@@ -60,7 +62,7 @@ class Night:
 
     def start(self, name, leak=0):
         command = [sys.executable, "-Sc", WORKER, str(leak), str(int(self.early)), "results-worker"]
-        self.workers[name] = subprocess.Popen(command)
+        self.workers[name] = spawn(command)
         if name in self.failing:
             self.fail(name)
 
@@ -70,28 +72,19 @@ class Night:
             self.start(f"{name[0]}{int(name[1:] or 0) + 1}", leak)
 
     def restart(self):
-        arguments = f"""--supervisor {os.getpid()} --match results-worker --state state
-            --ceiling 100M --min-ready 2 --warmup 1s --handover 0.5s --margin 2s --window 5s
-            --interval 100ms {self.options}"""
-        with open("log", "a") as log:
-            self.program = subprocess.Popen([os.environ["PROGRAM"], *arguments.split()], stdout=log)
+        self.program = start_program(f"{USUAL} {self.options}")
 
     def stop(self):
-        self.program.kill()
-        self.program.wait()
+        kill(self.program)
 
     def pid(self, name):
         return self.workers[name].pid
 
     def mark(self, name):
-        open(f"state/retire-{self.pid(name)}", "w").close()
+        touch(f"state/retire-{self.pid(name)}")
 
     def fail(self, name):
-        open(f"fails-{self.pid(name)}", "w").close()
-
-    def megabytes(self, name):
-        with open(f"/proc/{self.pid(name)}/statm") as file:
-            return int(file.read().split()[1]) * os.sysconf("SC_PAGE_SIZE") / 2**20
+        touch(f"fails-{self.pid(name)}")
 
     def until(self, end):
         while self.now() < end:
@@ -100,14 +93,13 @@ class Night:
                     self.asked.setdefault(name, self.now())
                 if worker.poll() is not None or (self.early and name in self.asked):
                     self.replace(name)
-                elif self.megabytes(name) >= 100:
+                elif megabytes(worker) >= 100:
                     self.overran.add(name)
                     worker.kill()
             time.sleep(0.01)
 
     def said(self, words):
-        with open("log") as log:
-            return words in log.read()
+        return words in log()
 
     def has_ended(self, name):
         return self.said(f"worker {self.pid(name + '1')} is ready in place of {self.pid(name)}\n")
@@ -226,14 +218,9 @@ def graceful_reload():
         assert not night.overran and not night.said("hasn't been replaced")
 
 
-def date(seconds):
-    return datetime.datetime.fromtimestamp(seconds, datetime.timezone.utc).isoformat()
-
-
 def mark_just_after_a_start():
     with Night([0, 0, 0, 4], "--warmup 2s --busy busy") as night:
-        with open("busy", "w") as file:
-            print(date(night.began + 12), date(night.began + 30), file=file)
+        write("busy", f"{date(night.began + 12)} {date(night.began + 30)}\n")
         night.until(5)
         night.mark("A")
         night.until(8)
@@ -243,8 +230,7 @@ def mark_just_after_a_start():
         assert not night.overran
 
 
-os.environ["PROGRAM"] = os.path.abspath(os.environ["PROGRAM"])
-for case in [
+run_cases(
     restart_during_an_early_replacement,
     signal_by_hand,
     successors_that_keep_crashing,
@@ -254,16 +240,5 @@ for case in [
     request_that_was_never_sent,
     graceful_reload,
     mark_just_after_a_start,
-]:
-    print(case.__name__, end=" ", flush=True)
-    with tempfile.TemporaryDirectory() as folder:
-        os.chdir(folder)
-        os.mkdir("state")
-        with open("check", "w") as file:
-            file.write('#!/bin/sh\n[ ! -e "fails-$1" ]\n')
-        os.chmod("check", 0o755)
-        try:
-            case()
-        except BaseException:
-            subprocess.run(["cat", "log"])
-            raise
+    prepare=lambda: write_check('#!/bin/sh\n[ ! -e "fails-$1" ]\n'),
+)

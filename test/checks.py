@@ -3,8 +3,11 @@
 import contextlib
 import os
 import signal
-import subprocess
 import time
+
+from harness import (
+    kill, log, read, run_cases, spawn, touch, wait_for, wait_until, watch_sleepers, write_check
+)
 
 # Logs each start. A file that's named for the worker makes its check hang or fail.
 CHECK = """#!/bin/sh
@@ -14,41 +17,9 @@ if [ -e "hangs-$1" ]; then sleep 60 & echo $$ $! >> hung; wait; fi
 [ ! -e "fails-$1" ]
 """
 
-workers, programs = [], []
-
 
 def start_worker(command="exec sleep 120"):
-    workers.append(subprocess.Popen(["sh", "-c", command]))
-    return workers[-1]
-
-
-def start_program(options):
-    arguments = f"""--supervisor {os.getpid()} --match 120 --ceiling 1G --warmup 0.5s --window 1s
-        --interval 50ms --state state {options}"""
-    with open("log", "a") as log:
-        command = [os.environ["PROGRAM"], *arguments.split()]
-        programs.append(subprocess.Popen(command, stdout=log, stderr=log))
-    return programs[-1]
-
-
-def read(name):
-    with open(name) as file:
-        return file.read()
-
-
-def touch(name):
-    open(name, "w").close()
-
-
-def wait_until(condition):
-    deadline = time.time() + 30
-    while not condition():
-        assert time.time() < deadline, "gave up waiting"
-        time.sleep(0.02)
-
-
-def wait_for(words):
-    wait_until(lambda: words in read("log"))
+    return spawn(["sh", "-c", command])
 
 
 def is_running(pid):
@@ -60,29 +31,28 @@ def is_running(pid):
 def hung_check_is_killed_with_its_child():
     hanging, good = start_worker(), start_worker()
     touch(f"hangs-{hanging.pid}")
-    program = start_program("--min-ready 1 --check ./check --check-every 1s")
+    program = watch_sleepers("--min-ready 1 --check ./check --check-every 1s")
     wait_for(f"warning: worker {hanging.pid} is failing its check: it didn't finish within 1s")
     wait_until(lambda: read("started").split().count(str(good.pid)) >= 4)
     os.remove(f"hangs-{hanging.pid}")
     wait_for(f"worker {hanging.pid} is passing its check again")
     wait_until(lambda: not any(map(is_running, read("hung").split())))
     assert set(read("started").splitlines()) == {str(hanging.pid), str(good.pid)}
-    assert "noise" not in read("log") and "asked" not in read("log") and program.poll() is None
+    assert "noise" not in log() and "asked" not in log() and program.poll() is None
 
 
 def bad_replacement_is_replaced_first():
     options = "--min-ready 2 --check ./check --check-every 0.5s --replace-after 1s"
     first, second, good = start_worker(), start_worker(), start_worker()
     touch(f"fails-{first.pid}")
-    program = start_program(options)
+    program = watch_sleepers(options)
     assert first.wait(30) == -signal.SIGTERM
     touch(f"fails-{second.pid}")
     bad = start_worker('touch "fails-$$"; exec sleep 120')
     wait_for(f"asked worker {bad.pid} ")
     bad.wait(30)
-    program.kill()
-    program.wait()
-    start_program(options)
+    kill(program)
+    watch_sleepers(options)
     time.sleep(2.5)
     assert second.poll() is None
     wait_for(f"worker {start_worker().pid} is ready in place of {bad.pid}")
@@ -94,11 +64,11 @@ def stubborn_worker_is_killed_across_a_restart():
     options = "--min-ready 0 --ceiling 1K --kill-after 3s"
     stubborn = start_worker("trap '' TERM; exec sleep 120")
     before_request = time.time()
-    program = start_program(options)
+    program = watch_sleepers(options)
     wait_for(f"asked worker {stubborn.pid} ")
     program.terminate()
     program.wait()
-    start_program(options)
+    watch_sleepers(options)
     assert stubborn.wait(30) == -signal.SIGKILL and time.time() - before_request >= 3
     wait_for(f"killed worker {stubborn.pid}\n")
 
@@ -106,48 +76,35 @@ def stubborn_worker_is_killed_across_a_restart():
 def check_that_goes_missing():
     options = "--min-ready 0 --check ./check --check-every 0.5s --replace-after 2s"
     worker = start_worker()
-    program = start_program(options)
+    program = watch_sleepers(options)
     wait_for("plan: 1 of 1")
     os.remove("check")
     wait_for("warning: can't start the check")
-    wait_until(lambda: read("log").endswith("UNCHECKED\n"))
+    wait_until(lambda: log().endswith("UNCHECKED\n"))
     assert program.poll() is None and worker.poll() is None
-    assert start_program(options).wait(30) == 2
+    assert watch_sleepers(options).wait(30) == 2
     touch("check")
-    assert start_program(options).wait(30) == 2
+    assert watch_sleepers(options).wait(30) == 2
 
 
 def thousand_workers_with_checks_that_hang():
     pool = [start_worker() for _ in range(1000)]
     for worker in pool[:100]:
         touch(f"hangs-{worker.pid}")
-    start_program("--min-ready 900 --check ./check --interval 200ms")
-    wait_until(lambda: read("log").count("didn't finish within 5s") == 100)
+    watch_sleepers("--min-ready 900 --check ./check --interval 200ms")
+    wait_until(lambda: log().count("didn't finish within 5s") == 100)
     for worker in pool[:100]:
         os.remove(f"hangs-{worker.pid}")
     wait_for("plan: 1000 of 1000")
     wait_until(lambda: not any(map(is_running, read("hung").split())))
-    assert read("log").count("warning") == 100
+    assert log().count("warning") == 100
 
 
-top = os.getcwd()
-for case in [
+run_cases(
     hung_check_is_killed_with_its_child,
     bad_replacement_is_replaced_first,
     stubborn_worker_is_killed_across_a_restart,
     check_that_goes_missing,
     thousand_workers_with_checks_that_hang,
-]:
-    print(case.__name__, flush=True)
-    os.mkdir(f"{top}/{case.__name__}")
-    os.chdir(f"{top}/{case.__name__}")
-    with open("check", "w") as file:
-        file.write(CHECK)
-    os.chmod("check", 0o755)
-    try:
-        case()
-    finally:
-        for child in programs + workers:
-            child.kill()
-            child.wait()
-        print(read("log")[-5000:])
+    prepare=lambda: write_check(CHECK),
+)

@@ -2,50 +2,17 @@
 """Checks what the built program does with real marks, on real workers."""
 import os
 import signal
-import subprocess
 import time
 
-workers, programs = [], []
+from harness import kill, log, run_cases, spawn, touch, wait_for, wait_until, watch_sleepers
 
 
 def start_worker():
-    workers.append(subprocess.Popen(["sleep", "120"]))
-    return workers[-1]
-
-
-def start_program(options):
-    arguments = f"""--supervisor {os.getpid()} --match 120 --ceiling 1G --warmup 0.5s --window 1s
-        --interval 50ms --state state {options}"""
-    with open("log", "a") as log:
-        command = [os.environ["PROGRAM"], *arguments.split()]
-        programs.append(subprocess.Popen(command, stdout=log, stderr=log))
-    return programs[-1]
-
-
-def log():
-    with open("log") as file:
-        return file.read()
+    return spawn(["sleep", "120"])
 
 
 def mark_of(worker):
     return f"state/retire-{worker.pid}"
-
-
-def touch(name, age=None):
-    open(name, "w").close()
-    if age:
-        os.utime(name, (time.time() - age, time.time() - age))
-
-
-def wait_until(condition):
-    deadline = time.time() + 30
-    while not condition():
-        assert time.time() < deadline, "gave up waiting"
-        time.sleep(0.02)
-
-
-def wait_for(words):
-    wait_until(lambda: words in log())
 
 
 def expect_retirement(worker):
@@ -61,7 +28,7 @@ def marks_made_before_the_start():
         marked.append(start_worker())
         touch(mark_of(marked[-1]))
     time.sleep(0.6)
-    start_program("--min-ready 1")
+    watch_sleepers("--min-ready 1")
     for worker in sorted(marked, key=lambda worker: worker.pid):
         expect_retirement(worker)
     assert f"warning: {stale.pid} isn't a worker" in log() and stale.poll() is None
@@ -71,14 +38,13 @@ def marks_made_before_the_start():
 def old_file_waits_across_a_restart():
     worker = start_worker()
     worker.send_signal(signal.SIGSTOP)
-    program = start_program("--min-ready 0")
+    program = watch_sleepers("--min-ready 0")
     wait_for("suspended\n")
     touch("old", age=3600)
     os.rename("old", mark_of(worker))
     wait_for("suspended, MARKED\n")
-    program.kill()
-    program.wait()
-    start_program("--min-ready 0")
+    kill(program)
+    watch_sleepers("--min-ready 0")
     wait_until(lambda: log().count(f"worker {worker.pid} is marked for retirement\n") == 2)
     worker.send_signal(signal.SIGCONT)
     expect_retirement(worker)
@@ -89,7 +55,7 @@ def odd_files():
     touch("target")
     touch(b"state/retire-\xff")
     touch(f"state/retire-0{other.pid}")
-    program = start_program("--min-ready 1")
+    program = watch_sleepers("--min-ready 1")
     os.symlink("../target", mark_of(linked))
     expect_retirement(linked)
     os.mkfifo(mark_of(piped))
@@ -107,27 +73,17 @@ def thousand_marked_workers():
     for worker in pool:
         touch(mark_of(worker))
     time.sleep(0.6)
-    start_program("--min-ready 999 --interval 200ms")
+    watch_sleepers("--min-ready 999 --interval 200ms")
     for worker in pool[:3]:
         expect_retirement(worker)
     assert log().count("is marked for retirement") == 1000
     assert all(worker.poll() is None for worker in pool[4:])
 
 
-top = os.getcwd()
-for case in [
+run_cases(
     marks_made_before_the_start,
     old_file_waits_across_a_restart,
     odd_files,
     thousand_marked_workers,
-]:
-    print(case.__name__, flush=True)
-    os.makedirs(f"{top}/{case.__name__}/state")
-    os.chdir(f"{top}/{case.__name__}")
-    try:
-        case()
-    finally:
-        for child in programs + workers:
-            child.kill()
-            child.wait()
-        print(log()[-5000:])
+    prepare=lambda: os.mkdir("state"),
+)

@@ -1,12 +1,15 @@
 #!/usr/bin/env python3
 """Supervises four real leaking workers, and checks what the built program does to them."""
-import datetime
 import os
 import subprocess
 import sys
 import time
 
+from harness import date, kill, log, megabytes, read, run_cases, spawn, start_program, touch, write
+
 WORKERS, MINIMUM, WARMUP, CEILING_MB, NIGHT = 4, 3, 0.6, 100, 24
+OPTIONS = f"""--match results-worker --ceiling {CEILING_MB}M --min-ready {MINIMUM} --warmup {WARMUP}s
+    --handover 1s --margin 2s --window 5s --interval 100ms --signal usr1 --busy busy"""
 
 # Leaks 4 MB a second, so it reaches the ceiling in about 22 s. It takes 0.3 s to exit when asked.
 WORKER = """
@@ -25,12 +28,6 @@ while time.time() < began + 60:
 """
 
 started = {}
-children = []
-
-
-def spawn(command, **options):
-    children.append(subprocess.Popen(command, **options))
-    return children[-1]
 
 
 def start_worker():
@@ -40,37 +37,19 @@ def start_worker():
     return worker
 
 
-def start_program(**options):
-    arguments = f"""--supervisor {os.getpid()} --match results-worker --ceiling {CEILING_MB}M
-        --min-ready {MINIMUM} --warmup {WARMUP}s --handover 1s --margin 2s --window 5s
-        --interval 100ms --signal usr1 --busy busy --state state"""
-    return spawn([os.environ["PROGRAM"], *arguments.split()], stdout=open("log", "a"), **options)
-
-
-def megabytes(worker):
-    with open(f"/proc/{worker.pid}/statm") as file:
-        return int(file.read().split()[1]) * os.sysconf("SC_PAGE_SIZE") / 2**20
-
-
 def requests():
-    with open("requests") as file:
-        return [(int(pid), float(at)) for pid, at in map(str.split, file)]
+    return [(int(pid), float(at)) for pid, at in map(str.split, read("requests").splitlines())]
 
 
-def date(seconds):
-    return datetime.datetime.fromtimestamp(seconds, datetime.timezone.utc).isoformat()
-
-
-def play():
+def night_with_a_busy_period_and_a_restart():
     began = time.time()
     busy_from, busy_until = began + 17, began + NIGHT
-    with open("busy", "w") as file:
-        file.write(f"{date(busy_from)} {date(busy_until)} polls close\n")
-    open("requests", "w").close()
+    write("busy", f"{date(busy_from)} {date(busy_until)} polls close\n")
+    touch("requests")
     workers = [start_worker() for _ in range(WORKERS)]
     originals = {worker.pid for worker in workers}
     bystander = spawn(["sleep", "60"])
-    program = start_program()
+    program = start_program(OPTIONS)
 
     was_restarted = False
     while time.time() < busy_until:
@@ -82,13 +61,12 @@ def play():
                 assert megabytes(worker) < CEILING_MB, f"worker {worker.pid} overran"
 
         # Kill the program in the middle of the first retirement.
-        if not was_restarted and "asked worker" in open("log").read():
-            program.kill()
-            program.wait()
-            program = start_program()
+        if not was_restarted and "asked worker" in log():
+            kill(program)
+            program = start_program(OPTIONS)
             was_restarted = True
 
-    second = start_program(stderr=subprocess.PIPE)
+    second = start_program(OPTIONS, stderr=subprocess.PIPE)
     assert b"another copy" in second.communicate(timeout=10)[1] and second.returncode == 1
     assert program.poll() is None and bystander.poll() is None
 
@@ -100,15 +78,8 @@ def play():
         assert len(ready) >= MINIMUM, f"only {ready} were ready when {pid} was asked"
         assert not busy_from <= at < busy_until, f"{pid} was asked in the busy period"
 
-    log = open("log").read()
-    assert all(f"is ready in place of {pid}\n" in log for pid in originals)
-    assert log.count("resuming") == 1
+    assert all(f"is ready in place of {pid}\n" in log() for pid in originals)
+    assert log().count("resuming") == 1
 
 
-try:
-    play()
-finally:
-    for child in children:
-        child.kill()
-        child.wait()
-    print(open("log").read())
+run_cases(night_with_a_busy_period_and_a_restart)

@@ -7,6 +7,8 @@ import subprocess
 import sys
 import time
 
+from harness import kill, log, run_cases, spawn, start_program, wait_for
+
 PR_SET_CHILD_SUBREAPER = 36
 assert ctypes.CDLL(None).prctl(PR_SET_CHILD_SUBREAPER, 1, 0, 0, 0) == 0
 
@@ -18,12 +20,7 @@ if helper := os.fork():
 time.sleep(60)
 """
 
-children, helpers = [], []
-
-
-def spawn(command, **options):
-    children.append(subprocess.Popen(command, **options))
-    return children[-1]
+helpers = []
 
 
 def start_worker():
@@ -32,33 +29,22 @@ def start_worker():
     return worker
 
 
-def wait_for(words):
-    deadline = time.time() + 30
-    while words not in open("log").read():
-        assert time.time() < deadline, f"gave up waiting for: {words}"
-        time.sleep(0.05)
-
-
-try:
+def adopted_helper_is_not_a_worker():
     crashing, other = start_worker(), start_worker()
 
     # Every process is over this ceiling, so one is asked as soon as there seems to be one to spare.
-    arguments = f"""--supervisor {os.getpid()} --ceiling 1K --min-ready 2 --warmup 0s --window 1s
-        --interval 100ms --state state"""
-    spawn([os.environ["PROGRAM"], *arguments.split()], stdout=open("log", "w"))
+    start_program("--ceiling 1K --min-ready 2 --warmup 0s --window 1s --interval 100ms")
     wait_for("plan: 2 of 2 workers are ready")
-    crashing.kill()
-    crashing.wait()
+    kill(crashing)
     wait_for(f"overrun: worker {start_worker().pid} ")
     time.sleep(1)
 
-    log = open("log").read()
-    assert "asked" not in log and other.poll() is None
-    assert str(helpers[0]) not in log.split() and os.waitpid(helpers[0], os.WNOHANG) == (0, 0)
+    assert "asked" not in log() and other.poll() is None
+    assert str(helpers[0]) not in log().split() and os.waitpid(helpers[0], os.WNOHANG) == (0, 0)
+
+
+try:
+    run_cases(adopted_helper_is_not_a_worker)
 finally:
     for helper in helpers:
         os.kill(helper, signal.SIGKILL)
-    for child in children:
-        child.kill()
-        child.wait()
-    print(open("log").read())

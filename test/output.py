@@ -3,9 +3,10 @@
 import contextlib
 import os
 import pty
-import subprocess
 import termios
 import time
+
+from harness import run_cases, spawn, start_program
 
 workers = []
 
@@ -13,17 +14,11 @@ workers = []
 @contextlib.contextmanager
 def running(output):
     # Every worker is over this ceiling, so they're retired one after another.
-    arguments = f"""--supervisor {os.getpid()} --match sleep --ceiling 1K --min-ready 1 --warmup 0s
-        --handover 5s --interval 50ms --state state"""
-    workers[:] = [subprocess.Popen(["sleep", "120"]) for _ in range(2)]
-    program = subprocess.Popen([os.environ["PROGRAM"], *arguments.split()], stdout=output)
-    try:
-        yield
-        assert program.poll() is None, f"the program exited with {program.returncode}"
-    finally:
-        for child in [program, *workers]:
-            child.kill()
-            child.wait()
+    options = "--match sleep --ceiling 1K --min-ready 1 --warmup 0s --handover 5s --interval 50ms"
+    workers[:] = [spawn(["sleep", "120"]) for _ in range(2)]
+    program = start_program(options, stdout=output)
+    yield
+    assert program.poll() is None, f"the program exited with {program.returncode}"
 
 
 def supervise(retirements):
@@ -32,7 +27,7 @@ def supervise(retirements):
         while not (gone := [worker for worker in workers if worker.poll() is not None]):
             assert time.time() < deadline, "retirements have stopped"
             time.sleep(0.02)
-        workers[workers.index(gone[0])] = subprocess.Popen(["sleep", "120"])
+        workers[workers.index(gone[0])] = spawn(["sleep", "120"])
 
 
 def fill(pipe):
@@ -79,19 +74,14 @@ def paused_terminal():
 def exit_with_both_streams_full():
     _, writer = os.pipe()
     fill(writer)
-    supervisor = subprocess.Popen(["sleep", "3"])
-    arguments = f"--supervisor {supervisor.pid} --ceiling 1G --min-ready 1 --warmup 0s --state state"
-    command = [os.environ["PROGRAM"], *arguments.split()]
-    code = subprocess.call(command, stdout=writer, stderr=writer, timeout=40)
-    supervisor.wait()
-    assert code == 1
+    supervisor = spawn(["sleep", "3"])
+    options = f"--supervisor {supervisor.pid} --ceiling 1G --min-ready 1 --warmup 0s"
+    assert start_program(options, stdout=writer, stderr=writer).wait(40) == 1
 
 
-for case in [
+run_cases(
     full_pipe,
     closed_pipe_that_is_opened_again,
     paused_terminal,
     exit_with_both_streams_full,
-]:
-    print(case.__name__, flush=True)
-    case()
+)

@@ -5,6 +5,8 @@ import signal
 import subprocess
 import sys
 
+from harness import kill, run_cases, spawn, start_program
+
 SIGNALS = {
     "term": signal.SIGTERM,
     "int": signal.SIGINT,
@@ -22,18 +24,18 @@ print(flush=True)
 sys.exit(signal.sigwait(signal.valid_signals()))
 """
 
-for name, expected in SIGNALS.items():
-    worker = subprocess.Popen([sys.executable, "-c", WORKER], stdout=subprocess.PIPE)
-    worker.stdout.readline()
 
-    # The worker is over this ceiling, so it's asked at once.
-    arguments = f"""--supervisor {os.getpid()} --ceiling 1K --min-ready 0 --warmup 0s
-        --interval 100ms --state {name} --signal {name}"""
-    program = subprocess.Popen([os.environ["PROGRAM"], *arguments.split()])
-    try:
+def each_signal_arrives():
+    for name, expected in SIGNALS.items():
+        worker = spawn([sys.executable, "-c", WORKER], stdout=subprocess.PIPE)
+        worker.stdout.readline()
+
+        # The worker is over this ceiling, so it's asked at once.
+        options = "--ceiling 1K --min-ready 0 --warmup 0s --interval 100ms"
+        program = start_program(f"{options} --state {name} --signal {name}")
         received = worker.wait(timeout=30)
         assert received == expected, f"--signal {name} sent {received}"
-    finally:
-        for child in (program, worker):
-            child.kill()
-            child.wait()
+        kill(program)
+
+
+run_cases(each_signal_arrives)

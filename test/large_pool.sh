@@ -1,5 +1,6 @@
 #!/bin/sh
-# Runs the built program on a pool of 1,000 real processes, one of which is suspended.
+# Checks that the built program keeps the minimum in a pool of 1,000 real processes, that it refuses
+# a pipe for --busy, and that it stops with its supervisor.
 set -e
 
 sh -c 'for _ in $(seq 1000); do sleep 120 & echo $! >> pids; done; touch started; wait' &

@@ -175,6 +175,8 @@ pub fn schedule_with_marks(needs: [Need], calendar: Calendar, margin: Wait) -> L
       else panic("some are left")
     start = calendar.first_start(free)
     prove if can_save_all { start <= nth_start(in_time, starts, slots.size) }
+
+    // So whoever goes next is in time.
     prove if can_save_all { start <= left[at].deadline }
     if at < saved { saved -= 1 }
     slots.push(Slot { need: left.remove(at), start })
